@@ -1,0 +1,28 @@
+// What the command is told about a firmware: its records, and the instructions that reach into
+// them. Records and fields are referred to by their positions in the order of declaration.
+
+// The bytes in a scalar, which is also the multiple that its offset has to be.
+pub type Width = Int where it == 1 or it == 2 or it == 4 or it == 8
+
+pub type Count = Int where it >= 1
+
+// A nested record is always declared before the record that holds it.
+pub type Element = scalar(Width) | record(Size)
+
+// An array has `count` elements, and any other field has one.
+pub data Field { name: Text, element: Element, count: Count = 1 }
+
+pub data Record {
+  name: Text,
+  fields: List<Field>,
+  instances: Size = 1,  // the copies that take up data, apart from those inside other records
+  aim: Size = 0,        // the offset that the base pointer aims at today
+  aim_cost: Size = 0,   // the code bytes that it takes to aim anywhere but at offset 0
+}
+
+// What the command may choose for one record.
+pub data Arrangement { order: List<Size>, aim: Size }
+
+pub fn Record.original(self) -> Arrangement {
+  Arrangement { order: List.filled_by(@fields.size, field => field), aim: @aim }
+}
