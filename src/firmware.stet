@@ -26,3 +26,6 @@ pub data Arrangement { order: List<Size>, aim: Size }
 pub fn Record.original(self) -> Arrangement {
   Arrangement { order: List.filled_by(@fields.size, field => field), aim: @aim }
 }
+
+// One part of a path such as `filter.taps[3]`. The index is 0 if the field isn't an array.
+pub data Step { record: Size, field: Size, index: Size = 0 }

@@ -8,7 +8,7 @@ pub data Layout { offsets: List<Int>, size: Int, alignment: Width, aim: Size }
 
 pub data Shape { size: Int, alignment: Width } where size >= 0
 
-spec fn element_size(field: Field, layouts: [Layout]) -> Int {
+pub spec fn element_size(field: Field, layouts: [Layout]) -> Int {
   match field.element {
     :scalar(width) => width
     :record(inner) => if inner < layouts.size { layouts[inner].size } else { 0 }
