@@ -29,3 +29,20 @@ pub fn Record.original(self) -> Arrangement {
 
 // One part of a path such as `filter.taps[3]`. The index is 0 if the field isn't an array.
 pub data Step { record: Size, field: Size, index: Size = 0 }
+
+// The two instructions that load or store one width. The short one reaches from `low` to `high`
+// bytes past the pointer. If it's scaled, it reaches only the multiples of its width.
+pub data Instructions {
+  width: Width,
+  low: Int,
+  high: Int,
+  is_scaled: Bool = false,
+  short_bytes: Size,
+  long_bytes: Size,
+} where low <= high, short_bytes <= long_bytes
+
+// `count` instructions in the code reach this scalar from the base pointer of the record `pointer`.
+pub data Use { pointer: Size, path: List<Step>, count: Size, instructions: Instructions }
+
+// If there's no data limit, the records may take as much as they do today.
+pub data Firmware { records: List<Record>, uses: List<Use>, data_limit: Size? = none }
