@@ -1,0 +1,238 @@
+// Reads a firmware's description, which has one declaration on each line. README.md has the format.
+import ./firmware { Element, Field, Firmware, Instructions, Record, Step, Use, Width }
+import ./layout
+
+// The code, the data and each record have to fit in a 32-bit address space. No order can make a
+// record more than 8 times the size of its scalars, so nothing that's worked out later overflows.
+const max_bytes = 1 << 32
+
+pub data Error { line: Int, message: Text }
+
+// A mistake whose line is still to be added.
+data Mistake { message: Text }
+
+fn mistake(message: Str) -> Mistake { Mistake { message } }
+
+// What's kept about each record until the end of the file.
+data Declared {
+  line: Int,
+  instances: Size?,
+  field_ids: Map<Text, Size> = Map(),
+  scalar_bytes: Int = 0,  // its size without any padding
+  is_nested: Bool = false,
+}
+
+type Reader {
+  records: List<Record> = [],
+  declared: List<Declared> = [],
+  record_ids: Map<Text, Size> = Map(),
+  takes_fields: Bool = false,  // whether the last line began a record or added to it
+  instructions: Map<Int, Instructions> = Map(),
+  uses: List<Use> = [],
+  longest_code: Int = 0,
+  data_limit: Size? = none,
+}
+
+pub fn read_firmware(text: Str) -> Firmware {
+  var reader = Reader {}
+  for index, line in text.trim_prefix("\u{feff}").lines() {
+    (content, _) = line.cut('#')
+    reader.add_line(index + 1, content) catch e {
+      fail Error { line: index + 1, message: e.message }
+    }
+  }
+
+  reader.finish()
+}
+
+fn Reader.add_line(edit self, line: Int, content: Str) {
+  if content.is_blank() { return }
+  if content.cut(':') is (name, some(type_name)) {
+    return @add_field(name.trim(), type_name.trim())
+  }
+
+  words = content.words().list()
+  match words[0] {
+    "width" => @add_instructions(words[1..])
+    "record" => @add_record(line, words[1..])
+    "use" => @add_use(words[1..])
+    "data" => @set_data_limit(words[1..])
+    else => fail mistake("expected `width`, `record`, `use`, `data` or `NAME: TYPE`")
+  }
+
+  @takes_fields = words[0] == "record"
+}
+
+fn Reader.add_instructions(edit self, words: [Str]) {
+  is_scaled = words.last() == "scaled"
+  [width_text, "reach", reach, "short", short, "long", long] = words[..words.size - Int(is_scaled)]
+    else fail mistake("expected `width BYTES reach LOW..HIGH short BYTES long BYTES [scaled]`")
+
+  width = Width.of(number(width_text)) else fail mistake("a width is 1, 2, 4 or 8")
+  if @instructions.has(width) { fail mistake("width {width} is given twice") }
+  (low_text, some(high_text)) = reach.cut_text("..") else fail mistake("a reach is LOW..HIGH")
+  low = number_from(-max_bytes, low_text)
+  high = number_from(-max_bytes, high_text)
+  if low > high { fail mistake("the reach {reach} ends before it starts") }
+  short_bytes = number(short)
+  long_bytes = number(long)
+  if short_bytes > long_bytes {
+    fail mistake("the short instruction is longer than the long one")
+  }
+
+  @instructions[width] = Instructions { width, low, high, is_scaled, short_bytes, long_bytes }
+}
+
+fn Reader.add_record(edit self, line: Int, words: [Str]) {
+  expected = "expected `record NAME [instances COUNT] [aim OFFSET] [aim_cost BYTES]`"
+  if words.size % 2 == 0 { fail mistake(expected) }
+  name = words[0]
+  check_name(name)
+  if @record_ids.has(name) or scalar_width(name) is not none {
+    fail mistake("there's already a type named {name}")
+  }
+
+  var options = Map<Text, Size>()
+  for pair in words[1..].chunks(2) {
+    if pair[0] is not "instances" | "aim" | "aim_cost" { fail mistake(expected) }
+    if options.has(pair[0]) { fail mistake("{pair[0]} is given twice") }
+    options[pair[0]] = number(pair[1])
+  }
+
+  aim_cost = options.get("aim_cost") else 0
+  @longest_code = grown(@longest_code, 1, aim_cost, "the code")
+  @record_ids[name] = @records.size
+  @records.push(Record { name, fields: [], aim: options.get("aim") else 0, aim_cost })
+  @declared.push(Declared { line, instances: options.get("instances") })
+}
+
+fn Reader.add_field(edit self, name: Str, type_name: Str) {
+  if not @takes_fields {
+    fail mistake("a field has to follow a `record` line or another field")
+  }
+
+  at = @records.size - 1
+  check_name(name)
+  if @declared[at].field_ids.has(name) { fail mistake("there's already a field named {name}") }
+  (element_name, brackets) = cut_brackets(type_name)
+  count = brackets else 1
+  if count == 0 { fail mistake("an array needs at least one element") }
+
+  element = @element_named(element_name)
+  element_bytes = match element {
+    :scalar(width) => width
+    :record(inner) => {
+      if inner == at { fail mistake("a record can't contain itself") }
+      @declared[inner].is_nested = true
+      @declared[inner].scalar_bytes
+    }
+  }
+
+  edit declared = @declared[at]
+  declared.scalar_bytes = grown(declared.scalar_bytes, count, element_bytes, "the record")
+  declared.field_ids[name] = @records[at].fields.size
+  @records[at].fields.push(Field { name, element, count })
+}
+
+fn Reader.element_named(self, name: Str) -> Element {
+  if scalar_width(name) is some(width) { return :scalar(width) }
+  :record(@record_named(name))
+}
+
+fn Reader.record_named(self, name: Str) -> Size {
+  @record_ids.get(name) else fail mistake("no record named `{name}` is declared above")
+}
+
+fn Reader.add_use(edit self, words: [Str]) {
+  [target, count_text] = words else fail mistake("expected `use RECORD.FIELD COUNT`")
+  parts = target.split('.').list()
+  pointer = @record_named(parts[0])
+  var path = List<Step>(), element = Element.record(pointer)
+  for part in parts[1..] {
+    :record(record) = element else fail mistake("{target} goes on past a scalar")
+    step = @step_into(record, part)
+    element = @records[record].fields[step.field].element
+    path.push(step)
+  }
+
+  :scalar(width) = element else fail mistake("{target} is a record, so name a scalar inside it")
+  instructions = @instructions.get(width) else fail mistake("no `width {width}` line is above")
+  count = number(count_text)
+  @longest_code = grown(@longest_code, count, instructions.long_bytes, "the code")
+  @uses.push(Use { pointer, path, count, instructions })
+}
+
+fn Reader.step_into(self, record: Size, part: Str) -> Step {
+  (name, brackets) = cut_brackets(part)
+  field = @declared[record].field_ids.get(name)
+    else fail mistake("{@records[record].name} has no field named `{name}`")
+
+  count = @records[record].fields[field].count
+  if brackets is none and count > 1 { fail mistake("{name} is an array, so give an index") }
+  index = brackets else 0
+  if index >= count { fail mistake("the last index of {name} is {count - 1}") }
+  Step { record, field, index }
+}
+
+fn Reader.set_data_limit(edit self, words: [Str]) {
+  [bytes] = words else fail mistake("expected `data BYTES`")
+  if @data_limit is not none { fail mistake("the data size is given twice") }
+  @data_limit = number(bytes)
+}
+
+// Checks what can only be known once every record is complete.
+fn Reader.finish(take self) -> Firmware {
+  if @records.is_empty() { fail Error { line: 1, message: "there are no records" } }
+  layouts = layout.original(@records)
+  var data_bytes = 0
+  for at, declared in @declared {
+    line = declared.line
+    edit record = @records[at]
+    if record.fields.is_empty() { fail Error { line, message: "{record.name} has no fields" } }
+    if record.aim >= layouts[at].size {
+      fail Error { line, message: "the aim is outside the record's {layouts[at].size} bytes" }
+    }
+
+    record.instances = declared.instances else if declared.is_nested { 0 } else { 1 }
+    data_bytes = grown(data_bytes, record.instances, declared.scalar_bytes, "the data") catch e {
+      fail Error { line, message: e.message }
+    }
+  }
+
+  Firmware { records: @records, uses: @uses, data_limit: @data_limit }
+}
+
+table scalar_width(name: Str) -> Width? {
+  "u8" or "i8"            => 1
+  "u16" or "i16"          => 2
+  "u32" or "i32" or "f32" => 4
+  "u64" or "i64" or "f64" => 8
+  else                    => none
+}
+
+fn check_name(name: Str) {
+  starts_well = name.get(0) is some(first) and not first.is_digit()
+  if not starts_well or not name.bytes.all(c => c.is_letter() or c.is_digit() or c == '_') {
+    fail mistake("`{name}` isn't a name: use letters, digits and _, with no digit first")
+  }
+}
+
+// Splits `taps[8]` into its name and its number.
+fn cut_brackets(text: Str) -> (Str, Size?) {
+  (name, some(rest)) = text.cut('[') else return (text, none)
+  digits = rest.strip_suffix("]") else fail mistake("expected ] at the end of {text}")
+  (name, number(digits))
+}
+
+fn number(text: Str) -> Size { number_from(0, text) }
+
+fn number_from(low: Int, text: Str) -> Int {
+  if text.to_int() is some(value) and low <= value <= max_bytes { return value }
+  fail mistake("expected a number from {low} to {max_bytes}, but found `{text}`")
+}
+
+// Adds `count` things of `bytes` each to a total.
+fn grown(total: Int, count: Int, bytes: Int, what: Str) -> Int {
+  if count.checked_mul(bytes) is some(more) and more <= max_bytes - total { return total + more }
+  fail mistake("{what} would take more than 4 GiB")
+}

@@ -1,0 +1,102 @@
+const whole_format = """
+  # Comments and blank lines are skipped.
+  width 2 reach -8..6 short 2 long 4 scaled
+
+  data 100
+  record Sample aim 2 aim_cost 6
+    flags: u8   # so is the end of a line
+    data:i16[3]
+  record History
+    samples: Sample[4]
+  use History.samples[3].data[1] 7
+  """
+
+test "reads every kind of line" {
+  half = Instructions { width: 2, low: -8, high: 6, is_scaled: true, short_bytes: 2, long_bytes: 4 }
+  sample = Record {
+    name: "Sample",
+    fields: [
+      Field { name: "flags", element: :scalar(1) },
+      Field { name: "data", element: :scalar(2), count: 3 },
+    ],
+    instances: 0,
+    aim: 2,
+    aim_cost: 6,
+  }
+
+  samples = Field { name: "samples", element: :record(0), count: 4 }
+  path = [Step { record: 1, field: 0, index: 3 }, Step { record: 0, field: 1, index: 1 }]
+  expected = Firmware {
+    records: [sample, Record { name: "History", fields: [samples], instances: 1 }],
+    uses: [Use { pointer: 1, path, count: 7, instructions: half }],
+    data_limit: 100,
+  }
+
+  expect read_firmware(whole_format) == expected
+  expect read_firmware("\u{feff}" + whole_format.replace("\n", "\r\n")) == expected
+}
+
+test "a nested record can also have instances of its own" {
+  firmware = read_firmware("record A instances 3\nx: u8\nrecord B instances 0\na: A")
+  expect firmware.records.map(record => record.instances) == [3, 0]
+}
+
+// Returns the complaint about these lines, which follow four good ones. A `;` starts a new line.
+fn complaint(lines: Str) -> Text {
+  start = "width 1 reach 0..3 short 2 long 4\nrecord A\nx: u8\nlist: u16[2]\n"
+  _ = read_firmware(start + lines.replace(";", "\n")) catch e { return "{e.line}: {e.message}" }
+  "accepted"
+}
+
+test "mistakes in instructions and limits" {
+  expect complaint("pad 3") == "5: expected `width`, `record`, `use`, `data` or `NAME: TYPE`"
+  expect complaint("width").starts_with("5: expected `width BYTES reach")
+  expect complaint("width 3 reach 0..3 short 2 long 4") == "5: a width is 1, 2, 4 or 8"
+  expect complaint("width 1 reach 0..3 short 2 long 4") == "5: width 1 is given twice"
+  expect complaint("width 2 reach 3 short 2 long 4") == "5: a reach is LOW..HIGH"
+  expect complaint("width 2 reach 3..2 short 2 long 4") == "5: the reach 3..2 ends before it starts"
+  expect complaint("width 2 reach 0..2 short 5 long 4")
+    == "5: the short instruction is longer than the long one"
+  expect complaint("data") == "5: expected `data BYTES`"
+  expect complaint("data -1") == "5: expected a number from 0 to 4294967296, but found `-1`"
+  expect complaint("data 8;data 8") == "6: the data size is given twice"
+}
+
+test "mistakes in records" {
+  expect read_firmware("") fails Error { message: "there are no records", .. }
+  expect complaint("record A") == "5: there's already a type named A"
+  expect complaint("record u8") == "5: there's already a type named u8"
+  expect complaint("record B aim").starts_with("5: expected `record NAME")
+  expect complaint("record B copies 2").starts_with("5: expected `record NAME")
+  expect complaint("record B aim 1 aim 1") == "5: aim is given twice"
+  expect complaint("record B;record C;b: B") == "5: B has no fields"
+  expect complaint("record B aim 4;y: u32") == "5: the aim is outside the record's 4 bytes"
+  expect complaint("x: u8") == "5: there's already a field named x"
+  expect complaint(each("2x", "a.b", "") + ": u8").contains("isn't a name")
+  expect complaint("y: A") == "5: a record can't contain itself"
+  expect complaint("y: B;record B") == "5: no record named `B` is declared above"
+  expect complaint("y: u8[0]") == "5: an array needs at least one element"
+  expect complaint("y: u8[2") == "5: expected ] at the end of u8[2"
+  expect complaint("data 9;y: u8") == "6: a field has to follow a `record` line or another field"
+}
+
+test "mistakes in uses" {
+  expect complaint("use A.x") == "5: expected `use RECORD.FIELD COUNT`"
+  expect complaint("use A 1") == "5: A is a record, so name a scalar inside it"
+  expect complaint("use A.y 1") == "5: A has no field named `y`"
+  expect complaint("use A.x.y 1") == "5: A.x.y goes on past a scalar"
+  expect complaint("use A.list 1") == "5: list is an array, so give an index"
+  expect complaint("use A.list[2] 1") == "5: the last index of list is 1"
+  expect complaint("use A.list[1] 1") == "5: no `width 2` line is above"
+}
+
+test "sizes stop at 4 GiB" {
+  expect complaint("y: u8[4294967291]") == "accepted"
+  expect complaint("y: u8[4294967292]") == "5: the record would take more than 4 GiB"
+  expect complaint("y: u8[4294967291];record B;a: A[4294967296]")
+    == "7: the record would take more than 4 GiB"
+  expect complaint("record B instances 4294967296;y: u8")
+    == "5: the data would take more than 4 GiB"
+  expect complaint("use A.x 1073741824") == "accepted"
+  expect complaint("use A.x 1073741824;use A.x 1") == "6: the code would take more than 4 GiB"
+}
