@@ -1,0 +1,36 @@
+// Decides whether what the search suggests may be proposed. The report prints only a Proposal, so
+// the rules below hold whatever the search does.
+import ./cost { allowed_data_bytes, code_bytes, data_bytes }
+import ./firmware { Arrangement, Firmware }
+import ./layout { Layout, are_sound }
+
+pub type Proposal { pub readonly firmware: Firmware, pub readonly layouts: List<Layout> }
+  claim are_sound(@firmware.records, @layouts)
+  claim code_bytes(@firmware, @layouts) <= code_bytes(@firmware, layout.original(@firmware.records))
+  claim data_bytes(@firmware, @layouts) <= allowed_data_bytes(@firmware)
+
+fn is_acceptable(firmware: Firmware, layouts: [Layout]) -> Bool {
+  code_bytes(firmware, layouts) <= code_bytes(firmware, layout.original(firmware.records))
+    and data_bytes(firmware, layouts) <= allowed_data_bytes(firmware)
+}
+
+// Proposes the suggestion if it keeps the rules, or else the original if that does.
+pub fn judge(firmware: Firmware, suggestion: [Arrangement]) -> Proposal? {
+  require suggestion.size == firmware.records.size
+  claim if result is some(proposal) { proposal.firmware == firmware }
+
+  // A good suggestion is never passed over, and a firmware that fits today always gets a proposal.
+  claim if is_acceptable(firmware, layout.lay_out(firmware.records, suggestion)) {
+    result is some(proposal) and proposal.layouts == layout.lay_out(firmware.records, suggestion)
+  }
+
+  claim if data_bytes(firmware, layout.original(firmware.records)) <= allowed_data_bytes(firmware) {
+    result is not none
+  }
+
+  suggested = layout.lay_out(firmware.records, suggestion)
+  if is_acceptable(firmware, suggested) { return Proposal { firmware, layouts: suggested } }
+  original = layout.original(firmware.records)
+  if is_acceptable(firmware, original) { return Proposal { firmware, layouts: original } }
+  none
+}

@@ -1,0 +1,36 @@
+import ./reader
+
+// The original takes 16 bytes of data. `hot` is in reach, and `warm` isn't.
+fn offsets_after(data_line: Str, order: [Size]) -> List<Int>? {
+  firmware = reader.read_firmware("""
+    width 1 reach 0..1 short 2 long 4
+    record R
+      hot: u8
+      a: u32
+      warm: u8
+      cold: u8
+      b: u32
+    use R.hot 5
+    use R.warm 1
+    {data_line}
+    """)
+
+  proposal = try judge(firmware, [Arrangement { order, aim: 0 }])
+  proposal.layouts[0].offsets
+}
+
+test "a suggestion that keeps the rules is proposed" {
+  expect offsets_after("", [0, 2, 3, 1, 4]) == [0, 4, 1, 2, 8]
+  expect offsets_after("data 12", [0, 2, 3, 1, 4]) == [0, 4, 1, 2, 8]
+}
+
+test "one that costs more code or too much data gives way to the original" {
+  expect offsets_after("", [2, 3, 0, 1, 4]) == [0, 4, 8, 9, 12]
+  expect offsets_after("", [0, 1, 2, 4, 3]) == [0, 4, 8, 9, 12]
+  expect offsets_after("data 20", [0, 1, 2, 4, 3]) == [0, 4, 8, 16, 12]
+}
+
+test "there's no proposal if the original doesn't fit either" {
+  expect offsets_after("data 11", [0, 2, 3, 1, 4]) is none
+  expect offsets_after("data 12", [2, 3, 0, 1, 4]) is none
+}
