@@ -1,0 +1,81 @@
+// Writes a proposal for people: a table for each record, and then the totals.
+import unicode
+import ./cost
+import ./firmware { Field, Firmware, Record }
+import ./layout { Layout }
+import ./proposal { Proposal }
+
+// The instructions that go from a record's own pointer to one of its fields, or into it.
+data Tally { uses: Int = 0, short: Int = 0 }
+
+pub fn write(proposal: Proposal) -> Text {
+  firmware = proposal.firmware
+  before = layout.original(firmware.records)
+  after = proposal.layouts
+  tallies = tally_uses(firmware, after)
+
+  var report = ""
+  for at, record in firmware.records {
+    report.add("record {record.name}: size {after[at].size} (was {before[at].size}), ")
+    report.add("aim {after[at].aim} (was {before[at].aim})\n")
+    for line in field_table(firmware.records, at, before[at], after, tallies[at]).lines() {
+      report.add("  {line}\n")
+    }
+
+    report.add("\n")
+  }
+
+  data_before = cost.data_bytes(firmware, before)
+  data_after = cost.data_bytes(firmware, after)
+  code_before = cost.code_bytes(firmware, before)
+  code_after = cost.code_bytes(firmware, after)
+  allowed = cost.allowed_data_bytes(firmware)
+  report.add("data bytes: {data_after} (was {data_before}, allowed {allowed})\n")
+  report.add("code bytes: {code_after} (was {code_before})\n")
+  report.add("code bytes saved: {code_before - code_after}\n")
+  report
+}
+
+fn tally_uses(firmware: Firmware, layouts: [Layout]) -> List<List<Tally>> {
+  var tallies = firmware.records.map(record => List.filled(record.fields.size, Tally {}))
+  for use in firmware.uses {
+    edit tally = tallies[use.pointer][use.path[0].field]
+    tally.uses += use.count
+    if cost.is_short(firmware, layouts, use) { tally.short += use.count }
+  }
+
+  tallies
+}
+
+// Lists a record's fields in their new order.
+fn field_table(
+  records: [Record],
+  at: Size,
+  before: Layout,
+  after: [Layout],
+  tallies: [Tally],
+) -> Text {
+  fields = records[at].fields
+  offsets = after[at].offsets
+  var rows: List<List<Text>> = [["offset", "was", "from aim", "size", "uses", "short", "field"]]
+  for field in List.filled_by(fields.size, field => field).sorted_by(field => offsets[field]) {
+    rows.push([
+      "{offsets[field]}",
+      "{before.offsets[field]}",
+      "{offsets[field] - after[at].aim}",
+      "{layout.shape_of(fields[field], after).size}",
+      "{tallies[field].uses}",
+      "{tallies[field].short}",
+      label(records, fields[field]),
+    ])
+  }
+
+  unicode.format_table(rows, [:right, :right, :right, :right, :right, :right])
+}
+
+fn label(records: [Record], field: Field) -> Text {
+  var text = copy field.name
+  if field.count > 1 { text.add("[{field.count}]") }
+  if field.element is :record(inner) { text.add(" ({records[inner].name})") }
+  text
+}
