@@ -1,0 +1,31 @@
+import ./reader
+
+fn groups() -> List<Group> {
+  split(reader.read_firmware("""
+    width 1 reach 0..3 short 2 long 5
+    record Inner
+      x: u8
+      y: u32
+    record Alone
+      z: u8
+    record Outer
+      left: Inner
+      right: Inner[2]
+    use Outer.right[1].x 2
+    use Inner.x 1
+    use Outer.right[1].x 4
+    use Outer.left.x 0
+    """))
+}
+
+test "records are grouped by nesting" {
+  expect groups().map(group => group.members.map(member => member.record)) == [[0, 2], [1]]
+  expect groups()[0].members.map(member => member.holders) == [[1], []]
+}
+
+test "uses of one path add up, and those that save nothing are dropped" {
+  group = groups()[0]
+  expect group.accesses.map(access => (access.pointer, access.gain)) == [(0, 3), (1, 18)]
+  passing = group.fields.map(field => copy group.passing[field.passing.start..field.passing.end])
+  expect passing == [[0, 1], [], [], [1]]
+}
