@@ -1,0 +1,84 @@
+// Picks one arrangement for each group. The groups share only the allowed data size, so each offers
+// its best for several sizes, and the bytes go where they save most.
+import ./firmware { Arrangement }
+
+// `gain` is the code bytes saved against using long instructions everywhere. `moved` counts the
+// places in the orders that hold a different field than they did.
+pub data Score { gain: Int = 0, moved: Int = 0, data_bytes: Int = 0 }
+
+// More gain comes first, and then less disturbance.
+pub fn Score.beats(self, other: Score) -> Bool { (@gain, -@moved) > (other.gain, -other.moved) }
+
+fn Score.plus(self, other: Score) -> Score {
+  Score {
+    gain: @gain + other.gain,
+    moved: @moved + other.moved,
+    data_bytes: @data_bytes + other.data_bytes,
+  }
+}
+
+// There's an arrangement for each member of the group.
+pub data Candidate { score: Score, arrangements: List<Arrangement> }
+
+// A choice for each group so far: `choice` for the last, and entry `previous` of the round before.
+data Chain { score: Score, previous: Int, choice: Int }
+
+// This bounds the memory and time that choosing takes, when there are very many groups.
+const max_chains = 1 << 21
+
+// Returns the position of a candidate for each group, or none if the smallest ones don't fit.
+pub fn choose(offers: [List<Candidate>], data_limit: Int) -> List<Int>? {
+  smallest = offers.map(offer => {
+    offer.map(candidate => candidate.score.data_bytes).min() else panic("a group offers nothing")
+  })
+
+  // Each round leaves room for the smallest candidates of the groups after it.
+  var room = data_limit - smallest.sum()
+  if room < 0 { return none }
+  var rounds: List<List<Chain>> = [[Chain { score: Score {}, previous: 0, choice: 0 }]]
+  for group, offer in offers {
+    room += smallest[group]
+    var chains = List<Chain>()
+    for choice, candidate in offer {
+      for previous, chain in rounds[group] {
+        score = chain.score.plus(candidate.score)
+        if score.data_bytes <= room { chains.push(Chain { score, previous, choice }) }
+      }
+    }
+
+    rounds.push(thinned(unbeaten(chains), max(2, max_chains / offers.size)))
+  }
+
+  var choices = List.filled(offers.size, 0), at = rounds[offers.size].size - 1
+  for group in reverse 0..offers.size {
+    chain = rounds[group + 1][at]
+    choices[group] = chain.choice
+    at = chain.previous
+  }
+
+  choices
+}
+
+// Keeps the chains that beat all that are no larger, from the smallest to the best.
+fn unbeaten(take chains: List<Chain>) -> List<Chain> {
+  chains.sort_by_int(chain => chain.score.data_bytes)
+  var kept = List<Chain>()
+  for chain in chains {
+    if kept.last() is some(last) {
+      if not chain.score.beats(last.score) { continue }
+      if chain.score.data_bytes == last.score.data_bytes { _ = kept.pop() }
+    }
+
+    kept.push(chain)
+  }
+
+  kept
+}
+
+// Keeps an even spread of at most `count` items, with the first and the last among them.
+fn thinned<T: Copy>(take items: List<T>, count: Int) -> List<T> {
+  require count >= 2
+
+  if items.size <= count { return items }
+  List.filled_by(count, at => items[at * (items.size - 1) / (count - 1)])
+}

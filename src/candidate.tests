@@ -1,0 +1,34 @@
+type Small = Int where 0 <= it <= 5
+type Offer = List<(Small, Small, Small)> where 1 <= it.size <= 3
+
+fn offer_of(scores: [(Small, Small, Small)]) -> List<Candidate> {
+  scores.map(((gain, moved, data_bytes)) => {
+    Candidate { score: Score { gain, moved, data_bytes }, arrangements: [] }
+  })
+}
+
+test "agrees with trying every choice" (a: Offer, b: Offer, c: Offer) {
+  limit = each(0, 4, 8, 15)
+  var fitting = List<(Int, Int, Int)>()
+  for x in a {
+    for y in b {
+      for z in c {
+        size = x.2 + y.2 + z.2
+        if size <= limit { fitting.push((x.0 + y.0 + z.0, -(x.1 + y.1 + z.1), -size)) }
+      }
+    }
+  }
+
+  chosen = choose([offer_of(a), offer_of(b), offer_of(c)], limit).map(choices => {
+    (x, y, z) = (a[choices[0]], b[choices[1]], c[choices[2]])
+    (x.0 + y.0 + z.0, -(x.1 + y.1 + z.1), -(x.2 + y.2 + z.2))
+  })
+
+  expect chosen == fitting.max()
+}
+
+test "thinning keeps the smallest and the best" {
+  expect thinned([1, 2, 3, 4, 5, 6, 7], 3) == [1, 4, 7]
+  expect thinned([1, 2, 3], 2) == [1, 3]
+  expect thinned([1, 2], 5) == [1, 2]
+}
