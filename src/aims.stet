@@ -9,12 +9,17 @@ pub data Aim { offset: Int, gain: Int }
 
 data Edge { offset: Int, step_bits: Int, change: Int }
 
-// Returns the aim that saves most, less its own cost. Of equal ones, it's the lowest.
-pub fn best(windows: [Window], record_size: Int, aim_cost: Int) -> Aim {
-  var edges = List<Edge>(), gain_at_start = 0
+// Returns the aim that saves most, less its own cost. A tie goes to `preferred`, and then to the
+// lowest.
+pub fn best(windows: [Window], record_size: Int, aim_cost: Int, preferred: Int = 0) -> Aim {
+  var edges = List<Edge>(), gain_at_start = 0, preferred_gain = -aim_cost
   edges.reserve(2 * windows.size)
   for window in windows {
     if window.first <= 0 <= window.last { gain_at_start += window.gain }
+    if window.first <= preferred <= window.last and (preferred & (window.step - 1)) == 0 {
+      preferred_gain += window.gain
+    }
+
     first = max(window.first, 0)
     end = min(window.last + 1, record_size)
     if first >= end { continue }
@@ -41,5 +46,6 @@ pub fn best(windows: [Window], record_size: Int, aim_cost: Int) -> Aim {
     }
   }
 
+  if preferred < record_size and preferred_gain == chosen.gain { chosen.offset = preferred }
   chosen
 }

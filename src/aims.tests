@@ -13,7 +13,9 @@ test "agrees with trying every aim" (drawn: List<(Near, Small, StepBits, Small)>
     Aim { offset, gain: reached.sum(w => w.gain) - if offset == 0 { 0 } else { cost } }
   })
 
-  expect best(windows, size, cost) == every_aim.min_by(aim => (-aim.gain, aim.offset))
+  preferred = each(0, 4, 9)
+  expect best(windows, size, cost, preferred)
+    == every_aim.min_by(aim => (-aim.gain, aim.offset != preferred, aim.offset))
 }
 
 test "the pointer stays at the start unless moving it pays" {

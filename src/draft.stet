@@ -1,0 +1,137 @@
+// A group's arrangement while it's being searched, with its offsets and its gain kept up to date.
+import ./aims { Window }
+import ./candidate { Candidate, Score }
+import ./firmware { Arrangement }
+import ./group { Group }
+
+// Where an access stands. It saves `worth` bytes if `past_low` is from 0 to `span`. An offset is
+// always a multiple of its width, so whether a scaled instruction fits depends only on the aim, and
+// `worth` is 0 if it doesn't.
+data Mark { past_low: Int = 0, span: Int = 0, worth: Int = 0 }
+
+fn Mark.gain(self, shift: Int) -> Int {
+  @worth * Int(u64.wrap(@past_low + shift) <= u64.wrap(@span))
+}
+
+// A member's fields fill the same span of `order` as they do of the group's list.
+pub type Draft {
+  group: read Group,
+  order: List<Int>,
+  offsets: List<Int>,  // by field
+  bytes: List<Int>,    // by field
+  sizes: List<Int>,    // by member
+  aims: List<Int>,     // by member
+  marks: List<Mark>,   // by access
+  pub readonly gain: Int = 0,
+  pub readonly data_bytes: Int = 0,
+}
+
+// Starts from the original orders, with the best aims for them.
+pub fn Draft.new(group: Group) -> Draft {
+  var draft = Draft {
+    group,
+    order: List.filled_by(group.fields.size, field => field),
+    offsets: List.filled(group.fields.size, 0),
+    bytes: List.filled(group.fields.size, 0),
+    sizes: List.filled(group.members.size, 0),
+    aims: List.filled(group.members.size, 0),
+    marks: List.filled(group.accesses.size, Mark {}),
+  }
+
+  draft.refresh(0)
+  draft
+}
+
+// Gives a member a new order, which counts once it's been refreshed.
+pub fn Draft.set_order(edit self, member: Int, order: [Int]) {
+  fields = @group.members[member].fields
+  @order[fields.start..fields.end].copy_from(order)
+}
+
+pub fn Draft.order_of(self, member: Int) -> [Int] {
+  fields = @group.members[member].fields
+  @order[fields.start..fields.end]
+}
+
+// Lays out and aims every member from `first` on.
+pub fn Draft.refresh(edit self, first: Int) {
+  for member in first..@group.members.size {
+    @place(member)
+    @aim_best(member)
+  }
+}
+
+// Works out a member's offsets from its order, and from the sizes of the members that it nests.
+fn Draft.place(edit self, member: Int) {
+  about = @group.members[member]
+  var end = 0
+  for slot in about.fields.start..about.fields.end {
+    field = @order[slot]
+    item = @group.fields[field]
+    @bytes[field] = item.count
+      * if item.inner is some(inner) { @sizes[inner] } else { item.alignment }
+    @offsets[field] = aligned(end, item.alignment)
+    end = @offsets[field] + @bytes[field]
+  }
+
+  size = aligned(end, about.alignment)
+  @data_bytes += about.instances * (size - @sizes[member])
+  @sizes[member] = size
+}
+
+fn aligned(offset: Int, alignment: Int) -> Int { (offset + alignment - 1) & -alignment }
+
+// Lists the aims that would make each of a member's accesses short.
+fn Draft.windows(self, member: Int) -> List<Window> {
+  accesses = @group.members[member].accesses
+  @group.accesses[accesses.start..accesses.end].map(access => {
+    var offset = 0
+    for hop in @group.hops[access.hops.start..access.hops.end] {
+      item = @group.fields[hop.field]
+      stride = if item.inner is some(inner) { @sizes[inner] } else { item.alignment }
+      offset += @offsets[hop.field] + hop.index * stride
+    }
+
+    Window {
+      first: offset - access.high,
+      last: offset - access.low,
+      step: access.step,
+      gain: access.gain,
+    }
+  })
+}
+
+fn Draft.aim_best(edit self, member: Int) {
+  about = @group.members[member]
+  windows = @windows(member)
+  aim = aims.best(windows, @sizes[member], about.aim_cost, about.original_aim)
+  @set_aim(member, aim.offset, windows)
+}
+
+fn Draft.set_aim(edit self, member: Int, aim: Int, windows: [Window]) {
+  about = @group.members[member]
+  @gain += about.aim_cost * (Int(@aims[member] != 0) - Int(aim != 0))
+  @aims[member] = aim
+  for at, window in windows {
+    edit mark = @marks[about.accesses.start + at]
+    worth = if (aim & (window.step - 1)) == 0 { window.gain } else { 0 }
+    fresh = Mark { past_low: window.last - aim, span: window.last - window.first, worth }
+    @gain += fresh.gain(0) - mark.gain(0)
+    mark = fresh
+  }
+}
+
+pub fn Draft.score(self) -> Score {
+  var moved = 0
+  for slot, field in @order { moved += Int(slot != field) }
+  Score { gain: @gain, moved, data_bytes: @data_bytes }
+}
+
+pub fn Draft.candidate(self) -> Candidate {
+  arrangements = List.filled_by(@group.members.size, member => {
+    first = @group.members[member].fields.start
+    Arrangement { order: @order_of(member).map(field => Size(field - first)), aim: @aims[member] }
+  })
+
+  Candidate { score: @score(), arrangements }
+}

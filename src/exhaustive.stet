@@ -1,0 +1,56 @@
+// Tries every order of a small group's fields.
+import ./candidate { Candidate }
+import ./draft { Draft }
+import ./group { Group }
+
+// This allows a record of 8 fields, or two of 5, and takes some tens of milliseconds.
+const max_work = 1_000_000
+
+pub fn is_small(group: Group) -> Bool {
+  var work = group.fields.size + group.hops.size
+  for member in group.members {
+    for factor in 1..=member.fields.size() {
+      work *= factor
+      if work > max_work { return false }
+    }
+  }
+
+  true
+}
+
+// Returns the best arrangement for each data size that the group can have.
+pub fn search(group: Group) -> List<Candidate> {
+  var draft = Draft(group), best = Map<Int, Candidate>()
+  loop {
+    is_bettered = best.get(draft.data_bytes) is some(known) and not draft.score().beats(known.score)
+    if not is_bettered { best[draft.data_bytes] = draft.candidate() }
+    if not advance(edit draft, group.members.size) { return best.values() }
+  }
+}
+
+// Steps through the members' orders as an odometer does. Returns false after the last.
+fn advance(edit draft: Draft, member_count: Int) -> Bool {
+  for member in reverse 0..member_count {
+    var order = copy draft.order_of(member)
+    has_next = next_permutation(edit order)
+    draft.set_order(member, order)
+    if has_next {
+      draft.refresh(member)
+      return true
+    }
+  }
+
+  false
+}
+
+// After the last permutation, this goes back to the first and returns false.
+fn next_permutation(edit order: [Int]) -> Bool {
+  var tail = order.size - 1
+  while tail > 0 and order[tail - 1] > order[tail] { tail -= 1 }
+  order[tail..].reverse()
+  if tail == 0 { return false }
+  var larger = tail
+  while order[larger] < order[tail - 1] { larger += 1 }
+  order.swap(tail - 1, larger)
+  true
+}
