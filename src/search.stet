@@ -1,27 +1,28 @@
 // Looks for the arrangement with the least code. What it returns is only a suggestion.
-import ./aims { Window }
+import parallel
+import ./candidate { Candidate }
+import ./cost
+import ./draft { Draft }
+import ./exhaustive
 import ./firmware { Arrangement, Firmware }
-import ./layout
-import ./paths
+import ./group { Group }
 
-// Keeps each record's order, and aims its pointer.
+// If nothing fits the allowed data size, this suggests the original.
 pub fn suggest(firmware: Firmware) -> List<Arrangement> {
-  layouts = layout.original(firmware.records)
-  var windows = List.filled(firmware.records.size, List<Window>())
-  for use in firmware.uses {
-    offset = paths.offset_of(firmware.records, layouts, use.path)
-    instructions = use.instructions
-    windows[use.pointer].push(Window {
-      first: offset - instructions.high,
-      last: offset - instructions.low,
-      step: if instructions.is_scaled { instructions.width } else { 1 },
-      gain: use.count * (instructions.long_bytes - instructions.short_bytes),
-    })
+  groups = group.split(firmware)
+  offers = parallel.map(groups, group => search_group(group))
+  var arrangements = firmware.records.map(record => record.original())
+  choices = candidate.choose(offers, cost.allowed_data_bytes(firmware)) else return arrangements
+  for at, choice in choices {
+    for member, arrangement in offers[at][choice].arrangements {
+      arrangements[groups[at].members[member].record] = arrangement
+    }
   }
 
-  List.filled_by(firmware.records.size, at => {
-    record = firmware.records[at]
-    aim = aims.best(windows[at], layouts[at].size, record.aim_cost)
-    Arrangement { ..record.original(), aim: aim.offset }
-  })
+  arrangements
+}
+
+// A large group keeps its orders, and only has its pointers aimed.
+fn search_group(group: Group) -> List<Candidate> {
+  if exhaustive.is_small(group) { exhaustive.search(group) } else { [Draft(group).candidate()] }
 }

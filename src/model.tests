@@ -1,0 +1,212 @@
+// A slow model of the spec, which calls none of the command's code. It makes up firmwares, writes
+// their descriptions, and audits the printed reports byte by byte.
+import random
+
+data Form { low: Int, high: Int, is_scaled: Bool, short: Int, long: Int }
+
+// A part is a scalar of `width` bytes unless it has an `inner` record.
+data Part { width: Int, inner: Int?, count: Int }
+data Struct { parts: List<Part>, instances: Int, aim: Int = 0, aim_cost: Int }
+data Site { pointer: Int, path: Text, count: Int }
+
+pub type Example { forms: Map<Int, Form>, structs: List<Struct>, sites: List<Site>, limit: Int = 0 }
+
+// A record as a compiler would build it, with the offset and width of each scalar by its path.
+data Built { offsets: List<Int>, size: Int, alignment: Int, scalars: Map<Text, (Int, Int)> }
+
+pub data Totals { code: Int, data_bytes: Int }
+
+fn build(struct: Struct, order: [Int], earlier: [Built]) -> Built {
+  var built = Built { offsets: order.map(_ => 0), size: 0, alignment: 1, scalars: Map() }
+  for at in order {
+    part = struct.parts[at]
+    element = if part.inner is some(inner) { earlier[inner] } else { scalar(part.width) }
+    while built.size % element.alignment != 0 { built.size += 1 }
+    built.offsets[at] = built.size
+    built.alignment = max(built.alignment, element.alignment)
+    for index in 0..part.count {
+      for path, (offset, width) in element.scalars {
+        built.scalars[".f{at}[{index}]{path}"] = (built.size + offset, width)
+      }
+
+      built.size += element.size
+    }
+  }
+
+  while built.size % built.alignment != 0 { built.size += 1 }
+  built
+}
+
+fn scalar(width: Int) -> Built {
+  Built { offsets: [], size: width, alignment: width, scalars: Map.of_pairs([("", (0, width))]) }
+}
+
+fn Example.build_all(self, orders: [List<Int>]) -> List<Built> {
+  var all = List<Built>()
+  for at, struct in @structs { all.push(build(struct, orders[at], all)) }
+  all
+}
+
+fn Example.declared_orders(self) -> List<List<Int>> {
+  @structs.map(struct => List.filled_by(struct.parts.size, at => at))
+}
+
+fn Example.code_through(self, pointer: Int, built: Built, aim: Int) -> Int {
+  var code = if aim == 0 { 0 } else { @structs[pointer].aim_cost }
+  for site in @sites {
+    if site.pointer != pointer { continue }
+    (offset, width) = built.scalars.get(site.path) else panic("a site names a scalar")
+    form = @forms.get(width) else panic("every width has a form")
+    is_near = aim + form.low <= offset <= aim + form.high
+    is_short = is_near and (not form.is_scaled or (offset - aim).abs() % width == 0)
+    code += site.count * if is_short { form.short } else { form.long }
+  }
+
+  code
+}
+
+fn Example.totals(self, all: [Built], aims: [Int]) -> Totals {
+  var totals = Totals { code: 0, data_bytes: 0 }
+  for at, built in all {
+    totals.code += @code_through(at, built, aims[at])
+    totals.data_bytes += @structs[at].instances * built.size
+  }
+
+  totals
+}
+
+pub fn Example.original(self) -> Totals {
+  @totals(@build_all(@declared_orders()), @structs.map(struct => struct.aim))
+}
+
+pub fn Example.allowed(self) -> Int { @limit }
+
+// Has up to `records` records of up to `fields` fields, with odd reaches and a tight data limit.
+pub fn example(seed: u32, records: Int, fields: Int) -> Example {
+  var rng = random.new(seed), made = Example { forms: Map(), structs: [], sites: [] }
+  for width in [1, 2, 4, 8] {
+    low = rng.between(-2 * width, width)
+    short = rng.below(3)
+    high = low + rng.below(fields * width)
+    is_scaled = rng.chance(0.5)
+    made.forms[width] = Form { low, high, is_scaled, short, long: short + rng.below(5) }
+  }
+
+  var all = List<Built>()
+  for pointer in 0..1 + rng.below(records) {
+    var struct = Struct { parts: [], instances: rng.below(3), aim_cost: rng.below(3) * 3 }
+    for _ in 0..max(1 + rng.below(fields), 1 + rng.below(fields)) {
+      inner: Int? = if pointer > 0 and rng.below(fields) == 0 { rng.below(pointer) } else { none }
+      count = if rng.chance(0.3) { 2 + rng.below(2) } else { 1 }
+      struct.parts.push(Part { width: 1 << rng.below(4), inner, count })
+    }
+
+    built = build(struct, List.filled_by(struct.parts.size, at => at), all)
+    if rng.chance(0.3) { struct.aim = rng.below(built.size) }
+    paths = built.scalars.keys()
+    for _ in 0..rng.below(2 * fields) {
+      made.sites.push(Site { pointer, path: paths[rng.below(paths.size)], count: rng.below(9) })
+    }
+
+    made.structs.push(struct)
+    all.push(built)
+  }
+
+  made.limit = max(0, made.original().data_bytes + [0, 0, 0, -4, -16, 8, 1000][rng.below(7)])
+  made
+}
+
+pub fn Example.description(self) -> Text {
+  var text = "data {@limit}\n"
+  for width, form in @forms {
+    text.add("width {width} reach {form.low}..{form.high} short {form.short} long {form.long}")
+    text.add(if form.is_scaled { " scaled\n" } else { "\n" })
+  }
+
+  for id, struct in @structs {
+    text.add("record R{id} instances {struct.instances} aim {struct.aim} ")
+    text.add("aim_cost {struct.aim_cost}\n")
+    for at, part in struct.parts {
+      element = if part.inner is some(inner) { "R{inner}" } else { "u{8 * part.width}" }
+      text.add("f{at}: {element}[{part.count}]\n")
+    }
+  }
+
+  for site in @sites { text.add("use R{site.pointer}{site.path} {site.count}\n") }
+  text
+}
+
+fn permutations(count: Int) -> List<List<Int>> {
+  if count == 0 { return [[]] }
+  permutations(count - 1).flat_map(rest => {
+    List.filled_by(count, at => rest[..at].list() + [count - 1] + rest[at..].list())
+  })
+}
+
+// The least code of any orders and aims whose data fits.
+pub fn Example.least_code(self) -> Int? {
+  var choices: List<List<List<Int>>> = [[]]
+  for struct in @structs {
+    choices = choices.flat_map(start => permutations(struct.parts.size).map(last => start + [last]))
+  }
+
+  choices
+    .filter_map(orders => {
+      all = @build_all(orders)
+      aims = List.filled_by(all.size, at => {
+        List
+            .filled_by(all[at].size, aim => @code_through(at, all[at], aim))
+            .find_min_by(code => code)
+          else panic("a record has a byte")
+      })
+
+      totals = @totals(all, aims)
+      if totals.data_bytes <= @limit { totals.code } else { none }
+    })
+    .min()
+}
+
+fn number(word: Str) -> Int { word.to_int() else panic("{word} isn't a number") }
+
+// Applies a report as its reader would, checks every rule, and returns the code that's then needed.
+pub fn Example.audit(self, report: Str) -> Int {
+  var orders = List<List<Int>>(), offsets = List<List<Int>>()
+  var sizes = List<Int>(), aims = List<Int>()
+  for line in report.lines() {
+    match line.words().list() {
+      ["record", _, "size", size, _, _, "aim", aim, ..] => {
+        sizes.push(number(size))
+        aims.push(number(aim))
+        orders.push([])
+        offsets.push([])
+      }
+      [offset, _, _, _, _, _, name, ..] if name.starts_with("f") and offset != "offset" => {
+        orders[orders.size - 1].push(number(name[1..].cut('[').0))
+        offsets[offsets.size - 1].push(number(offset))
+      }
+      else => {}
+    }
+  }
+
+  expect orders.map(order => order.sorted()) == @declared_orders()
+  all = @build_all(orders)
+  for at, built in all {
+    expect orders[at].map(field => built.offsets[field]) == offsets[at]
+    expect built.size == sizes[at] and 0 <= aims[at] < built.size
+    var is_taken = List.filled(built.size, false)
+    for _, (offset, width) in built.scalars {
+      expect offset % width == 0 and not is_taken[offset..offset + width].has(true)
+      is_taken[offset..offset + width].fill(true)
+    }
+  }
+
+  (before, after) = (@original(), @totals(all, aims))
+  expect after.code <= before.code and after.data_bytes <= @limit
+  expect report.lines().last_items(3) == [
+    "data bytes: {after.data_bytes} (was {before.data_bytes}, allowed {@limit})",
+    "code bytes: {after.code} (was {before.code})",
+    "code bytes saved: {before.code - after.code}",
+  ]
+
+  after.code
+}
