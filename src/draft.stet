@@ -1,8 +1,10 @@
 // A group's arrangement while it's being searched, with its offsets and its gain kept up to date.
+part exchange
+
 import ./aims { Window }
 import ./candidate { Candidate, Score }
 import ./firmware { Arrangement }
-import ./group { Group }
+import ./group { Group, Span }
 
 // Where an access stands. It saves `worth` bytes if `past_low` is from 0 to `span`. An offset is
 // always a multiple of its width, so whether a scaled instruction fits depends only on the aim, and
@@ -16,14 +18,17 @@ fn Mark.gain(self, shift: Int) -> Int {
 // A member's fields fill the same span of `order` as they do of the group's list.
 pub type Draft {
   group: read Group,
-  order: List<Int>,
-  offsets: List<Int>,  // by field
-  bytes: List<Int>,    // by field
-  sizes: List<Int>,    // by member
-  aims: List<Int>,     // by member
-  marks: List<Mark>,   // by access
+  pub readonly order: List<Int>,
+  pub readonly offsets: List<Int>,  // by field
+  bytes: List<Int>,                 // by field
+  pub readonly sizes: List<Int>,    // by member
+  pub readonly aims: List<Int>,     // by member
+  marks: List<Mark>,                // by access
   pub readonly gain: Int = 0,
   pub readonly data_bytes: Int = 0,
+  shifts: List<Shift> = [],  // what the last preview found
+  // the time spent on moves, in rough steps that every machine counts alike
+  pub readonly work: Int = 0,
 }
 
 // Starts from the original orders, with the best aims for them.
@@ -120,6 +125,9 @@ fn Draft.set_aim(edit self, member: Int, aim: Int, windows: [Window]) {
     mark = fresh
   }
 }
+
+// The least shift of its scalar that would put an access in reach.
+pub fn Draft.shift_to_reach(self, access: Int) -> Int { -@marks[access].past_low }
 
 pub fn Draft.score(self) -> Score {
   var moved = 0

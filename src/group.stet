@@ -130,3 +130,18 @@ fn Group.index_passing(edit self) {
     @passing.extend(accesses)
   }
 }
+
+// Returns a member and all that hold it, at any depth, with inner ones first.
+pub fn Group.with_holders(self, member: Int) -> List<Int> {
+  var found: List<Int> = [member], seen = Set<Int>(), next = 0
+  while next < found.size {
+    for holder in @members[found[next]].holders {
+      if seen.add(holder) { found.push(holder) }
+    }
+
+    next += 1
+  }
+
+  found.sort()
+  found
+}

@@ -1,0 +1,118 @@
+// The moves that the search makes on a Draft. Each swaps two runs of fields in one member's order.
+part of draft
+
+// The runs are spans of the order, and `left` ends before `right` starts. If one of them is empty,
+// the other just moves there.
+pub data Exchange { member: Int, left: Span, right: Span }
+
+// What an exchange would do if the aims and the other members stayed as they are.
+pub data Preview { gain: Int, growth: Int }
+
+data Shift { field: Int, by: Int }
+
+// Takes time only for the fields whose offsets would change, so swapping runs of the same size is
+// as quick in a large record as in a small one.
+pub fn Draft.preview(edit self, exchange: Exchange) -> Preview {
+  Exchange { member, left, right } = exchange
+  about = @group.members[member]
+  @shifts.clear()
+  var end = if left.start == about.fields.start { 0 } else { @end_of(left.start - 1) }
+  end = @slide(right.start, right.end, end)
+  end = @slide(left.end, right.start, end)
+  end = @slide(left.start, left.end, end)
+  end = @slide(right.end, about.fields.end, end)
+
+  var gain = 0
+  for shift in @shifts {
+    passing = @group.fields[shift.field].passing
+    for access in @group.passing[passing.start..passing.end] {
+      gain += @marks[access].gain(shift.by) - @marks[access].gain(0)
+    }
+
+    @work += 1 + passing.size()
+  }
+
+  Preview { gain, growth: aligned(end, about.alignment) - @sizes[member] }
+}
+
+// Notes how a run's fields would shift if it followed the offset `after`, and returns its new end.
+inline fn Draft.slide(edit self, start: Int, stop: Int, after: Int) -> Int {
+  var end = after
+  for field in @order[start..stop] {
+    offset = aligned(end, @group.fields[field].alignment)
+    if offset == @offsets[field] { return @end_of(stop - 1) }
+    @shifts.push(Shift { field, by: offset - @offsets[field] })
+    end = offset + @bytes[field]
+  }
+
+  end
+}
+
+pub fn Draft.start_of(self, slot: Int) -> Int { @offsets[@order[slot]] }
+pub fn Draft.end_of(self, slot: Int) -> Int { @start_of(slot) + @bytes[@order[slot]] }
+
+// Makes the exchange that was last previewed. It mustn't change the member's size.
+pub fn Draft.commit(edit self, exchange: Exchange, preview: Preview) {
+  require preview.growth == 0
+
+  for shift in @shifts {
+    @offsets[shift.field] += shift.by
+    passing = @group.fields[shift.field].passing
+    for access in @group.passing[passing.start..passing.end] { @marks[access].past_low += shift.by }
+  }
+
+  @gain += preview.gain
+  Exchange { left, right, .. } = exchange
+  if left.size() == right.size() {
+    for at in 0..left.size() { @order.swap(left.start + at, right.start + at) }
+  } else {
+    swap_runs(edit @order[left.start..right.end], left.size(), right.size())
+    @work += (right.end - left.start) / 16
+  }
+}
+
+// Swaps the first `left` items with the last `right`.
+pub fn swap_runs(edit items: [Int], left: Int, right: Int) {
+  items.reverse()
+  items[..right].reverse()
+  items[right..items.size - left].reverse()
+  items[items.size - left..].reverse()
+}
+
+// Gives a member any new order, lays out all that holds it again, and aims their pointers afresh.
+// This is undone unless it gains at least `least_gain` and the data fits.
+pub fn Draft.try_order(edit self, member: Int, order: [Int], least_gain: Int, data_limit: Int) {
+  affected = @group.with_holders(member)
+  old_order = copy @order_of(member)
+  old_aims = affected.map(each => @aims[each])
+  old_gain = @gain
+  @set_order(member, order)
+  for each in affected {
+    @place(each)
+    @aim_best(each)
+    @work += 100
+      + 2 * @group.members[each].fields.size()
+      + 10 * @group.members[each].accesses.size()
+  }
+
+  if @gain - old_gain >= least_gain and @data_bytes <= data_limit { return }
+  @set_order(member, old_order)
+  for at, each in affected {
+    @place(each)
+    @set_aim(each, old_aims[at], @windows(each))
+  }
+}
+
+// Returns the slot of the member's last field that starts at or before an offset, or else its
+// first.
+pub fn Draft.slot_at(self, member: Int, offset: Int) -> Int {
+  fields = @group.members[member].fields
+  var slot = fields.start, count = fields.size()
+  while count > 1 {
+    half = count >> 1
+    slot += half * Int(@start_of(slot + half) <= offset)
+    count -= half
+  }
+
+  slot
+}
