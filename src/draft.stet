@@ -20,7 +20,7 @@ pub type Draft {
   group: read Group,
   pub readonly order: List<Int>,
   pub readonly offsets: List<Int>,  // by field
-  bytes: List<Int>,                 // by field
+  pub readonly bytes: List<Int>,    // by field
   pub readonly sizes: List<Int>,    // by member
   pub readonly aims: List<Int>,     // by member
   marks: List<Mark>,                // by access

@@ -1,0 +1,63 @@
+// Makes a first order for a record, with its busiest fields together and the least padding.
+import ./group { Group, Span }
+
+// Returns an order whose busiest fields come about `lead` bytes from the start, with quieter ones
+// on both sides. `bytes` has each field's size.
+pub fn busiest_together(group: Group, member: Int, bytes: [Int], lead: Int) -> List<Int> {
+  about = group.members[member]
+  packed = packed_by_heat(group, about.fields, bytes)
+
+  // A block that's a multiple of the record's alignment can go on either side with no padding.
+  var before = List<Int>(), after = List<Int>(), before_bytes = 0, after_bytes = 0
+  var block = List<Int>(), block_bytes = 0
+  for field in packed {
+    block.push(field)
+    block_bytes = block_bytes.round_up(group.fields[field].alignment) + bytes[field]
+    if block_bytes % about.alignment != 0 { continue }
+    if before_bytes < min(lead, after_bytes) {
+      before.extend(block)
+      before_bytes += block_bytes
+    } else {
+      after.extend(block)
+      after_bytes += block_bytes
+    }
+
+    block.clear()
+    block_bytes = 0
+  }
+
+  before.reversed() + after + block
+}
+
+// Takes the busiest field that needs no padding, again and again. So there's padding only once the
+// narrower fields have run out, which no order could avoid.
+fn packed_by_heat(group: Group, fields: Span, bytes: [Int]) -> List<Int> {
+  ranked = List
+    .filled_by(fields.size(), at => fields.start + at)
+    .sorted_by(field => { -F64(gain_through(group, field)) / F64(bytes[field]) })
+
+  // For each alignment, the ranks of the fields that are left, with the busiest last.
+  var waiting = List.filled(4, List<Int>())
+  for rank, field in reverse ranked {
+    waiting[u64(group.fields[field].alignment).trailing_zeros()].push(rank)
+  }
+
+  var order = List<Int>(), end = 0
+  while order.size < fields.size() {
+    fitting = [0, 1, 2, 3].filter(bits => end % (1 << bits) == 0 and not waiting[bits].is_empty())
+    if fitting.min_by(bits => waiting[bits][waiting[bits].size - 1]) is some(bits) {
+      field = ranked[waiting[bits].pop() else panic("a fitting list isn't empty")]
+      order.push(field)
+      end += bytes[field]
+    } else {
+      end += 1
+    }
+  }
+
+  order
+}
+
+fn gain_through(group: Group, field: Int) -> Int {
+  passing = group.fields[field].passing
+  group.passing[passing.start..passing.end].sum(access => group.accesses[access].gain)
+}

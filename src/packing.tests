@@ -1,0 +1,34 @@
+import ./firmware { Arrangement }
+import ./group
+import ./layout
+import ./model
+import ./reader
+
+test "the busiest fields come after the lead" {
+  firmware = reader.read_firmware("""
+    width 2 reach -4..2 short 2 long 4
+    record R
+      a: u16
+      b: u16
+      c: u16
+      d: u16
+      e: u16
+    use R.e 9
+    use R.d 7
+    use R.c 5
+    use R.b 3
+    """)
+
+  group = copy group.split(firmware)[0]
+  expect busiest_together(group, 0, [2; 5], 0) == [4, 3, 2, 1, 0]
+  expect busiest_together(group, 0, [2; 5], 4) == [1, 3, 4, 2, 0]
+}
+
+test "no order is smaller" (seed: u32, lead: u8) {
+  firmware = reader.read_firmware(model.example(seed, 1, 12).description())
+  record = firmware.records[0]
+  bytes = record.fields.map(field => layout.shape_of(field, []).size)
+  order = busiest_together(group.split(firmware)[0], 0, bytes, lead).map(field => Size(field))
+  packed = layout.lay_out([record], [Arrangement { order, aim: 0 }])[0]
+  expect packed.size == bytes.sum().round_up(packed.alignment)
+}
