@@ -1,0 +1,107 @@
+// Makes the exchanges that annealing tries. Most random ones would change nothing or add padding,
+// so these carry a used field toward its pointer, and move runs that keep the rest aligned.
+import random { Rng }
+import ./draft { Draft, Exchange }
+import ./group { Group, Span }
+
+// A run takes in only so many neighbors, since a longer one seldom pays.
+const max_growth = 8
+
+// An access, and one of the fields on its path. `reach` counts the offsets that are short for it.
+pub data Handle { access: Int, field: Int, member: Int, reach: Int }
+
+pub fn Handle.new(group: Group, access: Int, field: Int) -> Handle {
+  reach = group.accesses[access].high - group.accesses[access].low + 1
+  Handle { access, field, member: group.fields[field].member, reach }
+}
+
+// Two slots in a member's order.
+pub data Pull { member: Int, from: Int, to: Int }
+
+// Goes from a field's slot to one that would bring its access to a random spot in reach.
+pub inline fn pull(draft: Draft, handle: Handle, edit rng: Rng) -> Pull {
+  member = handle.member
+  offset = draft.offsets[handle.field]
+  target = offset + draft.shift_to_reach(handle.access) + rng.below(handle.reach)
+  Pull { member, from: draft.slot_at(member, offset), to: draft.slot_at(member, target) }
+}
+
+// Grows a run around each slot until the two can trade places without moving anything else.
+pub fn even_swap(group: Group, draft: Draft, pull: Pull) -> Exchange? {
+  if pull.from == pull.to { return none }
+  fields = group.members[pull.member].fields
+  var left = run_at(min(pull.from, pull.to)), right = run_at(max(pull.from, pull.to))
+  var mask = mask_at(group, draft, pull.from) | mask_at(group, draft, pull.to)
+  for _ in 0..max_growth {
+    (left_start, right_start) = (draft.start_of(left.start), draft.start_of(right.start))
+    left_bytes = draft.end_of(left.end - 1) - left_start
+    right_bytes = draft.end_of(right.end - 1) - right_start
+
+    // First the runs have to be aligned alike, and then they have to be the same size.
+    var added = 0
+    if (left_start & mask) > (right_start & mask) {
+      left.start -= 1
+      added = left.start
+    } else if (left_start & mask) < (right_start & mask) {
+      right.start -= 1
+      added = right.start
+    } else if left_bytes < right_bytes {
+      added = left.end
+      left.end += 1
+    } else if left_bytes > right_bytes {
+      added = right.end
+      right.end += 1
+    } else {
+      return Exchange { member: pull.member, left, right }
+    }
+
+    if left.end > right.start or right.end > fields.end { return none }
+    mask |= mask_at(group, draft, added)
+  }
+
+  none
+}
+
+// Moves a field past the other slot, and shifts all that's between. It takes along enough
+// neighbors to start and end on a multiple of `grain`.
+pub fn insertion(group: Group, draft: Draft, pull: Pull, grain: Int) -> Exchange? {
+  fields = group.members[pull.member].fields
+  run = block_around(draft, fields, pull.from, grain)
+  spot = block_around(draft, fields, pull.to, grain)
+  if spot.end <= run.start {
+    Exchange { member: pull.member, left: Span { ..spot, end: spot.start }, right: run }
+  } else if run.end <= spot.start {
+    Exchange { member: pull.member, left: run, right: Span { ..spot, start: spot.end } }
+  } else {
+    none
+  }
+}
+
+// Cuts the order near a slot and swaps the two parts, which can bring busy fields to an end.
+pub fn rotation(group: Group, draft: Draft, member: Int, slot: Int, grain: Int) -> Exchange {
+  fields = group.members[member].fields
+  cut = block_around(draft, fields, slot, grain).start
+  Exchange { member, left: Span { ..fields, end: cut }, right: Span { ..fields, start: cut } }
+}
+
+fn block_around(draft: Draft, fields: Span, slot: Int, grain: Int) -> Span {
+  var run = run_at(slot)
+  for _ in 0..max_growth {
+    if (draft.start_of(run.start) & (grain - 1)) == 0 { break }
+    run.start -= 1
+  }
+
+  for _ in 0..max_growth {
+    if run.end == fields.end or (draft.start_of(run.end) & (grain - 1)) == 0 { break }
+    run.end += 1
+  }
+
+  run
+}
+
+fn run_at(slot: Int) -> Span { Span { start: slot, end: slot + 1 } }
+
+// The bits that have to be 0 in the offset of the field in a slot.
+fn mask_at(group: Group, draft: Draft, slot: Int) -> Int {
+  group.fields[draft.order[slot]].alignment - 1
+}
