@@ -43,7 +43,7 @@ pub fn Draft.new(group: Group) -> Draft {
     marks: List.filled(group.accesses.size, Mark {}),
   }
 
-  draft.refresh(0)
+  for member in 0..group.members.size { draft.refresh(member) }
   draft
 }
 
@@ -58,12 +58,10 @@ pub fn Draft.order_of(self, member: Int) -> [Int] {
   @order[fields.start..fields.end]
 }
 
-// Lays out and aims every member from `first` on.
-pub fn Draft.refresh(edit self, first: Int) {
-  for member in first..@group.members.size {
-    @place(member)
-    @aim_best(member)
-  }
+// Lays out a member and aims its pointer. Those that hold it have to be refreshed afterward.
+pub fn Draft.refresh(edit self, member: Int) {
+  @place(member)
+  @aim_best(member)
 }
 
 // Works out a member's offsets from its order, and from the sizes of the members that it nests.

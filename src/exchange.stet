@@ -24,12 +24,12 @@ pub fn Draft.preview(edit self, exchange: Exchange) -> Preview {
 
   var gain = 0
   for shift in @shifts {
-    passing = @group.fields[shift.field].passing
-    for access in @group.passing[passing.start..passing.end] {
+    passing = @group.passing_through(shift.field)
+    for access in passing {
       gain += @marks[access].gain(shift.by) - @marks[access].gain(0)
     }
 
-    @work += 1 + passing.size()
+    @work += 1 + passing.size
   }
 
   Preview { gain, growth: aligned(end, about.alignment) - @sizes[member] }
@@ -57,8 +57,7 @@ pub fn Draft.commit(edit self, exchange: Exchange, preview: Preview) {
 
   for shift in @shifts {
     @offsets[shift.field] += shift.by
-    passing = @group.fields[shift.field].passing
-    for access in @group.passing[passing.start..passing.end] { @marks[access].past_low += shift.by }
+    for access in @group.passing_through(shift.field) { @marks[access].past_low += shift.by }
   }
 
   @gain += preview.gain
@@ -88,8 +87,7 @@ pub fn Draft.try_order(edit self, member: Int, order: [Int], least_gain: Int, da
   old_gain = @gain
   @set_order(member, order)
   for each in affected {
-    @place(each)
-    @aim_best(each)
+    @refresh(each)
     @work += 100
       + 2 * @group.members[each].fields.size()
       + 10 * @group.members[each].accesses.size()

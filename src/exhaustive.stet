@@ -35,7 +35,7 @@ fn advance(edit draft: Draft, member_count: Int) -> Bool {
     has_next = next_permutation(edit order)
     draft.set_order(member, order)
     if has_next {
-      draft.refresh(member)
+      for changed in member..member_count { draft.refresh(changed) }
       return true
     }
   }

@@ -17,6 +17,7 @@ pub data Member {
   holders: List<Int> = [],
   alignment: Int,
   instances: Int,
+  copies: Int,  // with those inside other records
   original_aim: Int,
   aim_cost: Int,
 }
@@ -37,6 +38,12 @@ pub data Group {
   accesses: List<Access> = [],
   hops: List<Hop> = [],
   passing: List<Int> = [],
+  possible_gain: Int = 0,  // if every access were short
+  reach_behind: Int = 0,   // the farthest that any access reaches behind its pointer
+}
+
+pub fn Group.passing_through(self, field: Int) -> [Int] {
+  @passing[@fields[field].passing.start..@fields[field].passing.end]
 }
 
 pub fn split(firmware: Firmware) -> List<Group> {
@@ -74,7 +81,11 @@ pub fn split(firmware: Firmware) -> List<Group> {
   }
 
   var finished = groups.values()
-  for edit group in finished { group.index_passing() }
+  for edit group in finished {
+    group.index_passing()
+    group.count_copies()
+  }
+
   finished
 }
 
@@ -86,6 +97,7 @@ fn Group.add_member(edit self, record: Record, original: Layout, member_of: [Int
     fields: Span { start: @fields.size, end: @fields.size + record.fields.size },
     alignment: original.alignment,
     instances: record.instances,
+    copies: record.instances,
     original_aim: record.aim,
     aim_cost: record.aim_cost,
   })
@@ -112,9 +124,19 @@ fn Group.add_accesses(edit self, by_path: Map<List<Step>, Access>, member_of: [I
   for path, access in by_path {
     hops = Span { start: @hops.size, end: @hops.size + path.size }
     @accesses.push(Access { ..access, pointer, hops })
+    @possible_gain += access.gain
+    @reach_behind = max(@reach_behind, -access.low)
     for step in path {
       field = @members[member_of[step.record]].fields.start + step.field
       @hops.push(Hop { field, index: step.index })
+    }
+  }
+}
+
+fn Group.count_copies(edit self) {
+  for field in reverse @fields {
+    if field.inner is some(inner) {
+      @members[inner].copies += field.count * @members[field.member].copies
     }
   }
 }

@@ -21,6 +21,7 @@ fn groups() -> List<Group> {
 test "records are grouped by nesting" {
   expect groups().map(group => group.members.map(member => member.record)) == [[0, 2], [1]]
   expect groups()[0].members.map(member => member.holders) == [[1], []]
+  expect groups()[0].members.map(member => member.copies) == [3, 1]
 }
 
 test "uses of one path add up, and those that save nothing are dropped" {

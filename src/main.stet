@@ -13,7 +13,11 @@ import ./search
 
 // Arranges a firmware's records and aims their base pointers, so that the most used fields fit
 // short instructions. With no file, it reads standard input.
-data Options { file: cli.FileOrDash? }
+data Options {
+  file: cli.FileOrDash?,
+  // how long to search large records, from 1 to 10000
+  effort: search.Effort = search.default_effort,
+}
 
 Options is cli.Cli { file as "FILE" }
 
@@ -33,7 +37,7 @@ fn run(options: Options) {
     fail Failure.bad_input("line {e.line}: {e.message}")
   }
 
-  accepted = proposal.judge(firmware, search.suggest(firmware))
+  accepted = proposal.judge(firmware, search.suggest(firmware, options.effort))
     else fail Failure.does_not_fit(cost.allowed_data_bytes(firmware))
 
   io.with_stdout(print => print(report.write(accepted))) catch e {

@@ -58,6 +58,5 @@ fn packed_by_heat(group: Group, fields: Span, bytes: [Int]) -> List<Int> {
 }
 
 fn gain_through(group: Group, field: Int) -> Int {
-  passing = group.fields[field].passing
-  group.passing[passing.start..passing.end].sum(access => group.accesses[access].gain)
+  group.passing_through(field).sum(access => group.accesses[access].gain)
 }

@@ -1,18 +1,31 @@
 // Looks for the arrangement with the least code. What it returns is only a suggestion.
 import parallel
-import ./candidate { Candidate }
+import ./candidate
 import ./cost
-import ./draft { Draft }
 import ./exhaustive
 import ./firmware { Arrangement, Firmware }
-import ./group { Group }
+import ./group
+import ./rounds
+
+// The time that a large group gets grows in step with this.
+pub type Effort = Int where 1 <= it <= 10_000
+
+pub const default_effort = 10
 
 // If nothing fits the allowed data size, this suggests the original.
-pub fn suggest(firmware: Firmware) -> List<Arrangement> {
+pub fn suggest(firmware: Firmware, effort: Effort) -> List<Arrangement> {
   groups = group.split(firmware)
-  offers = parallel.map(groups, group => search_group(group))
+  data_limit = cost.allowed_data_bytes(firmware)
+  offers = parallel.map(groups, each => {
+    if exhaustive.is_small(each) {
+      exhaustive.search(each)
+    } else {
+      rounds.search(each, data_limit, effort)
+    }
+  })
+
   var arrangements = firmware.records.map(record => record.original())
-  choices = candidate.choose(offers, cost.allowed_data_bytes(firmware)) else return arrangements
+  choices = candidate.choose(offers, data_limit) else return arrangements
   for at, choice in choices {
     for member, arrangement in offers[at][choice].arrangements {
       arrangements[groups[at].members[member].record] = arrangement
@@ -20,9 +33,4 @@ pub fn suggest(firmware: Firmware) -> List<Arrangement> {
   }
 
   arrangements
-}
-
-// A large group keeps its orders, and only has its pointers aimed.
-fn search_group(group: Group) -> List<Candidate> {
-  if exhaustive.is_small(group) { exhaustive.search(group) } else { [Draft(group).candidate()] }
 }

@@ -6,7 +6,7 @@ import ./report
 // Returns the code that the printed proposal needs, once the model has audited it.
 fn audited_code(example: Example) -> Int? {
   firmware = reader.read_firmware(example.description())
-  accepted = try proposal.judge(firmware, suggest(firmware))
+  accepted = try proposal.judge(firmware, suggest(firmware, 1))
   example.audit(report.write(accepted))
 }
 

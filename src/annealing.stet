@@ -1,0 +1,171 @@
+// Improves a draft by simulated annealing: it tries many moves, and takes some that lose a little,
+// fewer and fewer as it cools. It counts work and not time, so every run gives the same result.
+import random { Rng }
+import ./draft { Draft, Exchange, swap_runs }
+import ./group { Group }
+import ./moves { Handle, Pull }
+import ./packing
+
+// Swaps are the cheapest moves, and insertions shift many fields. A bold move also aims the
+// pointers afresh. Each kind gets its share of the work.
+table Kind  | percent: Int {
+  swap      | 50
+  insertion | 35
+  bold      | 15
+}
+
+const work_per_draw = 10
+const cooling_steps = 64
+
+// The last temperature, as a part of the smallest gain. Hardly any loss is taken by then.
+const final_heat = 0.12
+
+// A move may lose the temperature times one of these, which follow the exponential distribution.
+const tolerances: List<F64> = List.filled_by(1024, at => -((F64(at) + 0.5) / 1024.0).ln())
+
+pub type Annealer {
+  group: read Group,
+  pub readonly draft: Draft,
+  rng: Rng,
+  data_limit: Int,
+  temperature: F64 = 0.0,
+  draws: Int = 0,
+}
+
+pub fn Annealer.new(group: Group, take draft: Draft, rng: Rng, data_limit: Int) -> Annealer {
+  Annealer { group, draft, rng, data_limit }
+}
+
+// Starts from orders with the least padding, and doesn't let the data grow.
+pub fn Annealer.packed(group: Group, rng: Rng) -> Annealer {
+  var annealer = Annealer(group, Draft(group), rng, 0)
+  for member in 0..group.members.size {
+    annealer.draft.refresh(member)  // What it nests may have shrunk.
+    order = annealer.fresh_order(member)
+    annealer.draft.set_order(member, order)
+    annealer.draft.refresh(member)
+  }
+
+  annealer.data_limit = annealer.draft.data_bytes
+  annealer
+}
+
+// A nested record's busy fields may go at either end, to be near those of the record around it.
+fn Annealer.fresh_order(edit self, member: Int) -> List<Int> {
+  lead = @group.reach_behind * @rng.below(3) / 2
+  var order = packing.busiest_together(@group, member, @draft.bytes, lead)
+  if not @group.members[member].holders.is_empty() and @rng.chance(0.5) { order.reverse() }
+  order
+}
+
+pub fn Annealer.work(self) -> Int { @draft.work + work_per_draw * @draws }
+
+// Reorders only these members. `heat` is the first temperature, as a part of a large gain.
+pub fn Annealer.anneal(edit self, members: [Int], heat: F64, work_per_handle: Int) {
+  handles = handles_in(@group, members)
+  if handles.is_empty() { return }
+  gains = handles.map(handle => @group.accesses[handle.access].gain).sorted()
+  hot = heat * F64(gains[gains.size * 9 / 10])
+  cold = final_heat * F64(gains[0])
+
+  // The handles are taken in turn, which keeps a large group's reads in the cache.
+  var spent = [0; 3], next = 0
+  for step in 1..=cooling_steps {
+    if @draft.gain == @group.possible_gain { return }
+    @temperature = hot * (cold / hot).pow(F64(step) / F64(cooling_steps))
+    budget = work_per_handle * (handles.size + 50) * step / cooling_steps
+    for kind in Kind.all {
+      while spent[Int(kind)] < budget * kind.percent / 100 {
+        before = @work()
+        @try_move(kind, handles[next])
+        spent[Int(kind)] += @work() - before
+        next = if next + 1 == handles.size { 0 } else { next + 1 }
+      }
+    }
+  }
+}
+
+fn handles_in(group: Group, members: [Int]) -> List<Handle> {
+  var handles = List<Handle>()
+  for member in members {
+    fields = group.members[member].fields
+    for field in fields.start..fields.end {
+      for access in group.passing_through(field) { handles.push(Handle(group, access, field)) }
+    }
+  }
+
+  handles
+}
+
+inline fn Annealer.try_move(edit self, kind: Kind, handle: Handle) {
+  @draws += 1
+  pull = moves.pull(@draft, handle, edit @rng)
+  match kind {
+    :swap => @try_exchange(moves.even_swap(@group, @draft, pull) else return)
+    :insertion => {
+      grain = @random_grain(pull.member)
+      @try_exchange(moves.insertion(@group, @draft, pull, grain) else return)
+    }
+    :bold => @try_bold(pull)
+  }
+}
+
+fn Annealer.try_exchange(edit self, exchange: Exchange) {
+  preview = @draft.preview(exchange)
+  least_gain = @least_gain()
+  if preview.gain < least_gain { return }
+  if preview.growth == 0 {
+    @draft.commit(exchange, preview)
+  } else if preview.growth < 0 {
+    @try_afresh(exchange, least_gain)
+  } else if preview.gain > 0 {
+    @try_growing(exchange, preview.growth)
+  }
+}
+
+fn Annealer.try_bold(edit self, pull: Pull) {
+  member = pull.member
+  fields = @group.members[member].fields
+  (from, to) =
+    (@rng.between(fields.start, fields.end - 1), @rng.between(fields.start, fields.end - 1))
+  grain = @random_grain(member)
+  least_gain = @least_gain()
+  exchange = match @rng.below(8) {
+    0 => return @draft.try_order(
+      member,
+      @draft.order_of(member).reversed(),
+      least_gain,
+      @data_limit,
+    )
+    1 => moves.rotation(@group, @draft, member, from, grain)
+    2..=4 => moves.insertion(@group, @draft, Pull { member, from, to }, grain) else return
+    else => moves.insertion(@group, @draft, pull, grain) else return
+  }
+
+  growth = @draft.preview(exchange).growth
+  if growth > 0 { @try_growing(exchange, growth) } else { @try_afresh(exchange, least_gain) }
+}
+
+// Padding is only added if it saves code at once.
+fn Annealer.try_growing(edit self, exchange: Exchange, growth: Int) {
+  more_data = growth * @group.members[exchange.member].copies
+  if @draft.data_bytes + more_data <= @data_limit { @try_afresh(exchange, 1) }
+}
+
+fn Annealer.try_afresh(edit self, exchange: Exchange, least_gain: Int) {
+  Exchange { member, left, right } = exchange
+  first = @group.members[member].fields.start
+  var order = copy @draft.order_of(member)
+  swap_runs(edit order[left.start - first..right.end - first], left.size(), right.size())
+  @draft.try_order(member, order, least_gain, @data_limit)
+}
+
+fn Annealer.random_grain(edit self, member: Int) -> Int {
+  min(@group.members[member].alignment, [1, 2, 4, 4, 8, 8, 8, 8][@rng.below(8)])
+}
+
+// The least that the next move has to gain, which is 0 or less.
+fn Annealer.least_gain(edit self) -> Int {
+  loss = @temperature * tolerances[@rng.below(tolerances.size)]
+  -(loss.to_int() else panic("a temperature is a part of a gain"))
+}
