@@ -1,7 +1,7 @@
 // Improves a draft by simulated annealing: it tries many moves, and takes some that lose a little,
 // fewer and fewer as it cools. It counts work and not time, so every run gives the same result.
 import random { Rng }
-import ./draft { Draft, Exchange, swap_runs }
+import ./draft { Draft, Exchange, Reorder, swap_runs }
 import ./group { Group }
 import ./moves { Handle, Pull }
 import ./packing
@@ -16,6 +16,9 @@ table Kind  | percent: Int {
 
 const work_per_draw = 10
 const cooling_steps = 64
+
+// A shake disturbs at most this many levels of nesting.
+const max_shaken = 4
 
 // The last temperature, as a part of the smallest gain. Hardly any loss is taken by then.
 const final_heat = 0.12
@@ -56,6 +59,31 @@ fn Annealer.fresh_order(edit self, member: Int) -> List<Int> {
   var order = packing.busiest_together(@group, member, @draft.bytes, lead)
   if not @group.members[member].holders.is_empty() and @rng.chance(0.5) { order.reverse() }
   order
+}
+
+// Which nested records lie near a pointer, and which way round, is too large a change for annealing
+// to make, since the first steps lose so much. So this forces an access into reach whatever that
+// costs, and returns the members that it disturbed.
+pub fn Annealer.shake(edit self, access: Int) -> List<Int> {
+  hops = @group.accesses[access].hops
+  start = hops.start + @rng.below(max(hops.size() - max_shaken, 0) + 1)
+  var members = List<Int>()
+  for hop in reverse start..min(start + max_shaken, hops.end) {
+    handle = Handle(@group, access, @group.hops[hop].field)
+    member = handle.member
+    members.push(member)
+    if @rng.chance(0.6) {
+      order = @fresh_order(member)
+      @try_order(member, order, Int.min_value())
+    }
+
+    pull = moves.pull(@draft, handle, edit @rng)
+    if moves.insertion(@group, @draft, pull, @group.members[member].alignment) is some(exchange) {
+      @try_afresh(exchange, Int.min_value())
+    }
+  }
+
+  members
 }
 
 pub fn Annealer.work(self) -> Int { @draft.work + work_per_draw * @draws }
@@ -131,12 +159,7 @@ fn Annealer.try_bold(edit self, pull: Pull) {
   grain = @random_grain(member)
   least_gain = @least_gain()
   exchange = match @rng.below(8) {
-    0 => return @draft.try_order(
-      member,
-      @draft.order_of(member).reversed(),
-      least_gain,
-      @data_limit,
-    )
+    0 => return @try_order(member, @draft.order_of(member).reversed(), least_gain)
     1 => moves.rotation(@group, @draft, member, from, grain)
     2..=4 => moves.insertion(@group, @draft, Pull { member, from, to }, grain) else return
     else => moves.insertion(@group, @draft, pull, grain) else return
@@ -157,7 +180,11 @@ fn Annealer.try_afresh(edit self, exchange: Exchange, least_gain: Int) {
   first = @group.members[member].fields.start
   var order = copy @draft.order_of(member)
   swap_runs(edit order[left.start - first..right.end - first], left.size(), right.size())
-  @draft.try_order(member, order, least_gain, @data_limit)
+  @try_order(member, order, least_gain)
+}
+
+fn Annealer.try_order(edit self, member: Int, take order: List<Int>, least_gain: Int) {
+  @draft.try_orders([Reorder { member, order }], least_gain, @data_limit)
 }
 
 fn Annealer.random_grain(edit self, member: Int) -> Int {

@@ -43,7 +43,8 @@ test "the running gain and size agree with the plain count after every move" (se
     } else {
       before = draft.candidate()
       fields = group.members[member].fields
-      draft.try_order(member, order[fields.start..fields.end], -4, first_size + 8)
+      change = Reorder { member, order: copy order[fields.start..fields.end] }
+      draft.try_orders([change], -4, first_size + 8)
       was_kept = draft.gain >= before.score.gain - 4 and draft.data_bytes <= first_size + 8
       expect if draft.order == order { was_kept } else { draft.candidate() == before }
     }

@@ -78,26 +78,31 @@ pub fn swap_runs(edit items: [Int], left: Int, right: Int) {
   items[items.size - left..].reverse()
 }
 
-// Gives a member any new order, lays out all that holds it again, and aims their pointers afresh.
+pub data Reorder { member: Int, order: List<Int> }
+
+pub fn Draft.reorder_of(self, member: Int) -> Reorder {
+  Reorder { member, order: copy @order_of(member) }
+}
+
+// Gives members any new orders, lays out all that holds them again, and aims their pointers afresh.
 // This is undone unless it gains at least `least_gain` and the data fits.
-pub fn Draft.try_order(edit self, member: Int, order: [Int], least_gain: Int, data_limit: Int) {
-  affected = @group.with_holders(member)
-  old_order = copy @order_of(member)
-  old_aims = affected.map(each => @aims[each])
+pub fn Draft.try_orders(edit self, changes: [Reorder], least_gain: Int, data_limit: Int) {
+  affected = @group.with_holders(changes.map(change => change.member))
+  old_orders = changes.map(change => @reorder_of(change.member))
+  old_aims = affected.map(member => @aims[member])
   old_gain = @gain
-  @set_order(member, order)
-  for each in affected {
-    @refresh(each)
-    @work += 100
-      + 2 * @group.members[each].fields.size()
-      + 10 * @group.members[each].accesses.size()
+  for change in changes { @set_order(change.member, change.order) }
+  for member in affected {
+    @refresh(member)
+    about = @group.members[member]
+    @work += 100 + 2 * about.fields.size() + 10 * about.accesses.size()
   }
 
   if @gain - old_gain >= least_gain and @data_bytes <= data_limit { return }
-  @set_order(member, old_order)
-  for at, each in affected {
-    @place(each)
-    @set_aim(each, old_aims[at], @windows(each))
+  for change in old_orders { @set_order(change.member, change.order) }
+  for at, member in affected {
+    @place(member)
+    @set_aim(member, old_aims[at], @windows(member))
   }
 }
 

@@ -153,9 +153,9 @@ fn Group.index_passing(edit self) {
   }
 }
 
-// Returns a member and all that hold it, at any depth, with inner ones first.
-pub fn Group.with_holders(self, member: Int) -> List<Int> {
-  var found: List<Int> = [member], seen = Set<Int>(), next = 0
+// Returns some members and all that hold them, at any depth, with inner ones first.
+pub fn Group.with_holders(self, members: [Int]) -> List<Int> {
+  var found = copy members, seen = Set.of(members), next = 0
   while next < found.size {
     for holder in @members[found[next]].holders {
       if seen.add(holder) { found.push(holder) }

@@ -3,14 +3,18 @@ import parallel
 import random
 import ./annealing { Annealer }
 import ./candidate { Candidate }
-import ./draft { Draft }
+import ./draft { Draft, Reorder }
 import ./group { Group }
 
 // This doesn't follow the number of cores, or the result would depend on the machine.
 const lanes = 4
+const shakes_per_round = 8
 
 const starting_heat = 1.0
+const shaking_heat = 0.25
 const polishing_heat = 0.15
+
+data Trial { changes: List<Reorder>, gain: Int, work: Int }
 
 // Offers the original orders, the best that it finds with the least data, and the best within the
 // limit.
@@ -23,13 +27,52 @@ pub fn search(group: Group, data_limit: Int, effort: Int) -> List<Candidate> {
     annealer.draft
   })
 
-  start = best_of(starts)
+  start = shaken(group, best_of(starts), effort)
   tight = polished(group, start, start.data_bytes, effort)
 
   // The original may have been tuned already, by hand or by an earlier run.
   is_original_better = original.gain > tight.gain and original.data_bytes <= data_limit
   loose = polished(group, if is_original_better { original } else { tight }, data_limit, effort)
   [original.candidate(), tight.candidate(), loose.candidate()]
+}
+
+// In each round, several copies of the draft are shaken in different places and annealed there. The
+// changes that pay are then kept, as far as they go together.
+fn shaken(group: Group, take draft: Draft, effort: Int) -> Draft {
+  weights = running_weights(group)
+  var work_left = 4000 * effort * (group.hops.size + 50), round = 0
+  while work_left > 0 and draft.gain < group.possible_gain {
+    trials = parallel.filled_by(shakes_per_round, lane => {
+      var rng = random.stream(2, round * shakes_per_round + lane)
+      ticket = rng.below(weights[weights.size - 1])
+      var annealer = Annealer(group, draft, rng, draft.data_bytes)
+      members = annealer.shake(weights.partition_point(weight => weight <= ticket))
+      annealer.anneal(members, shaking_heat, 700)
+      Trial {
+        changes: members.map(member => annealer.draft.reorder_of(member)),
+        gain: annealer.draft.gain - draft.gain,
+        work: annealer.work() - draft.work + group.fields.size + group.accesses.size,
+      }
+    })
+
+    for trial in trials.sorted_by(trial => -trial.gain) {
+      if trial.gain >= 0 { draft.try_orders(trial.changes, 0, draft.data_bytes) }
+      work_left -= trial.work
+    }
+
+    round += 1
+  }
+
+  draft
+}
+
+// An access is picked for a shake by its gain, and more often if it goes into a nested record.
+fn running_weights(group: Group) -> List<Int> {
+  var total = 0
+  group.accesses.map(access => {
+    total += access.gain * if access.hops.size() > 1 { 10 } else { 1 }
+    total
+  })
 }
 
 // Anneals the whole group gently. The result is never worse than the start.

@@ -22,3 +22,42 @@ test "finds what trying every order does" {
 
   expect misses == []
 }
+
+// Adds a record of 120 fields in a random order. Its used ones take `used_bytes`, and the rest
+// none.
+fn add_record(edit text: Text, name: Str, used_bytes: Int, edit rng: random.Rng) -> List<Text> {
+  var fields = List<Text>(), used = List<Text>(), left = used_bytes
+  while fields.size < 120 {
+    var width = 1 << rng.below(3)
+    if left > 0 {
+      while width > left { width /= 2 }
+      left -= width
+      used.push("f{fields.size}")
+    }
+
+    fields.push("f{fields.size}: u{8 * width}\n")
+  }
+
+  rng.shuffle(edit fields)
+  text.add("record {name}\n{fields.join("")}")
+  used
+}
+
+// The used fields exactly fill the reach. They can all be short only if the outer record's own lie
+// between the two nested records, and those have their used fields at the ends that face them.
+test "finds the one way to make every use of three large records short" {
+  var rng = random.new(each(1, 2, 3, 4, 5)), text = ""
+  for width in [1, 2, 4] {
+    text.add("width {width} reach -64..{64 - width} short 2 long 4 scaled\n")
+  }
+
+  left = add_record(edit text, "Left", 40, edit rng).map(field => "left.{field}")
+  right = add_record(edit text, "Right", 56, edit rng).map(field => "right.{field}")
+  own = add_record(edit text, "Outer", 32, edit rng)
+  text.add("left: Left\nright: Right\n")
+  for path in left + right + own { text.add("use Outer.{path} {1 + rng.below(20)}\n") }
+
+  group = copy group.split(reader.read_firmware(text))[0]
+  limit = Draft(group).data_bytes
+  expect best_gain(search(group, limit, default_effort), limit) == group.possible_gain
+}
