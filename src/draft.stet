@@ -127,6 +127,11 @@ fn Draft.set_aim(edit self, member: Int, aim: Int, windows: [Window]) {
 // The least shift of its scalar that would put an access in reach.
 pub fn Draft.shift_to_reach(self, access: Int) -> Int { -@marks[access].past_low }
 
+// Whether no short access goes through a field.
+pub fn Draft.is_idle(self, field: Int) -> Bool {
+  @group.passing_through(field).all(access => @marks[access].gain(0) == 0)
+}
+
 pub fn Draft.score(self) -> Score {
   var moved = 0
   for slot, field in @order { moved += Int(slot != field) }

@@ -5,6 +5,7 @@ import ./annealing { Annealer }
 import ./candidate { Candidate }
 import ./draft { Draft, Reorder }
 import ./group { Group }
+import ./tidying { tidied }
 
 // This doesn't follow the number of cores, or the result would depend on the machine.
 const lanes = 4
@@ -33,7 +34,11 @@ pub fn search(group: Group, data_limit: Int, effort: Int) -> List<Candidate> {
   // The original may have been tuned already, by hand or by an earlier run.
   is_original_better = original.gain > tight.gain and original.data_bytes <= data_limit
   loose = polished(group, if is_original_better { original } else { tight }, data_limit, effort)
-  [original.candidate(), tight.candidate(), loose.candidate()]
+  [
+    original.candidate(),
+    tidied(group, tight, tight.data_bytes).candidate(),
+    tidied(group, loose, data_limit).candidate(),
+  ]
 }
 
 // In each round, several copies of the draft are shaken in different places and annealed there. The
