@@ -26,11 +26,15 @@ data Chain { score: Score, previous: Int, choice: Int }
 // This bounds the memory and time that choosing takes, when there are very many groups.
 const max_chains = 1 << 21
 
-// Returns the position of a candidate for each group, or none if the smallest ones don't fit.
-pub fn choose(offers: [List<Candidate>], data_limit: Int) -> List<Int>? {
-  smallest = offers.map(offer => {
+pub fn smallest_sizes(offers: [List<Candidate>]) -> List<Int> {
+  offers.map(offer => {
     offer.map(candidate => candidate.score.data_bytes).min() else panic("a group offers nothing")
   })
+}
+
+// Returns the position of a candidate for each group, or none if the smallest ones don't fit.
+pub fn choose(offers: [List<Candidate>], data_limit: Int) -> List<Int>? {
+  smallest = smallest_sizes(offers)
 
   // Each round leaves room for the smallest candidates of the groups after it.
   var room = data_limit - smallest.sum()

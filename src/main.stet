@@ -1,4 +1,4 @@
-// reach [FILE]
+// reach [--effort N] [FILE]
 //
 // Reads a firmware's records, access counts and instruction costs, and prints field orders and
 // pointer aims that need less code.
@@ -21,7 +21,7 @@ data Options {
 
 Options is cli.Cli { file as "FILE" }
 
-type Failure = does_not_fit(allowed: Int) | bad_input(Text) | write_failed(Text)
+type Failure = does_not_fit(Text) | bad_input(Text) | write_failed(Text)
 
 fn read_input(file: cli.FileOrDash?) -> Text {
   path = if file is some(named) { named.path() } else { none }
@@ -31,14 +31,24 @@ fn read_input(file: cli.FileOrDash?) -> Text {
   input.read_all().utf8_lossy()
 }
 
+fn why_not(least: Int, allowed: Int) -> Text {
+  if least > allowed {
+    return "the records need at least {least} data bytes, and {allowed} are allowed"
+  }
+
+  "found no way to fit in {allowed} data bytes without more code than the original"
+}
+
 fn run(options: Options) {
   text = read_input(options.file) catch e { fail Failure.bad_input("{e}") }
   firmware = reader.read_firmware(text) catch e {
     fail Failure.bad_input("line {e.line}: {e.message}")
   }
 
-  accepted = proposal.judge(firmware, search.suggest(firmware, options.effort))
-    else fail Failure.does_not_fit(cost.allowed_data_bytes(firmware))
+  suggestion = search.suggest(firmware, options.effort)
+  accepted = proposal.judge(firmware, suggestion.arrangements) else fail Failure.does_not_fit(
+    why_not(suggestion.least_data_bytes, cost.allowed_data_bytes(firmware))
+  )
 
   io.with_stdout(print => print(report.write(accepted))) catch e {
     fail Failure.write_failed("the output is incomplete: {e.text()}")
@@ -54,8 +64,7 @@ fn main() -> u8 {
   options = cli.read<Options>("reach") catch e { return cli.report(e) }
   run(options) catch failure {
     return match failure {
-      :does_not_fit(allowed) =>
-        report_error(1, "found no way to fit {allowed} data bytes without more code")
+      :does_not_fit(message) => report_error(1, message)
       :bad_input(message) => report_error(2, message)
       :write_failed(message) => report_error(3, message)
     }

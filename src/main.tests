@@ -48,13 +48,35 @@ test "exits with 1 if the data can't fit" with scenarios {
   with_tool(() => {
     expect run_command("", input: "data 9\n{pan}") == CommandResult {
       exit_code: 1,
-      stderr: "reach: found no way to fit 9 data bytes without more code\n",
+      stderr: "reach: the records need at least 10 data bytes, and 9 are allowed\n",
+    }
+  })
+}
+
+test "exits with 1 if fitting the data would cost code" with scenarios {
+  padded = """
+    data 6
+    width 1 reach 0..0 short 2 long 4
+    width 2 reach 2..2 short 2 long 4
+    record R aim_cost 100
+      flag: u8
+      total: u16
+      spare: u8[3]
+    use R.flag 1
+    use R.total 1
+    """
+
+  with_tool(() => {
+    expect run_command("", input: padded) == CommandResult {
+      exit_code: 1,
+      stderr: "reach: found no way to fit in 6 data bytes without more code than the original\n",
     }
   })
 }
 
 test "exits with 2 for input that it can't use" with scenarios {
   with_tool(() => {
+    expect run_command("pan --effort 0").exit_code == 2
     expect run_command("x")
       == CommandResult { exit_code: 2, stderr: "reach: \"x\": no such file or folder\n" }
     expect run_command("", input: "record A\n  b: B\n") == CommandResult {

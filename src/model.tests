@@ -166,6 +166,20 @@ pub fn Example.least_code(self) -> Int? {
     .min()
 }
 
+// With the most aligned fields first, the only padding is at a record's end.
+pub fn Example.least_data(self) -> Int {
+  declared = @build_all(@declared_orders())
+  var orders = @declared_orders()
+  for at, edit order in orders {
+    order.sort_by(field => {
+      part = @structs[at].parts[field]
+      -(if part.inner is some(inner) { declared[inner].alignment } else { part.width })
+    })
+  }
+
+  @totals(@build_all(orders), orders.map(_ => 0)).data_bytes
+}
+
 fn number(word: Str) -> Int { word.to_int() else panic("{word} isn't a number") }
 
 // Applies a report as its reader would, checks every rule, and returns the code that's then needed.

@@ -12,8 +12,11 @@ pub type Effort = Int where 1 <= it <= 10_000
 
 pub const default_effort = 10
 
+// No orders at all take less data than `least_data_bytes`.
+pub data Suggestion { arrangements: List<Arrangement>, least_data_bytes: Int }
+
 // If nothing fits the allowed data size, this suggests the original.
-pub fn suggest(firmware: Firmware, effort: Effort) -> List<Arrangement> {
+pub fn suggest(firmware: Firmware, effort: Effort) -> Suggestion {
   groups = group.split(firmware)
   data_limit = cost.allowed_data_bytes(firmware)
   offers = parallel.map(groups, each => {
@@ -25,12 +28,13 @@ pub fn suggest(firmware: Firmware, effort: Effort) -> List<Arrangement> {
   })
 
   var arrangements = firmware.records.map(record => record.original())
-  choices = candidate.choose(offers, data_limit) else return arrangements
-  for at, choice in choices {
-    for member, arrangement in offers[at][choice].arrangements {
-      arrangements[groups[at].members[member].record] = arrangement
+  if candidate.choose(offers, data_limit) is some(choices) {
+    for at, choice in choices {
+      for member, arrangement in offers[at][choice].arrangements {
+        arrangements[groups[at].members[member].record] = arrangement
+      }
     }
   }
 
-  arrangements
+  Suggestion { arrangements, least_data_bytes: candidate.smallest_sizes(offers).sum() }
 }

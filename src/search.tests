@@ -6,7 +6,7 @@ import ./report
 // Returns the code that the printed proposal needs, once the model has audited it.
 fn audited_code(example: Example) -> Int? {
   firmware = reader.read_firmware(example.description())
-  accepted = try proposal.judge(firmware, suggest(firmware, 1))
+  accepted = try proposal.judge(firmware, suggest(firmware, 1).arrangements)
   example.audit(report.write(accepted))
 }
 
@@ -23,4 +23,10 @@ test "a larger firmware's proposal keeps every rule" (seed: u32) {
   example = model.example(seed, 4, 14)
   code = audited_code(example)
   expect code is not none or example.original().data_bytes > example.allowed()
+}
+
+test "the least data that's reported is what sorting by alignment takes" (seed: u32) {
+  example = model.example(seed, 4, each(4, 14))
+  expect suggest(reader.read_firmware(example.description()), 1).least_data_bytes
+    == example.least_data()
 }
