@@ -15,7 +15,7 @@ import ./search
 // short instructions. With no file, it reads standard input.
 data Options {
   file: cli.FileOrDash?,
-  // how long to search large records, from 1 to 10000
+  // how long to search large records
   effort: search.Effort = search.default_effort,
 }
 

@@ -30,3 +30,8 @@ test "the least data that's reported is what sorting by alignment takes" (seed: 
   expect suggest(reader.read_firmware(example.description()), 1).least_data_bytes
     == example.least_data()
 }
+
+test "records of a hundred fields or more keep every rule" {
+  example = model.example(u32(each(0..12)), 4, 150)
+  expect audited_code(example) is not none
+}

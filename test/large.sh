@@ -1,0 +1,51 @@
+#!/bin/sh
+# Runs the built program, $PROGRAM, on a large firmware and on the largest sizes that it accepts.
+set -eu
+
+# 60 records of 300 fields, where each of the last 30 nests two of the first 30.
+awk 'BEGIN {
+  for (w = 1; w <= 4; w *= 2) print "width", w, "reach", -16 * w ".." 15 * w, "short 2 long 4 scaled"
+  for (r = 0; r < 60; r++) {
+    print "record R" r, "aim_cost 4"
+    for (f = 0; f < 300; f++) print "f" f ": u" 8 * 2 ^ (draw() % 3)
+    if (r >= 30) print "a: R" draw() % 30 "\nb: R" draw() % 30
+    for (f = 0; f < 300; f++) {
+      print "use R" r ".f" f, int(200 / (1 + draw() % 200))
+      if (r >= 30 && f % 5 == 0) print "use R" r "." (f % 2 ? "a" : "b") ".f" f, 1 + draw() % 9
+    }
+  }
+}
+function draw() { seed = (seed * 75 + 74) % 65537; return seed }' > large
+
+"$PROGRAM" large > out
+
+# Each field starts after the one before it, and the code shrinks by over a quarter.
+awk '
+  $1 == "record" { end = 0; size = $4 }
+  $1 ~ /^[0-9]+$/ {
+    if ($1 < end || $1 + $4 > size || (NF == 7 && $1 % $4 != 0)) { print "misplaced:", $0; bad = 1 }
+    end = $1 + $4
+    fields++
+  }
+  $1 == "data" && $3 > $7 + 0 { print "too much data:", $0; bad = 1 }
+  $1 == "code" && $2 == "bytes:" { saves_enough = $3 < 0.75 * $5 }
+  END { exit bad || fields != 18060 || !saves_enough }' out || { tail -n 3 out; exit 1; }
+
+# The proposal doesn't depend on the run, or on the number of cores.
+one_core=
+if taskset -c 0 true 2> /dev/null; then one_core='taskset -c 0'; fi
+"$PROGRAM" --effort 1 large > first
+$one_core "$PROGRAM" --effort 1 large > second
+cmp first second
+
+# A record of 4 GiB of scalars, with uses that take 4 GiB of code.
+awk 'BEGIN {
+  print "width 1 reach -8..7 short 2 long 4"
+  print "width 8 reach -4294967296..4294967296 short 2 long 4"
+  print "record Huge"
+  for (f = 0; f < 16; f++) print "flag" f ": u8\nlog" f ": u64[" (f < 2 ? 33554431 : 33554432) "]"
+  for (f = 0; f < 16; f++) print "use Huge.flag" f, 67108864
+}' > huge
+"$PROGRAM" huge > out
+grep -qF 'data bytes: 4294967296 (was 4294967408, allowed 4294967408)' out
+grep -qF 'code bytes: 2147483648 (was 4160749568)' out
