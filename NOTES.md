@@ -14,3 +14,15 @@
 4. The proposal stays within the allowed data size.
 5. The saving that's printed is what I get if I apply the printed offsets and aims.
 6. The same input gives the same proposal, on any machine.
+
+## Other rules
+- A record keeps its order unless a new one saves code or is needed to fit the data. A pointer keeps
+  its aim unless another saves code. In a large group, that's judged one record at a time.
+- A pointer aims at a byte inside its record, and that byte needn't be aligned.
+- The data size leaves out any padding between instances, which is the linker's.
+- Several `use` lines for one path add up.
+- An index has to be a constant. An access by a computed index costs the same in any layout as far
+  as the command knows, so leave it out.
+- Numbers are decimal and at most 2^32. The code with every instruction long, the data without its
+  padding and each record without its padding can each take at most 4 GiB.
+- Lost output exits with 3, and a closed pipe with 141.
