@@ -67,7 +67,7 @@ use Channel.filter.taps[15] 3
 
 ## The search
 Records that nesting links are searched as one group. In a small group, such as one record of up to
-8 fields, every order and aim is tried. A large group gets simulated annealing, which isn't sure to
+8 scalars, every order and aim is tried. A large group gets simulated annealing, which isn't sure to
 find the best arrangement. More effort usually finds a little more.
 
 The search (src/search.stet) only suggests orders and aims. src/layout.stet works out the offsets,

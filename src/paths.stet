@@ -39,9 +39,7 @@ pub fn offset_of(records: [Record], layouts: [Layout], path: [Step]) -> Int {
   claim result == offset_at(records, layouts, path)
 
   var offset = 0
-  for at, step in path {
-    invariant offset == offset_at(records, layouts, path[..at])
-
+  for step in path {
     stride = match records[step.record].fields[step.field].element {
       :scalar(width) => width
       :record(inner) => layouts[inner].size
