@@ -51,15 +51,24 @@ fn Example.declared_orders(self) -> List<List<Int>> {
   @structs.map(struct => List.filled_by(struct.parts.size, at => at))
 }
 
+fn Example.form_of(self, site: Site, built: Built) -> Form {
+  (_, width) = built.scalars.get(site.path) else panic("a site names a scalar")
+  @forms.get(width) else panic("every width has a form")
+}
+
+fn Example.is_short(self, site: Site, built: Built, aim: Int) -> Bool {
+  (offset, width) = built.scalars.get(site.path) else panic("a site names a scalar")
+  form = @form_of(site, built)
+  is_near = aim + form.low <= offset <= aim + form.high
+  is_near and (not form.is_scaled or (offset - aim).abs() % width == 0)
+}
+
 fn Example.code_through(self, pointer: Int, built: Built, aim: Int) -> Int {
   var code = if aim == 0 { 0 } else { @structs[pointer].aim_cost }
   for site in @sites {
     if site.pointer != pointer { continue }
-    (offset, width) = built.scalars.get(site.path) else panic("a site names a scalar")
-    form = @forms.get(width) else panic("every width has a form")
-    is_near = aim + form.low <= offset <= aim + form.high
-    is_short = is_near and (not form.is_scaled or (offset - aim).abs() % width == 0)
-    code += site.count * if is_short { form.short } else { form.long }
+    form = @form_of(site, built)
+    code += site.count * if @is_short(site, built, aim) { form.short } else { form.long }
   }
 
   code
@@ -182,31 +191,67 @@ pub fn Example.least_data(self) -> Int {
 
 fn number(word: Str) -> Int { word.to_int() else panic("{word} isn't a number") }
 
-// Applies a report as its reader would, checks every rule, and returns the code that's then needed.
-pub fn Example.audit(self, report: Str) -> Int {
-  var orders = List<List<Int>>(), offsets = List<List<Int>>()
-  var sizes = List<Int>(), aims = List<Int>()
+// What a report tells its reader to do.
+data Advice { orders: List<List<Int>> = [], aims: List<Int> = [] }
+
+fn advice_in(report: Str) -> Advice {
+  var advice = Advice {}
   for line in report.lines() {
     match line.words().list() {
-      ["record", _, "size", size, _, _, "aim", aim, ..] => {
-        sizes.push(number(size))
-        aims.push(number(aim))
-        orders.push([])
-        offsets.push([])
+      ["record", _, "size", _, _, _, "aim", aim, ..] => {
+        advice.aims.push(number(aim))
+        advice.orders.push([])
       }
       [offset, _, _, _, _, _, name, ..] if name.starts_with("f") and offset != "offset" => {
-        orders[orders.size - 1].push(number(name[1..].cut('[').0))
-        offsets[offsets.size - 1].push(number(offset))
+        advice.orders[advice.orders.size - 1].push(number(name[1..].cut('[').0))
       }
       else => {}
     }
   }
 
-  expect orders.map(order => order.sorted()) == @declared_orders()
-  all = @build_all(orders)
+  advice
+}
+
+// The whole report that goes with some advice, with single spaces between its columns.
+fn Example.report_lines(self, advice: Advice) -> List<Text> {
+  (were, all) = (@build_all(@declared_orders()), @build_all(advice.orders))
+  var lines = List<Text>()
+  for id, struct in @structs {
+    (was, built, aim) = (were[id], all[id], advice.aims[id])
+    lines.push("record R{id}: size {built.size} (was {was.size}), aim {aim} (was {struct.aim})")
+    lines.push("offset was from aim size uses short field")
+    for at in advice.orders[id] {
+      part = struct.parts[at]
+      offset = built.offsets[at]
+      size = part.count * if part.inner is some(inner) { all[inner].size } else { part.width }
+      sites = @sites.filter(site => site.pointer == id and site.path.starts_with(".f{at}["))
+      uses = sites.sum(site => site.count)
+      short = sites.filter(site => @is_short(site, built, aim)).sum(site => site.count)
+      var line = "{offset} {was.offsets[at]} {offset - aim} {size} {uses} {short} f{at}"
+      if part.count > 1 { line.add("[{part.count}]") }
+      if part.inner is some(inner) { line.add(" (R{inner})") }
+      lines.push(line)
+    }
+
+    lines.push("")
+  }
+
+  (before, after) = (@original(), @totals(all, advice.aims))
+  lines.push("data bytes: {after.data_bytes} (was {before.data_bytes}, allowed {@limit})")
+  lines.push("code bytes: {after.code} (was {before.code})")
+  lines.push("code bytes saved: {before.code - after.code}")
+  lines
+}
+
+// Applies a report as its reader would, checks every rule, and returns the code that's then needed.
+pub fn Example.audit(self, report: Str) -> Int {
+  advice = advice_in(report)
+  expect advice.orders.map(order => order.sorted()) == @declared_orders()
+  expect report.lines().map(line => line.words().list().join(" ")) == @report_lines(advice)
+
+  all = @build_all(advice.orders)
   for at, built in all {
-    expect orders[at].map(field => built.offsets[field]) == offsets[at]
-    expect built.size == sizes[at] and 0 <= aims[at] < built.size
+    expect 0 <= advice.aims[at] < built.size
     var is_taken = List.filled(built.size, false)
     for _, (offset, width) in built.scalars {
       expect offset % width == 0 and not is_taken[offset..offset + width].has(true)
@@ -214,13 +259,7 @@ pub fn Example.audit(self, report: Str) -> Int {
     }
   }
 
-  (before, after) = (@original(), @totals(all, aims))
-  expect after.code <= before.code and after.data_bytes <= @limit
-  expect report.lines().last_items(3) == [
-    "data bytes: {after.data_bytes} (was {before.data_bytes}, allowed {@limit})",
-    "code bytes: {after.code} (was {before.code})",
-    "code bytes saved: {before.code - after.code}",
-  ]
-
+  after = @totals(all, advice.aims)
+  expect after.code <= @original().code and after.data_bytes <= @limit
   after.code
 }
