@@ -9,7 +9,13 @@ data Part { width: Int, inner: Int?, count: Int }
 data Struct { parts: List<Part>, instances: Int, aim: Int = 0, aim_cost: Int }
 data Site { pointer: Int, path: Text, count: Int }
 
-pub type Example { forms: Map<Int, Form>, structs: List<Struct>, sites: List<Site>, limit: Int = 0 }
+pub type Example {
+  forms: Map<Int, Form>,
+  structs: List<Struct>,
+  sites: List<Site>,
+  limit: Int = 0,
+  wording: u32,  // the seed that picks among the ways to describe it
+}
 
 // A record as a compiler would build it, with the offset and width of each scalar by its path.
 data Built { offsets: List<Int>, size: Int, alignment: Int, scalars: Map<Text, (Int, Int)> }
@@ -92,7 +98,7 @@ pub fn Example.allowed(self) -> Int { @limit }
 
 // Has up to `records` records of up to `fields` fields, with odd reaches and a tight data limit.
 pub fn example(seed: u32, records: Int, fields: Int) -> Example {
-  var rng = random.new(seed), made = Example { forms: Map(), structs: [], sites: [] }
+  var rng = random.new(seed), made = Example { forms: Map(), structs: [], sites: [], wording: seed }
   for width in [1, 2, 4, 8] {
     low = rng.between(-2 * width, width)
     short = rng.below(3)
@@ -125,19 +131,37 @@ pub fn example(seed: u32, records: Int, fields: Int) -> Example {
   made
 }
 
+// Usually leaves out a value that's the same as README.md's default.
+fn option(edit rng: random.Rng, name: Str, value: Int, default: Int) -> Text {
+  if value == default and rng.chance(0.7) { "" } else { " {name} {value}" }
+}
+
+fn Example.is_nested(self, id: Int) -> Bool {
+  @structs.any(struct => struct.parts.any(part => part.inner == id))
+}
+
 pub fn Example.description(self) -> Text {
-  var text = "data {@limit}\n"
+  var rng = random.stream(@wording, 1)
+  var text = option(edit rng, "data", @limit, @original().data_bytes) + "\n"
   for width, form in @forms {
     text.add("width {width} reach {form.low}..{form.high} short {form.short} long {form.long}")
     text.add(if form.is_scaled { " scaled\n" } else { "\n" })
   }
 
   for id, struct in @structs {
-    text.add("record R{id} instances {struct.instances} aim {struct.aim} ")
-    text.add("aim_cost {struct.aim_cost}\n")
+    var options = [
+      option(edit rng, "instances", struct.instances, if @is_nested(id) { 0 } else { 1 }),
+      option(edit rng, "aim", struct.aim, 0),
+      option(edit rng, "aim_cost", struct.aim_cost, 0),
+    ]
+
+    rng.shuffle(edit options)
+    text.add("record R{id}{options.join("")}\n")
     for at, part in struct.parts {
-      element = if part.inner is some(inner) { "R{inner}" } else { "u{8 * part.width}" }
-      text.add("f{at}: {element}[{part.count}]\n")
+      letter = ["u", "i", "f"][rng.below(if part.width >= 4 { 3 } else { 2 })]
+      element = if part.inner is some(inner) { "R{inner}" } else { "{letter}{8 * part.width}" }
+      brackets = if part.count == 1 and rng.chance(0.7) { "" } else { "[{part.count}]" }
+      text.add("f{at}: {element}{brackets}\n")
     }
   }
 
