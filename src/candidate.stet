@@ -9,7 +9,7 @@ pub data Score { gain: Int = 0, moved: Int = 0, data_bytes: Int = 0 }
 // More gain comes first, and then less disturbance.
 pub fn Score.beats(self, other: Score) -> Bool { (@gain, -@moved) > (other.gain, -other.moved) }
 
-fn Score.plus(self, other: Score) -> Score {
+pub fn Score.plus(self, other: Score) -> Score {
   Score {
     gain: @gain + other.gain,
     moved: @moved + other.moved,

@@ -176,6 +176,20 @@ fn permutations(count: Int) -> List<List<Int>> {
   })
 }
 
+// The totals for some orders, with each pointer aimed at the best of its record's bytes.
+fn Example.aimed_best(self, orders: [List<Int>]) -> Totals {
+  all = @build_all(orders)
+  aims = List.filled_by(all.size, at => {
+    codes = List.filled_by(all[at].size, aim => @code_through(at, all[at], aim))
+    codes.find_min_by(code => code) else panic("a record has a byte")
+  })
+
+  @totals(all, aims)
+}
+
+// The least code without reordering anything.
+pub fn Example.code_by_aiming(self) -> Int { @aimed_best(@declared_orders()).code }
+
 // The least code of any orders and aims whose data fits.
 pub fn Example.least_code(self) -> Int? {
   var choices: List<List<List<Int>>> = [[]]
@@ -185,15 +199,7 @@ pub fn Example.least_code(self) -> Int? {
 
   choices
     .filter_map(orders => {
-      all = @build_all(orders)
-      aims = List.filled_by(all.size, at => {
-        List
-            .filled_by(all[at].size, aim => @code_through(at, all[at], aim))
-            .find_min_by(code => code)
-          else panic("a record has a byte")
-      })
-
-      totals = @totals(all, aims)
+      totals = @aimed_best(orders)
       if totals.data_bytes <= @limit { totals.code } else { none }
     })
     .min()
@@ -285,5 +291,8 @@ pub fn Example.audit(self, report: Str) -> Int {
 
   after = @totals(all, advice.aims)
   expect after.code <= @original().code and after.data_bytes <= @limit
+
+  // No other aims would save more.
+  expect after.code == @aimed_best(advice.orders).code
   after.code
 }

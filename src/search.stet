@@ -1,10 +1,11 @@
 // Looks for the arrangement with the least code. What it returns is only a suggestion.
 import parallel
-import ./candidate
+import ./candidate { Score }
 import ./cost
 import ./exhaustive
 import ./firmware { Arrangement, Firmware }
 import ./group
+import ./layout
 import ./rounds
 
 // The time that a large group gets grows in step with this.
@@ -29,12 +30,25 @@ pub fn suggest(firmware: Firmware, effort: Effort) -> Suggestion {
 
   var arrangements = firmware.records.map(record => record.original())
   if candidate.choose(offers, data_limit) is some(choices) {
+    var score = Score {}
     for at, choice in choices {
+      score = score.plus(offers[at][choice].score)
       for member, arrangement in offers[at][choice].arrangements {
         arrangements[groups[at].members[member].record] = arrangement
       }
     }
+
+    if not is_true_score(firmware, arrangements, score) { panic("the search miscounted") }
   }
 
   Suggestion { arrangements, least_data_bytes: candidate.smallest_sizes(offers).sum() }
+}
+
+// Whether the search's own quick count agrees with the plain one. A miscount can't break a rule,
+// since the original would be proposed instead, but that would look like having nothing to save.
+fn is_true_score(firmware: Firmware, arrangements: [Arrangement], score: Score) -> Bool {
+  layouts = layout.lay_out(firmware.records, arrangements)
+  longest_code = firmware.uses.sum(use => use.count * use.instructions.long_bytes)
+  cost.code_bytes(firmware, layouts) == longest_code - score.gain
+    and cost.data_bytes(firmware, layouts) == score.data_bytes
 }

@@ -6,7 +6,15 @@ import ./report
 // Returns the code that the printed proposal needs, once the model has audited it.
 fn audited_code(example: Example) -> Int? {
   firmware = reader.read_firmware(example.description())
-  accepted = try proposal.judge(firmware, suggest(firmware, 1).arrangements)
+  suggested = suggest(firmware, 1).arrangements
+  layouts = layout.lay_out(firmware.records, suggested)
+  if example.least_data() <= example.allowed() {
+    expect cost.data_bytes(firmware, layouts) <= example.allowed()
+  }
+
+  // The judge never has to fall back on the original.
+  accepted = try proposal.judge(firmware, suggested)
+  expect accepted.layouts == layouts
   example.audit(report.write(accepted))
 }
 
@@ -22,7 +30,31 @@ test "a small firmware gets the least code that's possible" (seed: u32) {
 test "a larger firmware's proposal keeps every rule" (seed: u32) {
   example = model.example(seed, 4, 14)
   code = audited_code(example)
-  expect code is not none or example.original().data_bytes > example.allowed()
+  if example.original().data_bytes <= example.allowed() {
+    expect code is some(bytes) and bytes <= example.code_by_aiming()
+  }
+}
+
+// Annealing promises nothing for any one firmware, so the seeds are fixed and the savings added up.
+test "reordering larger firmwares saves much more than aiming alone" {
+  var original = 0, aimed = 0, proposed = 0
+  for seed in 0..30 {
+    example = model.example(u32(seed), 4, 14)
+    proposed += audited_code(example) else continue
+    aimed += example.code_by_aiming()
+    original += example.original().code
+  }
+
+  expect original == 8065 and aimed == 6277
+  expect proposed <= 4400  // about 1% over what the search finds today
+}
+
+test "a score that's off by one byte is noticed" {
+  firmware = reader.read_firmware("width 1 reach 0..0 short 2 long 5\nrecord R\nx: u8\nuse R.x 2")
+  kept = [firmware.records[0].original()]
+  expect is_true_score(firmware, kept, Score { gain: 6, data_bytes: 1 })
+  expect not is_true_score(firmware, kept, Score { gain: each(5, 7), data_bytes: 1 })
+  expect not is_true_score(firmware, kept, Score { gain: 6, data_bytes: each(0, 2) })
 }
 
 test "the least data that's reported is what sorting by alignment takes" (seed: u32) {
