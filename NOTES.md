@@ -17,7 +17,8 @@
 
 ## Other rules
 - A record keeps its order unless a new one saves code or is needed to fit the data. A pointer keeps
-  its aim unless another saves code. In a large group, that's judged one record at a time.
+  its aim unless another saves code, or its record has shrunk so that the aim would be outside it.
+  In a large group, that's judged one record at a time.
 - A pointer aims at a byte inside its record, and that byte needn't be aligned.
 - The data size leaves out any padding between instances, which is the linker's.
 - Several `use` lines for one path add up.

@@ -47,6 +47,18 @@ pub fn Draft.new(group: Group) -> Draft {
   draft
 }
 
+// Takes up a candidate's orders again, with the best aims for them.
+pub fn Draft.of(group: Group, candidate: Candidate) -> Draft {
+  var draft = Draft(group)
+  for member, arrangement in candidate.arrangements {
+    first = group.members[member].fields.start
+    draft.set_order(member, arrangement.order.map(field => first + field))
+    draft.refresh(member)
+  }
+
+  draft
+}
+
 // Gives a member a new order, which counts once it's been refreshed.
 pub fn Draft.set_order(edit self, member: Int, order: [Int]) {
   fields = @group.members[member].fields

@@ -44,6 +44,17 @@ test "prints the new offsets and the saving, from a file or standard input" with
   })
 }
 
+test "only one of two padded records is reordered, if that's enough to fit" with scenarios {
+  fields = "a: u8\nb: u32\nc: u8\nd: u16\ne: u8\nf: u8\n"
+  padded = "record Inner\n{fields}record Outer\n{fields}inner: Inner\nrecord Log\ntext: u8[20]\n"
+  with_tool(() => {
+    report = run_command("", input: "data 48\n{padded}").stdout
+    expect report.contains("data bytes: 48 (was 52, allowed 48)\ncode bytes: 0 (was 0)\n")
+    names = report.lines().filter_map(line => line.words().get(6)).filter(name => name.size == 1)
+    expect names.size == 12 and names[..6].is_sorted() != names[6..].is_sorted()
+  })
+}
+
 test "exits with 1 if the data can't fit" with scenarios {
   with_tool(() => {
     expect run_command("", input: "data 9\n{pan}") == CommandResult {

@@ -96,6 +96,8 @@ pub fn Example.original(self) -> Totals {
 
 pub fn Example.allowed(self) -> Int { @limit }
 
+pub fn Example.with_limit(self, limit: Int) -> Example { Example { ..self, limit } }
+
 // Has up to `records` records of up to `fields` fields, with odd reaches and a tight data limit.
 pub fn example(seed: u32, records: Int, fields: Int) -> Example {
   var rng = random.new(seed), made = Example { forms: Map(), structs: [], sites: [], wording: seed }
@@ -273,6 +275,39 @@ fn Example.report_lines(self, advice: Advice) -> List<Text> {
   lines
 }
 
+// Expects that each change to a record is needed, given the rest of the advice.
+fn Example.audit_changes(self, advice: Advice) {
+  all = @build_all(advice.orders)
+  code = @totals(all, advice.aims).code
+  for id, declared in @declared_orders() {
+    if advice.orders[id] != declared { expect not @can_keep_orders(advice, [id], code) }
+    old_aim = @structs[id].aim
+    if advice.aims[id] != old_aim and old_aim < all[id].size {
+      expect @code_through(id, all[id], advice.aims[id]) < @code_through(id, all[id], old_aim)
+    }
+  }
+}
+
+// Whether these records could go back to their declared orders, and still fit with no more code.
+fn Example.can_keep_orders(self, advice: Advice, ids: [Int], code: Int) -> Bool {
+  var orders = copy advice.orders
+  for id in ids { orders[id].sort() }
+  totals = @aimed_best(orders)
+  totals.code <= code and totals.data_bytes <= @limit
+}
+
+// Expects that not even several records together could keep their orders.
+pub fn Example.audit_joint_changes(self, report: Str) {
+  advice = advice_in(report)
+  code = @totals(@build_all(advice.orders), advice.aims).code
+  var sets: List<List<Int>> = [[]]
+  for id, order in advice.orders {
+    if not order.is_sorted() { sets = sets.flat_map(set => [copy set, set + [id]]) }
+  }
+
+  for ids in sets[1..] { expect not @can_keep_orders(advice, ids, code) }
+}
+
 // Applies a report as its reader would, checks every rule, and returns the code that's then needed.
 pub fn Example.audit(self, report: Str) -> Int {
   advice = advice_in(report)
@@ -294,5 +329,6 @@ pub fn Example.audit(self, report: Str) -> Int {
 
   // No other aims would save more.
   expect after.code == @aimed_best(advice.orders).code
+  @audit_changes(advice)
   after.code
 }

@@ -7,6 +7,7 @@ import ./firmware { Arrangement, Firmware }
 import ./group
 import ./layout
 import ./rounds
+import ./tidying
 
 // The time that a large group gets grows in step with this.
 pub type Effort = Int where 1 <= it <= 10_000
@@ -31,9 +32,9 @@ pub fn suggest(firmware: Firmware, effort: Effort) -> Suggestion {
   var arrangements = firmware.records.map(record => record.original())
   if candidate.choose(offers, data_limit) is some(choices) {
     var score = Score {}
-    for at, choice in choices {
-      score = score.plus(offers[at][choice].score)
-      for member, arrangement in offers[at][choice].arrangements {
+    for at, chosen in tidying.settled(groups, offers, choices, data_limit) {
+      score = score.plus(chosen.score)
+      for member, arrangement in chosen.arrangements {
         arrangements[groups[at].members[member].record] = arrangement
       }
     }

@@ -3,8 +3,7 @@ import ./proposal
 import ./reader
 import ./report
 
-// Returns the code that the printed proposal needs, once the model has audited it.
-fn audited_code(example: Example) -> Int? {
+fn report_for(example: Example) -> Text? {
   firmware = reader.read_firmware(example.description())
   suggested = suggest(firmware, 1).arrangements
   layouts = layout.lay_out(firmware.records, suggested)
@@ -15,7 +14,16 @@ fn audited_code(example: Example) -> Int? {
   // The judge never has to fall back on the original.
   accepted = try proposal.judge(firmware, suggested)
   expect accepted.layouts == layouts
-  example.audit(report.write(accepted))
+  report.write(accepted)
+}
+
+// Returns the code that the printed proposal needs, once the model has audited it.
+fn audited_code(example: Example) -> Int? { example.audit(try report_for(example)) }
+
+// Allows the least data that's possible, and some quarters of the padding that the original adds.
+fn squeezed(example: Example, quarters: Int) -> Example {
+  least = example.least_data()
+  example.with_limit(least + (example.original().data_bytes - least) * quarters / 4)
 }
 
 test "a small firmware gets the least code that's possible" (seed: u32) {
@@ -33,6 +41,16 @@ test "a larger firmware's proposal keeps every rule" (seed: u32) {
   if example.original().data_bytes <= example.allowed() {
     expect code is some(bytes) and bytes <= example.code_by_aiming()
   }
+}
+
+test "a record is only reordered for data if it has to be" (seed: u32) {
+  example = squeezed(model.example(seed, each(4, 8), each(6, 14)), each(0, 1, 2, 3))
+  if report_for(example) is some(text) { _ = example.audit(text) }
+}
+
+test "nor could several of a small firmware's records keep their orders together" (seed: u32) {
+  example = squeezed(model.example(seed, 3, 3), each(0, 2, 4))
+  if report_for(example) is some(text) { example.audit_joint_changes(text) }
 }
 
 // Annealing promises nothing for any one firmware, so the seeds are fixed and the savings added up.

@@ -1,5 +1,6 @@
 // Annealing shuffles fields that it has no reason to move. This undoes as much of that as is free,
 // so that a proposal is easier to read and to apply.
+import ./candidate { Candidate }
 import ./draft { Draft, Reorder }
 import ./group { Group }
 
@@ -7,13 +8,56 @@ import ./group { Group }
 pub fn tidied(group: Group, take draft: Draft, data_limit: Int) -> Draft {
   changes = List.filled_by(group.members.size, member => idle_fields_sorted(group, draft, member))
   draft.try_orders(changes, 0, data_limit)
+  restore_orders(group, edit draft, data_limit)
+  draft
+}
+
+// Gives each record in turn its declared order back, if that costs no code and the data fits.
+fn restore_orders(group: Group, edit draft: Draft, data_limit: Int) {
   for member, about in group.members {
     declared = List.filled_by(about.fields.size(), at => about.fields.start + at)
     if draft.order_of(member) == declared { continue }
     draft.try_orders([Reorder { member, order: declared }], 0, data_limit)
   }
+}
 
-  draft
+// How much data is spare is only known once each group has a candidate. This spends it on keeping
+// orders, until no record can have its own back. One that does may make way for another, so this
+// goes round again after any change. That ends, since each change beats what it replaces.
+pub fn settled(
+  groups: [Group],
+  offers: [List<Candidate>],
+  choices: [Int],
+  data_limit: Int,
+) -> List<Candidate> {
+  var chosen = List.filled_by(groups.size, at => offers[at][choices[at]])
+  var spare = data_limit - chosen.sum(candidate => candidate.score.data_bytes)
+  loop {
+    var has_changed = false
+    for at, group in groups {
+      room = chosen[at].score.data_bytes + spare
+      if bettered(group, offers[at], chosen[at], room) is some(better) {
+        spare = room - better.score.data_bytes
+        chosen[at] = better
+        has_changed = true
+      }
+    }
+
+    if not has_changed { return chosen }
+  }
+}
+
+// Looks for a candidate that beats the current one, and takes at most `room` data bytes.
+fn bettered(group: Group, offer: [Candidate], current: Candidate, room: Int) -> Candidate? {
+  // With very many groups, the choice among their offers is only approximate.
+  for other in offer {
+    if other.score.data_bytes <= room and other.score.beats(current.score) { return other }
+  }
+
+  if current.score.moved == 0 { return none }
+  var draft = Draft.of(group, current)
+  restore_orders(group, edit draft, room)
+  if draft.score().beats(current.score) { draft.candidate() } else { none }
 }
 
 // Fields with no short use can trade places with others of their shape, so they go back into the

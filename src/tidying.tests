@@ -1,3 +1,4 @@
+import ./exhaustive
 import ./group
 import ./reader
 
@@ -26,4 +27,53 @@ test "a record whose new order saves nothing keeps its old one" {
 
 test "fields with no short use keep their order among those of their shape" {
   expect tidied_order("use R.d 2\nuse R.b 1", [3, 4, 2, 1, 0]) == [3, 0, 2, 1, 4]
+}
+
+// Starts from these orders for the records, in turn, and returns their orders once they've settled.
+fn settled_orders(text: Str, orders: [List<Int>], data_limit: Int) -> List<List<Size>> {
+  groups = group.split(reader.read_firmware(text))
+  offers = groups.map(group => {
+    var draft = Draft(group)
+    for member, about in group.members {
+      draft.set_order(member, orders[about.record].map(field => about.fields.start + field))
+      draft.refresh(member)
+    }
+
+    List.filled(1, draft.candidate())
+  })
+
+  chosen = settled(groups, offers, groups.map(_ => 0), data_limit)
+  chosen.flat_map(candidate => candidate.arrangements.map(each => each.order))
+}
+
+const padded = "a: u8\nb: u16\nc: u8"
+const snug = "a: u8\nb: u8\nc: u16"
+
+test "spare data goes to as many records as it's enough for" {
+  text = "record A\n{padded}\nrecord B\n{padded}"
+  packed: List<List<Int>> = [[0, 2, 1], [0, 2, 1]]
+  expect settled_orders(text, packed, 9) == [[0, 2, 1], [0, 2, 1]]
+  expect settled_orders(text, packed, 11) == [[0, 1, 2], [0, 2, 1]]
+  expect settled_orders(text, packed, 12) == [[0, 1, 2], [0, 1, 2]]
+}
+
+test "data that a later record gives up goes to an earlier one" {
+  text = "record A\n{padded}\nrecord B\n{snug}"
+  expect settled_orders(text, [[0, 2, 1], [0, 2, 1]], 10) == [[0, 1, 2], [0, 1, 2]]
+}
+
+test "a better offer is taken if the spare data is enough for it" {
+  groups = group.split(reader.read_firmware("""
+    width 1 reach 0..0 short 2 long 4
+    width 2 reach 2..2 short 2 long 4
+    record R aim_cost 100
+      total: u16
+      flag: u8
+      spare: u8[3]
+    use R.flag 1
+    use R.total 1
+    """))
+
+  offers = [exhaustive.search(groups[0])]
+  expect [7, 8].map(limit => settled(groups, offers, [0], limit)[0].score.gain) == [2, 4]
 }
