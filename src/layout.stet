@@ -3,8 +3,8 @@
 import ./firmware { Arrangement, Field, Record, Width }
 
 // There's one Layout for each record, which serves every place where that record is nested.
-// `offsets` is indexed by field, in the order of declaration.
-pub data Layout { offsets: List<Int>, size: Int, alignment: Width, aim: Size }
+// `order` lists the fields as they're to be declared. `offsets` is indexed by field.
+pub data Layout { order: List<Size>, offsets: List<Int>, size: Int, alignment: Width, aim: Size }
 
 pub data Shape { size: Int, alignment: Width } where size >= 0
 
@@ -51,6 +51,47 @@ pub spec fn are_sound(records: [Record], layouts: [Layout]) -> Bool {
     and every at, record in records { is_sound(record.fields, layouts[at], layouts) }
 }
 
+spec fn lists_each_field_once(order: [Size], field_count: Int) -> Bool {
+  every field in order { field < field_count }
+    and every field in 0..field_count {
+      any listed in order { listed == field }
+    }
+    and every i in 0..order.size {
+      every j in 0..i { order[i] != order[j] }
+    }
+}
+
+spec fn end_of(fields: [Field], offsets: [Int], layouts: [Layout], field: Int) -> Int {
+  declared = fields.get(field) else return 0
+  (offsets.get(field) else 0) + size_of(declared, layouts)
+}
+
+// There's only one such offset for each end and alignment.
+spec fn is_next_aligned(offset: Int, end: Int, alignment: Width) -> Bool {
+  offset % alignment == 0 and end <= offset < end + alignment
+}
+
+// The layout is what a C compiler makes of the fields if they're declared in its order: each is at
+// the first aligned offset after the one before it, and the record is as aligned as its most
+// aligned field and ends at the next multiple of that.
+spec fn follows_order(fields: [Field], layout: Layout, layouts: [Layout]) -> Bool {
+  Layout { order, offsets, size, alignment, .. } = layout
+  offsets.size == fields.size
+    and lists_each_field_once(order, fields.size)
+    and every slot, field in order {
+      end = if slot == 0 { 0 } else { end_of(fields, offsets, layouts, order[slot - 1]) }
+      is_next_aligned(offsets[field], end, alignment_of(fields[field], layouts))
+    }
+    and every field in fields { alignment_of(field, layouts) <= alignment }
+    and (alignment == 1 or any field in fields { alignment_of(field, layouts) == alignment })
+    and is_next_aligned(size, end_of(fields, offsets, layouts, order.last() else -1), alignment)
+}
+
+pub spec fn follow_orders(records: [Record], layouts: [Layout]) -> Bool {
+  layouts.size == records.size
+    and every at, record in records { follows_order(record.fields, layouts[at], layouts) }
+}
+
 // The room that a field takes, given the layouts of the records that it may hold.
 pub fn shape_of(field: Field, layouts: [Layout]) -> Shape {
   claim result.size == size_of(field, layouts) and result.alignment == alignment_of(field, layouts)
@@ -69,13 +110,15 @@ const unplaced = -1
 
 // Puts each field at the first aligned offset after the one before it.
 fn place(fields: [Field], arrangement: Arrangement, layouts: [Layout]) -> Layout {
-  claim is_sound(fields, result, layouts)
+  claim is_sound(fields, result, layouts) and follows_order(fields, result, layouts)
+  claim result.order == arrangement.order and result.aim == arrangement.aim
   claim every field in fields {
     if field.element is :record(inner) { inner < layouts.size }
   }
 
+  Arrangement { order, aim } = arrangement
   var offsets = List.filled(fields.size, unplaced), end = 0, alignment: Width = 1
-  for field in arrangement.order {
+  for slot, field in order {
     invariant offsets.size == fields.size and end >= 0
     invariant every i in 0..fields.size {
       if offsets[i] != unplaced {
@@ -96,6 +139,25 @@ fn place(fields: [Field], arrangement: Arrangement, layouts: [Layout]) -> Layout
       }
     }
 
+    invariant every i in 0..slot { order[i] < fields.size and offsets[order[i]] != unplaced }
+    invariant every i in 0..slot {
+      every j in 0..i { order[i] != order[j] }
+    }
+
+    invariant every i in 0..fields.size {
+      if offsets[i] != unplaced {
+        any j in 0..slot { order[j] == i }
+      }
+    }
+
+    invariant end == if slot == 0 { 0 } else { end_of(fields, offsets, layouts, order[slot - 1]) }
+    invariant every i in 0..slot {
+      before = if i == 0 { 0 } else { end_of(fields, offsets, layouts, order[i - 1]) }
+      is_next_aligned(offsets[order[i]], before, alignment_of(fields[order[i]], layouts))
+    }
+
+    invariant alignment == 1 or any each in fields { alignment_of(each, layouts) == alignment }
+
     shape = shape_of(fields[field], layouts)
     if offsets[field] != unplaced { panic("an order names a field twice") }
     offsets[field] = end.round_up(shape.alignment)
@@ -104,16 +166,23 @@ fn place(fields: [Field], arrangement: Arrangement, layouts: [Layout]) -> Layout
   }
 
   if offsets.has(unplaced) { panic("an order leaves out a field") }
-  Layout { offsets, size: end.round_up(alignment), alignment, aim: arrangement.aim }
+  Layout { order, offsets, size: end.round_up(alignment), alignment, aim }
 }
 
 pub fn lay_out(records: [Record], arrangements: [Arrangement]) -> List<Layout> {
   require arrangements.size == records.size
-  claim are_sound(records, result)
+  claim are_sound(records, result) and follow_orders(records, result)
+  claim every at, layout in result {
+    layout.order == arrangements[at].order and layout.aim == arrangements[at].aim
+  }
 
   var layouts = List<Layout>()
   for at, record in records {
-    invariant are_sound(records[..at], layouts)
+    invariant are_sound(records[..at], layouts) and follow_orders(records[..at], layouts)
+    invariant every done, layout in layouts {
+      layout.order == arrangements[done].order and layout.aim == arrangements[done].aim
+    }
+
     invariant every done in records[..at] {
       every field in done.fields {
         if field.element is :record(inner) { inner < at }
@@ -127,5 +196,10 @@ pub fn lay_out(records: [Record], arrangements: [Arrangement]) -> List<Layout> {
 }
 
 pub fn original(records: [Record]) -> List<Layout> {
+  claim are_sound(records, result) and follow_orders(records, result)
+  claim every at, layout in result {
+    layout.aim == records[at].aim and every slot, field in layout.order { field == slot }
+  }
+
   lay_out(records, records.map(record => record.original()))
 }

@@ -22,15 +22,15 @@ fn history() -> Record {
 
 test "the original is laid out as C would" {
   expect original([sample(), history()]) == [
-    Layout { offsets: [0, 4, 8], size: 12, alignment: 4, aim: 0 },
-    Layout { offsets: [0, 4, 32], size: 40, alignment: 8, aim: 0 },
+    Layout { order: [0, 1, 2], offsets: [0, 4, 8], size: 12, alignment: 4, aim: 0 },
+    Layout { order: [0, 1, 2], offsets: [0, 4, 32], size: 40, alignment: 8, aim: 0 },
   ]
 }
 
 test "a nested record's new size moves the fields after it" {
   arrangements = [Arrangement { order: [0, 2, 1], aim: 4 }, history().original()]
   expect lay_out([sample(), history()], arrangements) == [
-    Layout { offsets: [0, 4, 2], size: 8, alignment: 4, aim: 4 },
-    Layout { offsets: [0, 4, 24], size: 32, alignment: 8, aim: 0 },
+    Layout { order: [0, 2, 1], offsets: [0, 4, 2], size: 8, alignment: 4, aim: 4 },
+    Layout { order: [0, 1, 2], offsets: [0, 4, 24], size: 32, alignment: 8, aim: 0 },
   ]
 }

@@ -2,10 +2,11 @@
 // the rules below hold whatever the search does.
 import ./cost { allowed_data_bytes, code_bytes, data_bytes }
 import ./firmware { Arrangement, Firmware }
-import ./layout { Layout, are_sound }
+import ./layout { Layout, are_sound, follow_orders }
 
 pub type Proposal { pub readonly firmware: Firmware, pub readonly layouts: List<Layout> }
   claim are_sound(@firmware.records, @layouts)
+  claim follow_orders(@firmware.records, @layouts)
   claim code_bytes(@firmware, @layouts) <= code_bytes(@firmware, layout.original(@firmware.records))
   claim data_bytes(@firmware, @layouts) <= allowed_data_bytes(@firmware)
 

@@ -58,7 +58,7 @@ fn field_table(
   fields = records[at].fields
   offsets = after[at].offsets
   var rows: List<List<Text>> = [["offset", "was", "from aim", "size", "uses", "short", "field"]]
-  for field in List.filled_by(fields.size, field => field).sorted_by(field => offsets[field]) {
+  for field in after[at].order {
     rows.push([
       "{offsets[field]}",
       "{before.offsets[field]}",
