@@ -30,7 +30,7 @@ spec fn step_offset(records: [Record], layouts: [Layout], step: Step) -> Int {
   (outer.offsets.get(step.field) else 0) + step.index * element_size(field, layouts)
 }
 
-spec fn offset_at(records: [Record], layouts: [Layout], path: [Step]) -> Int {
+pub spec fn offset_at(records: [Record], layouts: [Layout], path: [Step]) -> Int {
   path.sum(step => step_offset(records, layouts, step))
 }
 

@@ -1,14 +1,24 @@
 // Decides whether what the search suggests may be proposed. The report prints only a Proposal, so
 // the rules below hold whatever the search does.
-import ./cost { allowed_data_bytes, code_bytes, data_bytes }
+import ./cost { allowed_data_bytes, code_bytes, code_needed, data_allowed, data_bytes, data_needed }
 import ./firmware { Arrangement, Firmware }
 import ./layout { Layout, are_sound, follow_orders }
 
 pub type Proposal { pub readonly firmware: Firmware, pub readonly layouts: List<Layout> }
   claim are_sound(@firmware.records, @layouts)
   claim follow_orders(@firmware.records, @layouts)
-  claim code_bytes(@firmware, @layouts) <= code_bytes(@firmware, layout.original(@firmware.records))
-  claim data_bytes(@firmware, @layouts) <= allowed_data_bytes(@firmware)
+  claim code_needed(@firmware, @layouts)
+    <= code_needed(@firmware, layout.original(@firmware.records))
+  claim data_needed(@firmware, @layouts)
+    <= data_allowed(@firmware, layout.original(@firmware.records))
+
+pub fn Proposal.code_bytes_saved(self) -> Int {
+  claim result
+    == code_needed(@firmware, layout.original(@firmware.records)) - code_needed(@firmware, @layouts)
+  claim result >= 0
+
+  code_bytes(@firmware, layout.original(@firmware.records)) - code_bytes(@firmware, @layouts)
+}
 
 fn is_acceptable(firmware: Firmware, layouts: [Layout]) -> Bool {
   code_bytes(firmware, layouts) <= code_bytes(firmware, layout.original(firmware.records))

@@ -32,7 +32,7 @@ pub fn write(proposal: Proposal) -> Text {
   allowed = cost.allowed_data_bytes(firmware)
   report.add("data bytes: {data_after} (was {data_before}, allowed {allowed})\n")
   report.add("code bytes: {code_after} (was {code_before})\n")
-  report.add("code bytes saved: {code_before - code_after}\n")
+  report.add("code bytes saved: {proposal.code_bytes_saved()}\n")
   report
 }
 
