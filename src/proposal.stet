@@ -3,10 +3,13 @@
 import ./cost { allowed_data_bytes, code_bytes, code_needed, data_allowed, data_bytes, data_needed }
 import ./firmware { Arrangement, Firmware }
 import ./layout { Layout, are_sound, follow_orders }
+import ./paths { are_safe, name_scalars }
 
 pub type Proposal { pub readonly firmware: Firmware, pub readonly layouts: List<Layout> }
   claim are_sound(@firmware.records, @layouts)
   claim follow_orders(@firmware.records, @layouts)
+  claim name_scalars(@firmware.records, @firmware.uses)
+  claim are_safe(@firmware.records, @layouts, @firmware.uses)
   claim code_needed(@firmware, @layouts)
     <= code_needed(@firmware, layout.original(@firmware.records))
   claim data_needed(@firmware, @layouts)
@@ -28,6 +31,7 @@ fn is_acceptable(firmware: Firmware, layouts: [Layout]) -> Bool {
 // Proposes the suggestion if it keeps the rules, or else the original if that does.
 pub fn judge(firmware: Firmware, suggestion: [Arrangement]) -> Proposal? {
   require suggestion.size == firmware.records.size
+  proved require name_scalars(firmware.records, firmware.uses)
   claim if result is some(proposal) { proposal.firmware == firmware }
 
   // A good suggestion is never passed over, and a firmware that fits today always gets a proposal.
@@ -40,8 +44,10 @@ pub fn judge(firmware: Firmware, suggestion: [Arrangement]) -> Proposal? {
   }
 
   suggested = layout.lay_out(firmware.records, suggestion)
+  proof paths.uses_are_safe(firmware.records, suggested, firmware.uses)
   if is_acceptable(firmware, suggested) { return Proposal { firmware, layouts: suggested } }
   original = layout.original(firmware.records)
+  proof paths.uses_are_safe(firmware.records, original, firmware.uses)
   if is_acceptable(firmware, original) { return Proposal { firmware, layouts: original } }
   none
 }

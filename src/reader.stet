@@ -1,6 +1,7 @@
 // Reads a firmware's description, which has one declaration on each line. README.md has the format.
 import ./firmware { Element, Field, Firmware, Instructions, Record, Step, Use, Width }
 import ./layout
+import ./paths { element_at, name_scalars }
 
 // The code, the data and each record have to fit in a 32-bit address space. No order can make a
 // record more than 8 times the size of its scalars, so nothing that's worked out later overflows.
@@ -32,8 +33,12 @@ type Reader {
   longest_code: Int = 0,
   data_limit: Size? = none,
 }
+  claim name_scalars(@records, @uses)
+  claim every width, instructions in @instructions { instructions.width == width }
 
 pub fn read_firmware(text: Str) -> Firmware {
+  claim if succeeds { name_scalars(result.records, result.uses) }
+
   var reader = Reader {}
   for index, line in text.trim_prefix("\u{feff}").lines() {
     (content, _) = line.cut('#')
@@ -149,6 +154,16 @@ fn Reader.add_use(edit self, words: [Str]) {
   pointer = @record_named(parts[0])
   var path = List<Step>(), element = Element.record(pointer)
   for part in parts[1..] {
+    invariant if path.last() is some(last) {
+      path[0].record == pointer and element_at(@records, last) == element
+    } else {
+      element == :record(pointer)
+    }
+
+    invariant every at in 1..path.size {
+      element_at(@records, path[at - 1]) == :record(path[at].record)
+    }
+
     :record(record) = element else fail mistake("{target} goes on past a scalar")
     step = @step_into(record, part)
     element = @records[record].fields[step.field].element
@@ -163,6 +178,10 @@ fn Reader.add_use(edit self, words: [Str]) {
 }
 
 fn Reader.step_into(self, record: Size, part: Str) -> Step {
+  claim if succeeds {
+    result.record == record and element_at(@records, result) is not none
+  }
+
   (name, brackets) = cut_brackets(part)
   field = @declared[record].field_ids.get(name)
     else fail mistake("{@records[record].name} has no field named `{name}`")
@@ -182,6 +201,8 @@ fn Reader.set_data_limit(edit self, words: [Str]) {
 
 // Checks what can only be known once every record is complete.
 fn Reader.finish(take self) -> Firmware {
+  claim if succeeds { name_scalars(result.records, result.uses) }
+
   if @records.is_empty() { fail Error { line: 1, message: "there are no records" } }
   layouts = layout.original(@records)
   var data_bytes = 0
