@@ -92,6 +92,11 @@ pub spec fn follow_orders(records: [Record], layouts: [Layout]) -> Bool {
     and every at, record in records { follows_order(record.fields, layouts[at], layouts) }
 }
 
+// An aim is never negative, by its type.
+pub spec fn aim_inside(layouts: [Layout]) -> Bool {
+  every layout in layouts { layout.aim < layout.size }
+}
+
 // The room that a field takes, given the layouts of the records that it may hold.
 pub fn shape_of(field: Field, layouts: [Layout]) -> Shape {
   claim result.size == size_of(field, layouts) and result.alignment == alignment_of(field, layouts)

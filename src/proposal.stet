@@ -2,12 +2,13 @@
 // the rules below hold whatever the search does.
 import ./cost { allowed_data_bytes, code_bytes, code_needed, data_allowed, data_bytes, data_needed }
 import ./firmware { Arrangement, Firmware }
-import ./layout { Layout, are_sound, follow_orders }
+import ./layout { Layout, aim_inside, are_sound, follow_orders }
 import ./paths { are_safe, name_scalars }
 
 pub type Proposal { pub readonly firmware: Firmware, pub readonly layouts: List<Layout> }
   claim are_sound(@firmware.records, @layouts)
   claim follow_orders(@firmware.records, @layouts)
+  claim aim_inside(@layouts)
   claim name_scalars(@firmware.records, @firmware.uses)
   claim are_safe(@firmware.records, @layouts, @firmware.uses)
   claim code_needed(@firmware, @layouts)
@@ -24,7 +25,8 @@ pub fn Proposal.code_bytes_saved(self) -> Int {
 }
 
 fn is_acceptable(firmware: Firmware, layouts: [Layout]) -> Bool {
-  code_bytes(firmware, layouts) <= code_bytes(firmware, layout.original(firmware.records))
+  layouts.all(each => each.aim < each.size)
+    and code_bytes(firmware, layouts) <= code_bytes(firmware, layout.original(firmware.records))
     and data_bytes(firmware, layouts) <= allowed_data_bytes(firmware)
 }
 
@@ -32,6 +34,7 @@ fn is_acceptable(firmware: Firmware, layouts: [Layout]) -> Bool {
 pub fn judge(firmware: Firmware, suggestion: [Arrangement]) -> Proposal? {
   require suggestion.size == firmware.records.size
   proved require name_scalars(firmware.records, firmware.uses)
+  proved require aim_inside(layout.original(firmware.records))
   claim if result is some(proposal) { proposal.firmware == firmware }
 
   // A good suggestion is never passed over, and a firmware that fits today always gets a proposal.

@@ -34,3 +34,13 @@ test "there's no proposal if the original doesn't fit either" {
   expect offsets_after("data 11", [0, 2, 3, 1, 4]) is none
   expect offsets_after("data 12", [2, 3, 0, 1, 4]) is none
 }
+
+test "a suggestion that aims outside its record gives way to the original" {
+  firmware = reader.read_firmware("record R aim 11\na: u8\nb: u32\nc: u8")
+  aims = [7, 8].map(aim => {
+    judge(firmware, [Arrangement { order: [0, 2, 1], aim: Size(aim) }])?.layouts[0].aim
+  })
+
+  // The new order takes 8 bytes, and the original 12.
+  expect aims == [7, 11]
+}

@@ -1,6 +1,6 @@
 // Reads a firmware's description, which has one declaration on each line. README.md has the format.
 import ./firmware { Element, Field, Firmware, Instructions, Record, Step, Use, Width }
-import ./layout
+import ./layout { aim_inside }
 import ./paths { element_at, name_scalars }
 
 // The code, the data and each record have to fit in a 32-bit address space. No order can make a
@@ -38,6 +38,7 @@ type Reader {
 
 pub fn read_firmware(text: Str) -> Firmware {
   claim if succeeds { name_scalars(result.records, result.uses) }
+  claim if succeeds { aim_inside(layout.original(result.records)) }
 
   var reader = Reader {}
   for index, line in text.trim_prefix("\u{feff}").lines() {
@@ -202,19 +203,23 @@ fn Reader.set_data_limit(edit self, words: [Str]) {
 // Checks what can only be known once every record is complete.
 fn Reader.finish(take self) -> Firmware {
   claim if succeeds { name_scalars(result.records, result.uses) }
+  claim if succeeds { aim_inside(layout.original(result.records)) }
 
   if @records.is_empty() { fail Error { line: 1, message: "there are no records" } }
+  for at, declared in @declared {
+    @records[at].instances = declared.instances else if declared.is_nested { 0 } else { 1 }
+  }
+
   layouts = layout.original(@records)
   var data_bytes = 0
-  for at, declared in @declared {
+  for at, record in @records {
+    declared = @declared[at]
     line = declared.line
-    edit record = @records[at]
     if record.fields.is_empty() { fail Error { line, message: "{record.name} has no fields" } }
     if record.aim >= layouts[at].size {
       fail Error { line, message: "the aim is outside the record's {layouts[at].size} bytes" }
     }
 
-    record.instances = declared.instances else if declared.is_nested { 0 } else { 1 }
     data_bytes = grown(data_bytes, record.instances, declared.scalar_bytes, "the data") catch e {
       fail Error { line, message: e.message }
     }
