@@ -63,6 +63,17 @@ pub fn offset_of(records: [Record], layouts: [Layout], path: [Step]) -> Int {
   offset
 }
 
+// Wherever a record is nested, its scalars are as far from its start as they are when it's alone.
+pub proof fn nesting_keeps_the_layout(
+  records: [Record],
+  layouts: [Layout],
+  outer: [Step],
+  inner: [Step],
+) {
+  claim offset_at(records, layouts, outer + inner) - offset_at(records, layouts, outer)
+    == offset_at(records, layouts, inner)
+}
+
 // No access, however deep, is misaligned or goes outside the record that it starts from.
 pub proof fn scalars_are_aligned_and_inside(
   records: [Record],

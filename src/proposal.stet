@@ -24,6 +24,12 @@ pub fn Proposal.code_bytes_saved(self) -> Int {
   code_bytes(@firmware, layout.original(@firmware.records)) - code_bytes(@firmware, @layouts)
 }
 
+spec fn keeps_rules(firmware: Firmware, layouts: [Layout], original: [Layout]) -> Bool {
+  aim_inside(layouts)
+    and code_needed(firmware, layouts) <= code_needed(firmware, original)
+    and data_needed(firmware, layouts) <= data_allowed(firmware, original)
+}
+
 fn is_acceptable(firmware: Firmware, layouts: [Layout]) -> Bool {
   layouts.all(each => each.aim < each.size)
     and code_bytes(firmware, layouts) <= code_bytes(firmware, layout.original(firmware.records))
@@ -38,13 +44,13 @@ pub fn judge(firmware: Firmware, suggestion: [Arrangement]) -> Proposal? {
   claim if result is some(proposal) { proposal.firmware == firmware }
 
   // A good suggestion is never passed over, and a firmware that fits today always gets a proposal.
-  claim if is_acceptable(firmware, layout.lay_out(firmware.records, suggestion)) {
-    result is some(proposal) and proposal.layouts == layout.lay_out(firmware.records, suggestion)
+  spec today = layout.original(firmware.records)
+  spec wanted = layout.lay_out(firmware.records, suggestion)
+  claim if keeps_rules(firmware, wanted, today) {
+    result is some(proposal) and proposal.layouts == wanted
   }
 
-  claim if data_bytes(firmware, layout.original(firmware.records)) <= allowed_data_bytes(firmware) {
-    result is not none
-  }
+  claim if data_needed(firmware, today) <= data_allowed(firmware, today) { result is not none }
 
   suggested = layout.lay_out(firmware.records, suggestion)
   proof paths.uses_are_safe(firmware.records, suggested, firmware.uses)
