@@ -44,6 +44,37 @@ test "prints the new offsets and the saving, from a file or standard input" with
   })
 }
 
+const balance: [u8] = embed "../examples/balance.txt"
+
+// README.md shows this too.
+const balance_ending = """
+  record Balance: size 304 (was 316), aim 180 (was 0)
+    offset  was  from aim  size  uses  short  field
+         0  124      -180    80    12      0  coarse (Filter)
+        80  212      -100    80    21     19  fine (Filter)
+       160    0       -20    21     0      0  serial[21]
+       181  120         1     1    17     17  unit
+       182  312         2     1    14     14  errors
+       183  208         3     1    26     26  is_stable
+       184  306         4     2     8      8  temperature
+       186  292         6    14     5      5  display[14]
+       200  308        20     4    34     34  net
+       204  204        24     4    21     21  tare
+       208   24        28    96     3      3  calibration[24]
+
+  data bytes: 304 (was 316, allowed 400)
+  code bytes: 416 (was 758)
+  code bytes saved: 342
+
+  """
+
+// This one is annealed, so a machine that did that differently would print something else.
+test "the balance gets the same proposal everywhere" with scenarios {
+  with_tool(() => {
+    expect run_command("", input: balance.utf8_lossy()).stdout.ends_with(balance_ending)
+  })
+}
+
 test "only one of two padded records is reordered, if that's enough to fit" with scenarios {
   fields = "a: u8\nb: u32\nc: u8\nd: u16\ne: u8\nf: u8\n"
   padded = "record Inner\n{fields}record Outer\n{fields}inner: Inner\nrecord Log\ntext: u8[20]\n"

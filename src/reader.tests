@@ -90,6 +90,17 @@ test "mistakes in uses" {
   expect complaint("use A.list[1] 1") == "5: no `width 2` line is above"
 }
 
+test "a number or an index has to be a decimal constant, of at most 2^32" {
+  bad = each("0x10", "1_000", "1e3", "1.0", "i", "4294967297")
+  expected = "5: expected a number from 0 to 4294967296, but found `{bad}`"
+  expect complaint(each("data {bad}", "y: u8[{bad}]", "use A.x {bad}")) == expected
+
+  // A dot splits a path, even inside brackets.
+  expect complaint("use A.list[{bad}] 1")
+    == if bad == "1.0" { "5: expected ] at the end of list[1" } else { expected }
+  expect complaint("data 4294967296") == "accepted"
+}
+
 test "sizes stop at 4 GiB" {
   expect complaint("y: u8[4294967291]") == "accepted"
   expect complaint("y: u8[4294967292]") == "5: the record would take more than 4 GiB"
@@ -98,5 +109,7 @@ test "sizes stop at 4 GiB" {
   expect complaint("record B instances 4294967296;y: u8")
     == "5: the data would take more than 4 GiB"
   expect complaint("use A.x 1073741824") == "accepted"
+  expect complaint("use A.x 1073741824;record B aim_cost 1")
+    == "6: the code would take more than 4 GiB"
   expect complaint("use A.x 1073741824;use A.x 1") == "6: the code would take more than 4 GiB"
 }

@@ -17,8 +17,9 @@ pub const default_effort = 10
 // No orders at all take less data than `least_data_bytes`.
 pub data Suggestion { arrangements: List<Arrangement>, least_data_bytes: Int }
 
-// If nothing fits the allowed data size, this suggests the original.
-pub fn suggest(firmware: Firmware, effort: Effort) -> Suggestion {
+// If nothing fits the allowed data size, this suggests the original. It may use no port, since a
+// clock, fresh random numbers or the count of cores would make the result differ between runs.
+pub fn suggest(firmware: Firmware, effort: Effort) -> Suggestion uses nothing {
   groups = group.split(firmware)
   data_limit = cost.allowed_data_bytes(firmware)
   offers = parallel.map(groups, each => {

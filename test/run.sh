@@ -28,6 +28,12 @@ expect_exit 0 "$PROGRAM" in
 expect_text out 'record Pan: size 64 (was 64), aim 39 (was 0)'
 expect_text out 'code bytes saved: 10'
 
+# Output that's lost isn't reported as success.
+if [ -w /dev/full ]; then
+  expect_exit 3 sh -c '"$PROGRAM" in > /dev/full'
+  expect_text err 'the output is incomplete'
+fi
+
 echo 'data 63' >> in
 expect_exit 1 "$PROGRAM" in
 expect_text err '63'
