@@ -96,8 +96,6 @@ pub proof fn a_short_instruction_hits_its_scalar(firmware: Firmware, layouts: [L
   claim any operand: Int {
     operand * scale == distance and use.instructions.low <= operand * scale <= use.instructions.high
   }
-
-  prove distance / scale * scale == distance
 }
 
 // No saving comes from leaving an instruction out of the count.

@@ -184,9 +184,6 @@ pub fn lay_out(records: [Record], arrangements: [Arrangement]) -> List<Layout> {
   var layouts = List<Layout>()
   for at, record in records {
     invariant are_sound(records[..at], layouts) and follow_orders(records[..at], layouts)
-    invariant every done, layout in layouts {
-      layout.order == arrangements[done].order and layout.aim == arrangements[done].aim
-    }
 
     invariant every done in records[..at] {
       every field in done.fields {

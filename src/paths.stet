@@ -104,8 +104,9 @@ pub proof fn scalars_share_no_byte(
     or offset_at(records, layouts, b) + width_at(records, b) <= offset_at(records, layouts, a)
 
   if a[0] != b[0] {
+    // Each scalar is inside the element where its path begins, and those two are apart.
     scalar_is_inside_first_element(records, layouts, from, a)
-    scalar_is_inside_first_element(records, layouts, from, b)
+    scalar_is_inside_first_element(records, layouts, from, b)  // likewise
     elements_share_no_byte(records, layouts, a[0], b[0])
   } else if records[from].fields[a[0].field].element is :record(inner) {
     scalars_share_no_byte(records, layouts, inner, a[1..], b[1..])
@@ -122,7 +123,6 @@ proof fn elements_share_no_byte(records: [Record], layouts: [Layout], a: Step, b
   claim step_offset(records, layouts, a) + a_size <= step_offset(records, layouts, b)
     or step_offset(records, layouts, b) + b_size <= step_offset(records, layouts, a)
 
-  prove a_size >= 0 and b_size >= 0
   prove 0 <= a.index * a_size <= fields[a.field].count * a_size - a_size
   prove 0 <= b.index * b_size <= fields[b.field].count * b_size - b_size
 }

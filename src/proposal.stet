@@ -56,6 +56,8 @@ pub fn judge(firmware: Firmware, suggestion: [Arrangement]) -> Proposal? {
   proof paths.uses_are_safe(firmware.records, suggested, firmware.uses)
   if is_acceptable(firmware, suggested) { return Proposal { firmware, layouts: suggested } }
   original = layout.original(firmware.records)
+
+  // Any sound layout is safe, and so the original is too.
   proof paths.uses_are_safe(firmware.records, original, firmware.uses)
   if is_acceptable(firmware, original) { return Proposal { firmware, layouts: original } }
   none
