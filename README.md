@@ -68,21 +68,40 @@ use Channel.filter.taps[15] 3
 ## The search
 Records that nesting links are searched as one group. In a small group, such as one record of up to
 8 scalars, every order and aim is tried. A large group gets simulated annealing, which isn't sure to
-find the best arrangement. More effort usually finds a little more.
+find the best arrangement. More effort usually finds a little more. Last, any data that's spare is
+spent on giving records their old orders back, where that costs no code.
 
 The search (src/search.stet) only suggests orders and aims. src/layout.stet works out the offsets,
 and src/proposal.stet decides whether they may be proposed.
 
 ## What's proved, and what isn't
-**Proved:** in every proposal, each field is aligned, lies inside its record and overlaps no other.
-Each record has one layout, which serves wherever it's nested, and at any depth of nesting every
-scalar is aligned and shares no byte with another.
+**Proved,** for every firmware that the reader accepts, whatever the search suggests:
+- Each field is aligned, lies inside its record and overlaps no other. Each record has one layout,
+  which serves wherever it's nested, and at any depth every scalar is aligned and shares no byte
+  with another.
+- The offsets and sizes are exactly what declaring the fields in the proposed order gives, with no
+  other padding. The original is laid out in the same way, from today's orders and aims.
+- Each `use` leads from its pointer's record to a scalar, stays inside its arrays, and is priced by
+  instructions of that scalar's width.
+- The code bytes, the data bytes and the saving are counted as the table above says. An access
+  counts as short only if a short instruction would land on its scalar.
 
-**Checked on every run:** the proposal costs no more code than the original, and stays within the
-allowed data size. It's proved that no proposal skips this check, and that the check gives one
-whenever the original fits.
+**Checked on every run:**
+- The proposal costs no more code than the original, stays within the allowed data size, and aims
+  each pointer inside its record. It's proved that no proposal skips this check, that a suggestion
+  which keeps these rules is taken, and that there's a proposal whenever the original fits.
+- The search's orders name each field once, and its own totals agree with the proved count. If not,
+  that's a bug, and the command stops with a panic.
 
-**Only tested:** reading the input, counting code and data bytes, and printing the report. Generated
-firmwares are audited against a separate model, which rebuilds the records from the printed report.
-The search is only tested too: that its aims lie inside their records, that it finds the least code
-for small firmwares, and that its result doesn't depend on the number of cores.
+The proofs begin at what the reader returns, and end at the numbers that are handed to the report.
+They don't rule out a panic, such as an overflow, or show that the search ends or saves anything.
+
+**Only tested:**
+- That the reader takes the right names, numbers and defaults from the text, and that the report
+  prints the right ones, with its `uses` and `short` totals. A separate model makes up firmwares,
+  and works out every column of their reports from the printed orders and aims.
+- That the search finds the least code for small firmwares, and the best aims for its orders. For
+  larger ones, that it does no worse than aiming alone, and saves a set amount on 30 samples.
+- That a record keeps its order, and a pointer its aim, unless the change is needed.
+- That the result is the same on every run and with any number of cores. The compiler does check
+  that the search uses no clock or fresh random numbers. Only one kind of machine has been tried.
