@@ -86,6 +86,33 @@ test "only one of two padded records is reordered, if that's enough to fit" with
   })
 }
 
+test "spare data is spent on code before it's spent on keeping an order" with scenarios {
+  cold = List.filled_by(6, at => "a{at}: u8\nb{at}: u16").join("\n")
+  input = """
+    data 126
+    width 1 reach 0..0 short 2 long 4
+    width 2 reach 2..2 short 2 long 4
+    record Hot aim_cost 1000
+      total: u16
+      flag: u8
+      spare: u8[3]
+    record Cold
+    {cold}
+    record Top
+      hot: Hot
+      cold: Cold
+    record Log
+      text: u8[100]
+    use Hot.flag 100
+    use Hot.total 100
+    """
+
+  // The least data is 124 bytes, and both uses are short if Hot gets the other 2 as padding.
+  with_tool(() => {
+    expect run_command("", input: input).stdout.ends_with("code bytes saved: 400\n")
+  })
+}
+
 test "exits with 1 if the data can't fit" with scenarios {
   with_tool(() => {
     expect run_command("", input: "data 9\n{pan}") == CommandResult {
