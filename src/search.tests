@@ -1,3 +1,5 @@
+import random
+import ./firmware { Field, Record }
 import ./model { Example }
 import ./proposal
 import ./reader
@@ -51,6 +53,55 @@ test "a record is only reordered for data if it has to be" (seed: u32) {
 test "nor could several of a small firmware's records keep their orders together" (seed: u32) {
   example = squeezed(model.example(seed, 3, 3), each(0, 2, 4))
   if report_for(example) is some(text) { example.audit_joint_changes(text) }
+}
+
+test "a record that can't change, and has room of its own, changes nothing else" (seed: u32) {
+  example = squeezed(model.example(seed, 4, 14), each(1, 2, 4))
+  alone = reader.read_firmware(example.description())
+  log = Record { name: "Log", fields: [Field { name: "text", element: :scalar(1), count: 100 }] }
+  beside = Firmware {
+    ..alone,
+    records: alone.records + [log],
+    data_limit: Size(example.allowed() + 100),
+  }
+
+  expect suggest(beside, 1).arrangements == suggest(alone, 1).arrangements + [log.original()]
+}
+
+// Adds a record of 6 bytes with one of its two used fields short. With 2 bytes of padding, both
+// are.
+fn add_trader(edit text: Text, name: Str, count: Int, edit rng: random.Rng) {
+  var fields = ["flag: u8", "total: u16", "spare: u8[3]"]
+  rng.shuffle(edit fields)
+  text.add("record {name} aim_cost 1000\n{fields.join("\n")}\n")
+  text.add("use {name}.flag {count}\nuse {name}.total {count}\n")
+}
+
+test "spare data goes to the padding that saves most, in whichever group" (seed: u32) {
+  var rng = random.new(seed), counts = List<Int>(), least_data = 0
+  var text = "width 1 reach 0..0 short 2 long 4\nwidth 2 reach 2..2 short 2 long 4\n"
+  for holder in 0..1 + rng.below(3) {
+    // Nothing is saved by the padding that this one has today.
+    text.add("record Cold{holder}\na: u8\nb: u16\nc: u8\n")
+    var fields = "cold: Cold{holder}\n"
+    least_data += 4
+    for _ in 0..1 + rng.below(7) {
+      name = "R{counts.size}"
+      count = 1 + rng.below(100)
+      add_trader(edit text, name, count, edit rng)
+      counts.push(count)
+      fields.add("in_{name}: {name}\n")
+      least_data += 6
+    }
+
+    text.add("record Holder{holder}\n{fields}")
+  }
+
+  padded = rng.below(counts.size + 1)
+  firmware = reader.read_firmware("data {least_data + 2 * padded}\n{text}")
+  layouts = layout.lay_out(firmware.records, suggest(firmware, default_effort).arrangements)
+  most_saved = 2 * counts.sorted().last_items(padded).sum()
+  expect cost.code_bytes(firmware, layouts) == 6 * counts.sum() - most_saved
 }
 
 // Annealing promises nothing for any one firmware, so the seeds are fixed and the savings added up.
