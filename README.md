@@ -68,8 +68,11 @@ use Channel.filter.taps[15] 3
 ## The search
 Records that nesting links are searched as one group. In a small group, such as one record of up to
 8 scalars, every order and aim is tried. A large group gets simulated annealing, which isn't sure to
-find the best arrangement. More effort usually finds a little more. Last, any data that's spare is
-spent on giving records their old orders back, where that costs no code.
+find the best arrangement. More effort usually finds a little more.
+
+Padding can buy code, so each group offers arrangements of several sizes, and the allowed data goes
+where it saves most. Last, any data that's spare is spent on giving records their old orders back,
+where that costs no code.
 
 The search (src/search.stet) only suggests orders and aims. src/layout.stet works out the offsets,
 and src/proposal.stet decides whether they may be proposed.

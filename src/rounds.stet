@@ -5,6 +5,7 @@ import ./annealing { Annealer }
 import ./candidate { Candidate }
 import ./draft { Draft, Reorder }
 import ./group { Group }
+import ./squeezing
 import ./tidying { tidied }
 
 // This doesn't follow the number of cores, or the result would depend on the machine.
@@ -15,11 +16,13 @@ const starting_heat = 1.0
 const shaking_heat = 0.25
 const polishing_heat = 0.15
 
+const any_size = Int.max_value()
+
 data Trial { changes: List<Reorder>, gain: Int, work: Int }
 
-// Offers the original orders, the best that it finds with the least data, and the best within the
-// limit.
-pub fn search(group: Group, data_limit: Int, effort: Int) -> List<Candidate> {
+// Offers the original orders, the best that it finds with the least data, the best with any amount,
+// and the sizes in between. It isn't told the data limit, since that's shared with other groups.
+pub fn search(group: Group, effort: Int) -> List<Candidate> {
   original = Draft(group)
   members = List.filled_by(group.members.size, member => member)
   starts = parallel.filled_by(lanes, lane => {
@@ -31,14 +34,18 @@ pub fn search(group: Group, data_limit: Int, effort: Int) -> List<Candidate> {
   start = shaken(group, best_of(starts), effort)
   tight = polished(group, start, start.data_bytes, effort)
 
-  // The original may have been tuned already, by hand or by an earlier run.
-  is_original_better = original.gain > tight.gain and original.data_bytes <= data_limit
-  loose = polished(group, if is_original_better { original } else { tight }, data_limit, effort)
-  [
-    original.candidate(),
-    tidied(group, tight, tight.data_bytes).candidate(),
-    tidied(group, loose, data_limit).candidate(),
-  ]
+  // The original may have been tuned already, by hand or by an earlier run, or some of it may have.
+  var loose =
+    polished(group, if original.gain > tight.gain { original } else { tight }, any_size, effort)
+  tidying.restore_orders(group, edit loose, 1, any_size)
+
+  smallest = tidied(group, tight)
+  var offers: List<Candidate> = [original.candidate(), smallest.candidate()]
+  if loose.gain > smallest.gain {
+    offers.append(squeezing.offers(group, tidied(group, loose), smallest))
+  }
+
+  offers
 }
 
 // In each round, several copies of the draft are shaken in different places and annealed there. The

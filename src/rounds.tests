@@ -14,7 +14,7 @@ test "finds what trying every order does" {
   for seed in 0..200 {
     group = copy group.split(reader.read_firmware(model.example(u32(seed), 2, 5).description()))[0]
     limit = Draft(group).data_bytes
-    if best_gain(search(group, limit, default_effort), limit)
+    if best_gain(search(group, default_effort), limit)
         != best_gain(exhaustive.search(group), limit) {
       misses.push(seed)
     }
@@ -59,5 +59,5 @@ test "finds the one way to make every use of three large records short" {
 
   group = copy group.split(reader.read_firmware(text))[0]
   limit = Draft(group).data_bytes
-  expect best_gain(search(group, limit, default_effort), limit) == group.possible_gain
+  expect best_gain(search(group, default_effort), limit) == group.possible_gain
 }

@@ -23,11 +23,7 @@ pub fn suggest(firmware: Firmware, effort: Effort) -> Suggestion uses nothing {
   groups = group.split(firmware)
   data_limit = cost.allowed_data_bytes(firmware)
   offers = parallel.map(groups, each => {
-    if exhaustive.is_small(each) {
-      exhaustive.search(each)
-    } else {
-      rounds.search(each, data_limit, effort)
-    }
+    if exhaustive.is_small(each) { exhaustive.search(each) } else { rounds.search(each, effort) }
   })
 
   var arrangements = firmware.records.map(record => record.original())

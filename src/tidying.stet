@@ -4,20 +4,22 @@ import ./candidate { Candidate }
 import ./draft { Draft, Reorder }
 import ./group { Group }
 
-// Never loses any gain, or takes the data past the limit.
-pub fn tidied(group: Group, take draft: Draft, data_limit: Int) -> Draft {
+// Never loses any gain, or takes more data.
+pub fn tidied(group: Group, take draft: Draft) -> Draft {
+  data_limit = draft.data_bytes
   changes = List.filled_by(group.members.size, member => idle_fields_sorted(group, draft, member))
   draft.try_orders(changes, 0, data_limit)
-  restore_orders(group, edit draft, data_limit)
+  restore_orders(group, edit draft, 0, data_limit)
   draft
 }
 
-// Gives each record in turn its declared order back, if that costs no code and the data fits.
-fn restore_orders(group: Group, edit draft: Draft, data_limit: Int) {
+// Gives each record in turn its declared order back, if that gains at least `least_gain` and the
+// data fits.
+pub fn restore_orders(group: Group, edit draft: Draft, least_gain: Int, data_limit: Int) {
   for member, about in group.members {
     declared = List.filled_by(about.fields.size(), at => about.fields.start + at)
     if draft.order_of(member) == declared { continue }
-    draft.try_orders([Reorder { member, order: declared }], 0, data_limit)
+    draft.try_orders([Reorder { member, order: declared }], least_gain, data_limit)
   }
 }
 
@@ -56,7 +58,7 @@ fn bettered(group: Group, offer: [Candidate], current: Candidate, room: Int) -> 
 
   if current.score.moved == 0 { return none }
   var draft = Draft.of(group, current)
-  restore_orders(group, edit draft, room)
+  restore_orders(group, edit draft, 0, room)
   if draft.score().beats(current.score) { draft.candidate() } else { none }
 }
 

@@ -18,7 +18,7 @@ fn tidied_order(uses: Str, order: [Int]) -> List<Int> {
   var draft = Draft(group)
   draft.set_order(0, order)
   draft.refresh(0)
-  copy tidied(group, draft, 6).order
+  copy tidied(group, draft).order
 }
 
 test "a record whose new order saves nothing keeps its old one" {

@@ -1,0 +1,59 @@
+// Padding can buy code, but a group doesn't know how much data the others will leave it. So this
+// takes a draft's padding away a record at a time, and offers the sizes that it passes through.
+import ./candidate { Candidate }
+import ./draft { Draft, Reorder }
+import ./group { Group }
+
+// This bounds the memory that the offers take. Only a group of thousands of fields has to skip any.
+const max_offered_fields = 1 << 22
+
+// A new order that makes a member smaller, with the gain that's lost and the data that's freed.
+data Squeeze { change: Reorder, loss: Int, bytes: Int }
+
+fn Squeeze.price(self) -> F64 { F64(@loss) / F64(@bytes) }
+
+// The padding that buys least goes first. It stops once `tight`, which has the least data, would
+// save as much.
+pub fn offers(group: Group, take draft: Draft, tight: Draft) -> List<Candidate> {
+  members = List.filled_by(group.members.size, member => member)
+  spacing = (draft.gain - tight.gain) * group.fields.size / max_offered_fields
+  var found: List<Candidate> = [draft.candidate()], next_offer = Int.max_value()
+
+  // A record that shrinks can leave padding in those that hold it, so this goes round again.
+  loop {
+    plan = members.filter_map(member => best_squeeze(group, draft, tight, member))
+    if plan.is_empty() { break }
+    for planned in plan.sorted_by(each => each.price()) {
+      // If those before it have made it dearer, it waits for the next round.
+      squeeze = best_squeeze(group, draft, tight, planned.change.member) else continue
+      if squeeze.loss > max(planned.loss, 0) { continue }
+      if squeeze.loss > 0 and draft.gain <= next_offer {
+        found.push(draft.candidate())
+        next_offer = draft.gain - spacing
+      }
+
+      if draft.gain - squeeze.loss <= tight.gain { return found }
+      draft.try_orders([squeeze.change], Int.min_value(), draft.data_bytes)
+    }
+  }
+
+  found.push(draft.candidate())
+  found
+}
+
+// Returns none unless the member takes up data, and has padding that it can do without.
+fn best_squeeze(group: Group, draft: Draft, tight: Draft, member: Int) -> Squeeze? {
+  about = group.members[member]
+  least_size = draft.bytes[about.fields.start..about.fields.end].sum().round_up(about.alignment)
+  if about.copies == 0 or draft.sizes[member] == least_size { return none }
+
+  squeeze_by(group, draft, tight.reorder_of(member))
+}
+
+fn squeeze_by(group: Group, draft: Draft, take change: Reorder) -> Squeeze? {
+  member = change.member
+  var trial = copy draft
+  trial.try_orders([change], Int.min_value(), draft.data_bytes)
+  bytes = (draft.sizes[member] - trial.sizes[member]) * group.members[member].copies
+  if bytes > 0 { Squeeze { change, loss: draft.gain - trial.gain, bytes } } else { none }
+}
