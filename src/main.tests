@@ -113,6 +113,44 @@ test "spare data is spent on code before it's spent on keeping an order" with sc
   })
 }
 
+test "a tuned record that new fields have taken over the limit is closed up" with scenarios {
+  input = """
+    data 216
+    width 1 reach -2..1 short 2 long 4
+    width 2 reach -4..2 short 2 long 4 scaled
+    width 4 reach -8..4 short 2 long 4 scaled
+    width 8 reach -16..8 short 2 long 4 scaled
+    record Pan aim 32
+      limits: u32[3]
+      recent: u32[5]
+      unit: u8
+      tare: u16
+      total: u64
+      fine: u32[16]
+      serial: u64
+      coarse: u32[16]
+      display: u16[5]
+      new_flag: u8
+      new_start: u64
+      new_mode: u8
+      new_stop: u64
+    use Pan.fine[2] 1
+    use Pan.fine[15] 1
+    use Pan.recent[3] 2
+    use Pan.tare 1
+    use Pan.total 4
+    use Pan.coarse[2] 1
+    use Pan.unit 2
+    """
+
+  // It's enough to put new_mode beside new_flag, and no instruction uses either.
+  with_tool(() => {
+    result = run_command("", input: input)
+    expect result.stderr == ""
+    expect result.stdout.contains("data bytes: 216 (was 224, allowed 216)\n")
+  })
+}
+
 test "exits with 1 if the data can't fit" with scenarios {
   with_tool(() => {
     expect run_command("", input: "data 9\n{pan}") == CommandResult {
