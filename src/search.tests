@@ -104,6 +104,46 @@ test "spare data goes to the padding that saves most, in whichever group" (seed:
   expect cost.code_bytes(firmware, layouts) == 6 * counts.sum() - most_saved
 }
 
+// The firmware as it is once these orders and aims have been applied to its source.
+fn applied(take firmware: Firmware, arrangements: [Arrangement]) -> Firmware {
+  for at, arrangement in arrangements {
+    edit record = firmware.records[at]
+    record.fields = arrangement.order.map(field => record.fields[field])
+    record.aim = arrangement.aim
+  }
+
+  for edit use in firmware.uses {
+    for edit step in use.path {
+      step.field = arrangements[step.record].order.find(step.field) else panic("it's in the order")
+    }
+  }
+
+  firmware
+}
+
+// The last record is nested in no other.
+fn with_last_fields(take firmware: Firmware, widths: [Int]) -> Firmware {
+  last = firmware.records.size - 1
+  for at, width in widths {
+    firmware.records[last].fields.push(Field { name: "new{at}", element: :scalar(width) })
+  }
+
+  firmware
+}
+
+test "a tuned firmware gets a proposal if reordering its new fields is enough to fit" (seed: u32) {
+  var untuned = reader.read_firmware(model.example(seed, 4, 24).with_limit(1 << 30).description())
+  untuned.records[untuned.records.size - 1].instances += 1
+  tuned = applied(untuned, suggest(untuned, default_effort).arrangements)
+
+  var rng = random.new(seed)
+  widths = List.filled_by(4 + rng.below(9), _ => 1 << rng.below(4))
+  fitting = with_last_fields(tuned, widths.sorted())
+  var grown = with_last_fields(tuned, widths)
+  grown.data_limit = Size(cost.data_bytes(fitting, layout.original(fitting.records)))
+  expect proposal.judge(grown, suggest(grown, 1).arrangements) is not none
+}
+
 // Annealing promises nothing for any one firmware, so the seeds are fixed and the savings added up.
 test "reordering larger firmwares saves much more than aiming alone" {
   var original = 0, aimed = 0, proposed = 0
