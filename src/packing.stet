@@ -1,11 +1,15 @@
 // Makes a first order for a record, with its busiest fields together and the least padding.
-import ./group { Group, Span }
+import ./group { Group }
 
 // Returns an order whose busiest fields come about `lead` bytes from the start, with quieter ones
 // on both sides. `bytes` has each field's size.
 pub fn busiest_together(group: Group, member: Int, bytes: [Int], lead: Int) -> List<Int> {
   about = group.members[member]
-  packed = packed_by_heat(group, about.fields, bytes)
+  ranked = List
+    .filled_by(about.fields.size(), at => about.fields.start + at)
+    .sorted_by(field => { -F64(gain_through(group, field)) / F64(bytes[field]) })
+
+  packed = without_padding(group, ranked, bytes, 0)
 
   // A block that's a multiple of the record's alignment can go on either side with no padding.
   var before = List<Int>(), after = List<Int>(), before_bytes = 0, after_bytes = 0
@@ -29,21 +33,17 @@ pub fn busiest_together(group: Group, member: Int, bytes: [Int], lead: Int) -> L
   before.reversed() + after + block
 }
 
-// Takes the busiest field that needs no padding, again and again. So there's padding only once the
-// narrower fields have run out, which no order could avoid.
-fn packed_by_heat(group: Group, fields: Span, bytes: [Int]) -> List<Int> {
-  ranked = List
-    .filled_by(fields.size(), at => fields.start + at)
-    .sorted_by(field => { -F64(gain_through(group, field)) / F64(bytes[field]) })
-
-  // For each alignment, the ranks of the fields that are left, with the busiest last.
+// From the offset `start`, takes the first of the ranked fields that needs no padding, again and
+// again. So there's padding only once the narrower fields have run out, which no order could avoid.
+pub fn without_padding(group: Group, ranked: [Int], bytes: [Int], start: Int) -> List<Int> {
+  // For each alignment, the ranks of the fields that are left, with the first one last.
   var waiting = List.filled(4, List<Int>())
   for rank, field in reverse ranked {
     waiting[u64(group.fields[field].alignment).trailing_zeros()].push(rank)
   }
 
-  var order = List<Int>(), end = 0
-  while order.size < fields.size() {
+  var order = List<Int>(), end = start
+  while order.size < ranked.size {
     fitting = [0, 1, 2, 3].filter(bits => end % (1 << bits) == 0 and not waiting[bits].is_empty())
     if fitting.min_by(bits => waiting[bits][waiting[bits].size - 1]) is some(bits) {
       field = ranked[waiting[bits].pop() else panic("a fitting list isn't empty")]

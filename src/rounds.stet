@@ -45,6 +45,11 @@ pub fn search(group: Group, effort: Int) -> List<Candidate> {
     offers.append(squeezing.offers(group, tidied(group, loose), smallest))
   }
 
+  // What polishing added to a tuned original may need more data, so that's squeezed as it was too.
+  if loose.gain > original.gain > smallest.gain {
+    offers.append(squeezing.offers(group, original, smallest))
+  }
+
   offers
 }
 

@@ -3,6 +3,7 @@
 import ./candidate { Candidate }
 import ./draft { Draft, Reorder }
 import ./group { Group }
+import ./packing
 
 // This bounds the memory that the offers take. Only a group of thousands of fields has to skip any.
 const max_offered_fields = 1 << 22
@@ -47,7 +48,25 @@ fn best_squeeze(group: Group, draft: Draft, tight: Draft, member: Int) -> Squeez
   least_size = draft.bytes[about.fields.start..about.fields.end].sum().round_up(about.alignment)
   if about.copies == 0 or draft.sizes[member] == least_size { return none }
 
-  squeeze_by(group, draft, tight.reorder_of(member))
+  // Closing up the order that it has keeps most of its tuning, and all of it if no short use moves.
+  order = draft.order_of(member)
+  last_busy = order.find_last_where(field => not draft.is_idle(field)) else -1
+  changes = [
+    closed_up(group, draft, member, 0),
+    closed_up(group, draft, member, last_busy + 1),
+    tight.reorder_of(member),
+  ]
+
+  squeezes = changes.filter_map(change => squeeze_by(group, draft, change))
+  squeezes.min_by(squeeze => squeeze.loss)
+}
+
+// Keeps a member's first fields where they are, and takes the padding out of the rest.
+fn closed_up(group: Group, draft: Draft, member: Int, kept: Int) -> Reorder {
+  order = draft.order_of(member)
+  start = if kept == 0 { 0 } else { draft.end_of(group.members[member].fields.start + kept - 1) }
+  rest = packing.without_padding(group, order[kept..], draft.bytes, start)
+  Reorder { member, order: order[..kept].list() + rest }
 }
 
 fn squeeze_by(group: Group, draft: Draft, take change: Reorder) -> Squeeze? {
