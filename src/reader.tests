@@ -36,6 +36,11 @@ test "reads every kind of line" {
   expect read_firmware("\u{feff}" + whole_format.replace("\n", "\r\n")) == expected
 }
 
+test "a comment that ends with a lone CR doesn't hide the next line" {
+  firmware = read_firmware("record A\nx: u8  # a flag\ry: u32\n")
+  expect firmware.records[0].fields.map(field => field.name) == ["x", "y"]
+}
+
 test "a nested record can also have instances of its own" {
   firmware = read_firmware("record A instances 3\nx: u8\nrecord B instances 0\na: A")
   expect firmware.records.map(record => record.instances) == [3, 0]
