@@ -1,3 +1,5 @@
+import random
+
 const whole_format = """
   # Comments and blank lines are skipped.
   width 2 reach -8..6 short 2 long 4 scaled
@@ -39,6 +41,18 @@ test "reads every kind of line" {
 test "a comment that ends with a lone CR doesn't hide the next line" {
   firmware = read_firmware("record A\nx: u8  # a flag\ry: u32\n")
   expect firmware.records[0].fields.map(field => field.name) == ["x", "y"]
+}
+
+test "any mix of line endings reads alike, and numbers the lines alike" (seed: u32) {
+  var rng = random.new(seed), text = ""
+  lines = whole_format.lines()
+  for line in lines {
+    // The space keeps a CR from pairing with a blank line's LF.
+    text.add(" " + line + ["\n", "\r\n", "\r"][rng.below(3)])
+  }
+
+  expect read_firmware(text) == read_firmware(whole_format)
+  expect read_firmware(text + "?") fails Error { line, .. } and line == lines.size + 1
 }
 
 test "a nested record can also have instances of its own" {
