@@ -21,6 +21,7 @@
   In a large group, that's judged one record at a time.
 - A pointer aims at a byte inside its record, and that byte needn't be aligned.
 - The data size leaves out any padding between instances, which is the linker's.
+- A line ends with LF, CR LF or a lone CR.
 - Several `use` lines for one path add up.
 - An index has to be a constant. An access by a computed index costs the same in any layout as far
   as the command knows, so leave it out.

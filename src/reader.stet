@@ -40,8 +40,10 @@ pub fn read_firmware(text: Str) -> Firmware {
   claim if succeeds { name_scalars(result.records, result.uses) }
   claim if succeeds { aim_inside(layout.original(result.records)) }
 
+  // A lone CR ends a line too, as it does in an editor, or a comment could hide the line after it.
+  with_lf = text.replace("\r\n", "\n").replace("\r", "\n")
   var reader = Reader {}
-  for index, line in text.trim_prefix("\u{feff}").lines() {
+  for index, line in with_lf.trim_prefix("\u{feff}").lines() {
     (content, _) = line.cut('#')
     reader.add_line(index + 1, content) catch e {
       fail Error { line: index + 1, message: e.message }
