@@ -71,8 +71,8 @@ Records that nesting links are searched as one group. In a small group, such as 
 find the best arrangement. More effort usually finds a little more.
 
 Padding can buy code, so each group offers arrangements of several sizes, and the allowed data goes
-where it saves most. Last, any data that's spare is spent on giving records their old orders back,
-where that costs no code.
+where it saves most. With over about 1,000 groups, that choice is only approximate. Last, any data
+that's spare is spent on giving records their old orders back, where that costs no code.
 
 The search (src/search.stet) only suggests orders and aims. src/layout.stet works out the offsets,
 and src/proposal.stet decides whether they may be proposed.
@@ -105,6 +105,8 @@ They don't rule out a panic, such as an overflow, or show that the search ends o
   and works out every column of their reports from the printed orders and aims.
 - That the search finds the least code for small firmwares, and the best aims for its orders. For
   larger ones, that it does no worse than aiming alone, and saves a set amount on 30 samples.
+- That spare data goes to the padding that saves most, and that a tuned firmware which is over the
+  limit gets a proposal if it's enough to reorder unused fields at the end of its outermost record.
 - That a record keeps its order, and a pointer its aim, unless the change is needed.
 - That the result is the same on every run and with any number of cores. The compiler does check
   that the search uses no clock or fresh random numbers. Only one kind of machine has been tried.
