@@ -65,6 +65,24 @@ use Channel.filter.taps[15] 3
 | `NAME: TYPE` or `NAME: TYPE[N]` | A field, in today's order. A type is `u8` to `u64`, `i8` to `i64`, `f32`, `f64` or a record. It's laid out as in C, with each scalar aligned to its width. |
 | `use RECORD.PATH COUNT` | COUNT instructions in the code reach this scalar from RECORD's pointer. Count places in the code, and not how often they run. |
 
+## Limits
+- **The data size leaves out the linker's padding between instances.** It's exact when the most
+  aligned instances are placed first. In another order a proposal can need more: six records that
+  took 32 bytes took 40 in their declared order, and were reported as 32.
+- If the original is already over the data size, the command looks for an arrangement that fits and
+  costs no more code. If it finds none, it proposes nothing. In a large group, one may exist all the
+  same.
+- Each record has one pointer, and only the padding that its order needs, so a proposal can be
+  applied by reordering declarations.
+- A pointer never aims outside its record, and an `aim` that does is refused. That would save more
+  only with a reach that leaves out some of the record's ends, as -4..-1 does.
+- An index has to be a constant. An access by a computed index is assumed never to be short, so leave
+  it out. If it can be short, list it as a use of element 0, or a proposal may move its array out of
+  reach and save less than it says.
+- With over about 1,000 separate records whose padding buys code, the data is shared out only
+  roughly. In a trial, 1,000 of them got nearly all of the possible saving, 3,000 got two thirds, and
+  10,000 got none.
+
 ## The search
 Records that nesting links are searched as one group. In a small group, such as one record of up to
 8 scalars, every order and aim is tried. A large group gets simulated annealing, which isn't sure to
