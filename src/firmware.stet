@@ -10,14 +10,26 @@ pub type Count = Int where it >= 1
 pub type Element = scalar(Width) | record(Size)
 
 // An array has `count` elements, and any other field has one.
-pub data Field { name: Text, element: Element, count: Count = 1 }
+pub data Field {
+  name: Text,
+  element: Element,
+  count: Count = 1,
+  is_pinned: Bool = false,
+  is_tied: Bool = false,  // whether one run has both this field and the one before it
+}
 
 pub data Record {
   name: Text,
   fields: List<Field>,
   instances: Size = 1,  // the copies that take up data, apart from those inside other records
-  aim: Size = 0,        // the offset that the base pointer aims at today
-  aim_cost: Size = 0,   // the code bytes that it takes to aim anywhere but at offset 0
+  aim: Size = 0,  // the offset that the base pointer aims at today
+  aim_cost: Size = 0,  // the code bytes that it takes to aim anywhere but at offset 0
+  is_declared_fixed: Bool = false,  // Nesting can fix it too, which holds.fixed_records finds.
+  keeps_last: Bool = false,  // whether its last field has to stay last
+}
+
+pub fn Record.is_in_run(self, field: Size) -> Bool {
+  @fields[field].is_tied or (field + 1 < @fields.size and @fields[field + 1].is_tied)
 }
 
 // What the command may choose for one record.

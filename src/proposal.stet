@@ -2,6 +2,7 @@
 // the rules below hold whatever the search does.
 import ./cost { allowed_data_bytes, code_bytes, code_needed, data_allowed, data_bytes, data_needed }
 import ./firmware { Arrangement, Firmware }
+import ./holds
 import ./layout { Layout, aim_inside, are_sound, follow_orders }
 import ./paths { are_safe, name_scalars }
 
@@ -11,6 +12,7 @@ pub type Proposal { pub readonly firmware: Firmware, pub readonly layouts: List<
   claim aim_inside(@layouts)
   claim name_scalars(@firmware.records, @firmware.uses)
   claim are_safe(@firmware.records, @layouts, @firmware.uses)
+  claim holds.are_kept(@firmware.records, @layouts, layout.original(@firmware.records))
   claim code_needed(@firmware, @layouts)
     <= code_needed(@firmware, layout.original(@firmware.records))
   claim data_needed(@firmware, @layouts)
@@ -26,13 +28,16 @@ pub fn Proposal.code_bytes_saved(self) -> Int {
 
 spec fn keeps_rules(firmware: Firmware, layouts: [Layout], original: [Layout]) -> Bool {
   aim_inside(layouts)
+    and holds.are_kept(firmware.records, layouts, original)
     and code_needed(firmware, layouts) <= code_needed(firmware, original)
     and data_needed(firmware, layouts) <= data_allowed(firmware, original)
 }
 
 fn is_acceptable(firmware: Firmware, layouts: [Layout]) -> Bool {
+  original = layout.original(firmware.records)
   layouts.all(each => each.aim < each.size)
-    and code_bytes(firmware, layouts) <= code_bytes(firmware, layout.original(firmware.records))
+    and holds.are_kept_by(firmware.records, layouts, original)
+    and code_bytes(firmware, layouts) <= code_bytes(firmware, original)
     and data_bytes(firmware, layouts) <= allowed_data_bytes(firmware)
 }
 

@@ -44,3 +44,41 @@ test "a suggestion that aims outside its record gives way to the original" {
   // The new order takes 8 bytes, and the original 12.
   expect aims == [7, 11]
 }
+
+// Whether these orders are proposed. A `;` starts a new line, and there's room for any order.
+fn is_taken(lines: Str, orders: [List<Size>]) -> Bool {
+  firmware = reader.read_firmware("data 999\n" + lines.replace(";", "\n"))
+  proposal = judge(firmware, orders.map(order => Arrangement { order, aim: 0 }))
+    else panic("the original fits")
+
+  proposal.layouts.map(each => each.order) == orders
+}
+
+test "a suggestion has to keep a pinned field's offset, and a last field last" {
+  record = "record R;a: u8;b: u16 pinned;c: u16;d: u8 last"
+  expect is_taken(record, [[2, 1, 0, 3]])
+  expect not is_taken(record, [[0, 2, 1, 3]])
+  expect not is_taken(record, [[0, 1, 3, 2]])
+}
+
+test "a suggestion has to keep a run's order and distances, with nothing in its padding" {
+  record = "record R;a: u8;b: u32;c: u8;d: u32;together R a b"
+  expect is_taken(record, [[3, 0, 1, 2]])
+  expect not is_taken(record, [[1, 0, 2, 3]])
+  expect not is_taken(record, [[2, 0, 1, 3]])
+  expect not is_taken(record, [[0, 2, 1, 3]])
+}
+
+test "a suggestion can't reorder what's inside a hold, at any depth" {
+  nest = "record Deep;a: u8;b: u8;record Middle;deep: Deep[2];record Top"
+  held =
+    each(" fixed;m: Middle;x: u8", ";m: Middle pinned;x: u8", ";m: Middle;x: u8;together Top m x")
+  expect not is_taken(nest + held, [[1, 0], [0], [0, 1]])
+  expect is_taken(nest + ";x: u8;m: Middle last", [[1, 0], [0], [0, 1]])
+}
+
+test "nor can it shrink a record so that a pinned field after it moves" {
+  nest = "record Inner;a: u8;b: u16;c: u8;record Outer;inner: Inner;x: u8 pinned"
+  expect is_taken(nest, [[2, 1, 0], [0, 1]])
+  expect not is_taken(nest, [[0, 2, 1], [0, 1]])
+}

@@ -9,8 +9,8 @@ const max_bytes = 1 << 32
 
 pub data Error { line: Int, message: Text }
 
-// A mistake whose line is still to be added.
-data Mistake { message: Text }
+// A mistake in the line that's being read, unless it names an earlier one.
+data Mistake { message: Text, line: Int? = none }
 
 fn mistake(message: Str) -> Mistake { Mistake { message } }
 
@@ -21,6 +21,7 @@ data Declared {
   field_ids: Map<Text, Size> = Map(),
   scalar_bytes: Int = 0,  // its size without any padding
   is_nested: Bool = false,
+  last_line: Int? = none,  // where a field was marked `last`
 }
 
 type Reader {
@@ -46,7 +47,7 @@ pub fn read_firmware(text: Str) -> Firmware {
   for index, line in with_lf.trim_prefix("\u{feff}").lines() {
     (content, _) = line.cut('#')
     reader.add_line(index + 1, content) catch e {
-      fail Error { line: index + 1, message: e.message }
+      fail Error { line: e.line else (index + 1), message: e.message }
     }
   }
 
@@ -55,17 +56,18 @@ pub fn read_firmware(text: Str) -> Firmware {
 
 fn Reader.add_line(edit self, line: Int, content: Str) {
   if content.is_blank() { return }
-  if content.cut(':') is (name, some(type_name)) {
-    return @add_field(name.trim(), type_name.trim())
+  if content.cut(':') is (name, some(rest)) {
+    return @add_field(line, name.trim(), rest.words().list())
   }
 
   words = content.words().list()
   match words[0] {
     "width" => @add_instructions(words[1..])
     "record" => @add_record(line, words[1..])
+    "together" => @add_run(words[1..])
     "use" => @add_use(words[1..])
     "data" => @set_data_limit(words[1..])
-    else => fail mistake("expected `width`, `record`, `use`, `data` or `NAME: TYPE`")
+    else => fail mistake("expected `width`, `record`, `together`, `use`, `data` or `NAME: TYPE`")
   }
 
   @takes_fields = words[0] == "record"
@@ -92,37 +94,52 @@ fn Reader.add_instructions(edit self, words: [Str]) {
 }
 
 fn Reader.add_record(edit self, line: Int, words: [Str]) {
-  expected = "expected `record NAME [instances COUNT] [aim OFFSET] [aim_cost BYTES]`"
-  if words.size % 2 == 0 { fail mistake(expected) }
-  name = words[0]
+  expected = "expected `record NAME [instances COUNT] [aim OFFSET] [aim_cost BYTES] [fixed]`"
+  name = words.first() else fail mistake(expected)
   check_name(name)
   if @record_ids.has(name) or scalar_width(name) is not none {
     fail mistake("there's already a type named {name}")
   }
 
-  var options = Map<Text, Size>()
-  for pair in words[1..].chunks(2) {
-    if pair[0] is not "instances" | "aim" | "aim_cost" { fail mistake(expected) }
-    if options.has(pair[0]) { fail mistake("{pair[0]} is given twice") }
-    options[pair[0]] = number(pair[1])
+  var options = Map<Text, Size>(), is_declared_fixed = false, next = 1
+  while next < words.size {
+    match words[next..] {
+      ["fixed", ..] => {
+        if is_declared_fixed { fail mistake("fixed is given twice") }
+        is_declared_fixed = true
+        next += 1
+      }
+      [option, value, ..] if option is "instances" | "aim" | "aim_cost" => {
+        if options.has(option) { fail mistake("{option} is given twice") }
+        options[option] = number(value)
+        next += 2
+      }
+      else => fail mistake(expected)
+    }
   }
 
   aim_cost = options.get("aim_cost") else 0
   @longest_code = grown(@longest_code, 1, aim_cost, "the code")
   @record_ids[name] = @records.size
-  @records.push(Record { name, fields: [], aim: options.get("aim") else 0, aim_cost })
+  aim = options.get("aim") else 0
+  @records.push(Record { name, fields: [], aim, aim_cost, is_declared_fixed })
   @declared.push(Declared { line, instances: options.get("instances") })
 }
 
-fn Reader.add_field(edit self, name: Str, type_name: Str) {
+// `words` are the field's type and its holds.
+fn Reader.add_field(edit self, line: Int, name: Str, words: [Str]) {
   if not @takes_fields {
     fail mistake("a field has to follow a `record` line or another field")
   }
 
   at = @records.size - 1
+  if @declared[at].last_line is some(earlier) {
+    fail Mistake { message: "only a record's last field can be marked `last`", line: earlier }
+  }
+
   check_name(name)
   if @declared[at].field_ids.has(name) { fail mistake("there's already a field named {name}") }
-  (element_name, brackets) = cut_brackets(type_name)
+  (element_name, brackets) = cut_brackets(words.first() else "")
   count = brackets else 1
   if count == 0 { fail mistake("an array needs at least one element") }
 
@@ -136,10 +153,34 @@ fn Reader.add_field(edit self, name: Str, type_name: Str) {
     }
   }
 
+  marks = words[1..]
+  for position, mark in marks {
+    if mark is not "pinned" | "last" {
+      fail mistake("expected `pinned` or `last` after the type, but found `{mark}`")
+    }
+
+    if marks[..position].has(mark) { fail mistake("{mark} is given twice") }
+  }
+
   edit declared = @declared[at]
   declared.scalar_bytes = grown(declared.scalar_bytes, count, element_bytes, "the record")
   declared.field_ids[name] = @records[at].fields.size
-  @records[at].fields.push(Field { name, element, count })
+  @records[at].fields.push(Field { name, element, count, is_pinned: marks.has("pinned") })
+  if marks.has("last") {
+    declared.last_line = line
+    @records[at].keeps_last = true
+  }
+}
+
+fn Reader.add_run(edit self, words: [Str]) {
+  [record_name, first_name, last_name] =
+    words else fail mistake("expected `together RECORD FIRST LAST`")
+
+  record = @record_named(record_name)
+  first = @field_named(record, first_name)
+  last = @field_named(record, last_name)
+  if first >= last { fail mistake("{first_name} doesn't come before {last_name}") }
+  for field in first + 1..=last { @records[record].fields[field].is_tied = true }
 }
 
 fn Reader.element_named(self, name: Str) -> Element {
@@ -149,6 +190,11 @@ fn Reader.element_named(self, name: Str) -> Element {
 
 fn Reader.record_named(self, name: Str) -> Size {
   @record_ids.get(name) else fail mistake("no record named `{name}` is declared above")
+}
+
+fn Reader.field_named(self, record: Size, name: Str) -> Size {
+  @declared[record].field_ids.get(name)
+    else fail mistake("{@records[record].name} has no field named `{name}`")
 }
 
 fn Reader.add_use(edit self, words: [Str]) {
@@ -186,9 +232,7 @@ fn Reader.step_into(self, record: Size, part: Str) -> Step {
   }
 
   (name, brackets) = cut_brackets(part)
-  field = @declared[record].field_ids.get(name)
-    else fail mistake("{@records[record].name} has no field named `{name}`")
-
+  field = @field_named(record, name)
   count = @records[record].fields[field].count
   if brackets is none and count > 1 { fail mistake("{name} is an array, so give an index") }
   index = brackets else 0

@@ -68,7 +68,8 @@ fn complaint(lines: Str) -> Text {
 }
 
 test "mistakes in instructions and limits" {
-  expect complaint("pad 3") == "5: expected `width`, `record`, `use`, `data` or `NAME: TYPE`"
+  expect complaint("pad 3")
+    == "5: expected `width`, `record`, `together`, `use`, `data` or `NAME: TYPE`"
   expect complaint("width").starts_with("5: expected `width BYTES reach")
   expect complaint("width 3 reach 0..3 short 2 long 4") == "5: a width is 1, 2, 4 or 8"
   expect complaint("width 1 reach 0..3 short 2 long 4") == "5: width 1 is given twice"
@@ -107,6 +108,66 @@ test "mistakes in uses" {
   expect complaint("use A.list 1") == "5: list is an array, so give an index"
   expect complaint("use A.list[2] 1") == "5: the last index of list is 1"
   expect complaint("use A.list[1] 1") == "5: no `width 2` line is above"
+}
+
+test "reads holds" {
+  options = each("fixed aim 1 aim_cost 2", "aim 1 fixed aim_cost 2", "aim 1 aim_cost 2 fixed")
+  record = copy read_firmware("""
+    record R {options}
+      a: u8 pinned
+      b: u8[2]
+      c: u8
+      d: u8
+      e: u8
+      f: u8 {each("pinned last", "last \t pinned # both")}
+    together R b d
+    together R a c
+    together R e f
+    """).records[0]
+
+  expect record.is_declared_fixed and record.keeps_last and (record.aim, record.aim_cost) == (1, 2)
+  expect record.fields.map(field => field.is_pinned) == [true, false, false, false, false, true]
+  expect record.fields.map(field => field.is_tied) == [false, true, true, true, false, true]
+}
+
+test "the words for holds are still names" {
+  word = each("fixed", "pinned", "last", "together")
+  records = read_firmware("""
+    record {word}
+      {word}: u8
+      other: u8
+    together {word} {word} other
+    record Outer
+      {word}: {word}
+    """).records
+
+  expect records.all(record => not record.is_declared_fixed and not record.keeps_last)
+  expect records[1].fields == [Field { name: word, element: :record(0) }]
+  expect records[0].fields[1].is_tied
+}
+
+test "mistakes in holds" {
+  expect complaint("record B fixed aim 0 fixed") == "5: fixed is given twice"
+  expect complaint("record B fixed 1").starts_with("5: expected `record NAME")
+  expect complaint("y: u8 pinned last pinned") == "5: pinned is given twice"
+  expect complaint("y: u8 last last") == "5: last is given twice"
+  expect complaint("y: u8 pinned fixed")
+    == "5: expected `pinned` or `last` after the type, but found `fixed`"
+  expect complaint("y:") == "5: no record named `` is declared above"
+  expect complaint("y: u8 last;;z: u8" + each("", " last"))
+    == "5: only a record's last field can be marked `last`"
+  expect complaint("y: u8 last;record B;z: u8 last") == "accepted"
+}
+
+test "mistakes in runs" {
+  expect complaint(each("together", "together A x", "together A x list list"))
+    == "5: expected `together RECORD FIRST LAST`"
+  expect complaint("together B x list") == "5: no record named `B` is declared above"
+  expect complaint(each("together A y list", "together A x y")) == "5: A has no field named `y`"
+  expect complaint("together A list x") == "5: list doesn't come before x"
+  expect complaint("together A x x") == "5: x doesn't come before x"
+  expect complaint("together A x list;y: u8")
+    == "6: a field has to follow a `record` line or another field"
 }
 
 test "a number or an index has to be a decimal constant, of at most 2^32" {
