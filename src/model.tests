@@ -5,8 +5,17 @@ import random
 data Form { low: Int, high: Int, is_scaled: Bool, short: Int, long: Int }
 
 // A part is a scalar of `width` bytes unless it has an `inner` record.
-data Part { width: Int, inner: Int?, count: Int }
-data Struct { parts: List<Part>, instances: Int, aim: Int = 0, aim_cost: Int }
+data Part { width: Int, inner: Int?, count: Int, is_pinned: Bool = false, is_last: Bool = false }
+
+data Struct {
+  parts: List<Part>,
+  instances: Int,
+  aim: Int = 0,
+  aim_cost: Int,
+  is_fixed: Bool = false,
+  runs: List<(Int, Int)> = [],  // the first and last part of each
+}
+
 data Site { pointer: Int, path: Text, count: Int }
 
 pub type Example {
@@ -133,6 +142,59 @@ pub fn example(seed: u32, records: Int, fields: Int) -> Example {
   made
 }
 
+// Adds a few holds of every kind, which may overlap.
+pub fn Example.with_holds(take self) -> Example {
+  var rng = random.stream(@wording, 2)
+  for edit struct in @structs {
+    count = struct.parts.size
+    struct.is_fixed = rng.chance(0.1)
+    struct.parts[count - 1].is_last = rng.chance(0.3)
+    for _ in 0..rng.below(2 + min(count / 4, 2)) { struct.parts[rng.below(count)].is_pinned = true }
+    for _ in 0..rng.below(2 + min(count / 4, 2)) {
+      first = rng.below(count)
+      last = min(first + 1 + rng.below(1 + count / 5), count - 1)
+      if first < last { struct.runs.push((first, last)) }
+    }
+  }
+
+  self
+}
+
+fn Struct.is_in_run(self, at: Int) -> Bool { @runs.any(((first, last)) => first <= at <= last) }
+
+fn Example.is_fixed(self, id: Int) -> Bool {
+  for outer, struct in @structs {
+    for at, part in struct.parts {
+      if part.inner == id and (part.is_pinned or struct.is_in_run(at) or @is_fixed(outer)) {
+        return true
+      }
+    }
+  }
+
+  @structs[id].is_fixed
+}
+
+fn Example.keeps_holds(self, orders: [List<Int>]) -> Bool {
+  (were, all) = (@build_all(@declared_orders()), @build_all(orders))
+  for id, struct in @structs {
+    (was, offsets) = (were[id].offsets, all[id].offsets)
+    if @is_fixed(id) and all[id] != were[id] { return false }
+    for at, part in struct.parts {
+      if part.is_pinned and offsets[at] != was[at] { return false }
+      if part.is_last and offsets[at] != offsets.max() { return false }
+      for (first, last) in struct.runs {
+        if first <= at <= last {
+          if offsets[at] - offsets[first] != was[at] - was[first] { return false }
+        } else if offsets[first] <= offsets[at] <= offsets[last] {
+          return false
+        }
+      }
+    }
+  }
+
+  true
+}
+
 // Usually leaves out a value that's the same as README.md's default.
 fn option(edit rng: random.Rng, name: Str, value: Int, default: Int) -> Text {
   if value == default and rng.chance(0.7) { "" } else { " {name} {value}" }
@@ -155,16 +217,22 @@ pub fn Example.description(self) -> Text {
       option(edit rng, "instances", struct.instances, if @is_nested(id) { 0 } else { 1 }),
       option(edit rng, "aim", struct.aim, 0),
       option(edit rng, "aim_cost", struct.aim_cost, 0),
-    ]
+    ].list()
 
+    if struct.is_fixed { options.push(" fixed") }
     rng.shuffle(edit options)
     text.add("record R{id}{options.join("")}\n")
     for at, part in struct.parts {
       letter = ["u", "i", "f"][rng.below(if part.width >= 4 { 3 } else { 2 })]
       element = if part.inner is some(inner) { "R{inner}" } else { "{letter}{8 * part.width}" }
       brackets = if part.count == 1 and rng.chance(0.7) { "" } else { "[{part.count}]" }
-      text.add("f{at}: {element}{brackets}\n")
+      var marks = List<Text>()
+      if part.is_pinned { marks.push(" pinned") }
+      if part.is_last { marks.insert(rng.below(marks.size + 1), " last") }
+      text.add("f{at}: {element}{brackets}{marks.join("")}\n")
     }
+
+    for (first, last) in struct.runs { text.add("together R{id} f{first} f{last}\n") }
   }
 
   for site in @sites { text.add("use R{site.pointer}{site.path} {site.count}\n") }
@@ -250,7 +318,8 @@ fn Example.report_lines(self, advice: Advice) -> List<Text> {
   var lines = List<Text>()
   for id, struct in @structs {
     (was, built, aim) = (were[id], all[id], advice.aims[id])
-    lines.push("record R{id}: size {built.size} (was {was.size}), aim {aim} (was {struct.aim})")
+    heading = "record R{id}: size {built.size} (was {was.size}), aim {aim} (was {struct.aim})"
+    lines.push(if @is_fixed(id) { "{heading}, fixed" } else { heading })
     lines.push("offset was from aim size uses short field")
     for at in advice.orders[id] {
       part = struct.parts[at]
@@ -262,6 +331,9 @@ fn Example.report_lines(self, advice: Advice) -> List<Text> {
       var line = "{offset} {was.offsets[at]} {offset - aim} {size} {uses} {short} f{at}"
       if part.count > 1 { line.add("[{part.count}]") }
       if part.inner is some(inner) { line.add(" (R{inner})") }
+      if part.is_pinned { line.add(" pinned") }
+      if part.is_last { line.add(" last") }
+      if struct.is_in_run(at) { line.add(" together") }
       lines.push(line)
     }
 
@@ -308,8 +380,8 @@ pub fn Example.audit_joint_changes(self, report: Str) {
   for ids in sets[1..] { expect not @can_keep_orders(advice, ids, code) }
 }
 
-// Applies a report as its reader would, checks every rule, and returns the code that's then needed.
-pub fn Example.audit(self, report: Str) -> Int {
+// Applies a report as its reader would, and expects that it's true and safe.
+pub fn Example.audit_rules(self, report: Str) {
   advice = advice_in(report)
   expect advice.orders.map(order => order.sorted()) == @declared_orders()
   expect report.lines().map(line => line.words().list().join(" ")) == @report_lines(advice)
@@ -326,8 +398,15 @@ pub fn Example.audit(self, report: Str) -> Int {
 
   after = @totals(all, advice.aims)
   expect after.code <= @original().code and after.data_bytes <= @limit
+  expect @keeps_holds(advice.orders)
+}
 
-  // No other aims would save more.
+// Also expects that the aims are the best and each change is needed. Returns the code that it
+// takes.
+pub fn Example.audit(self, report: Str) -> Int {
+  @audit_rules(report)
+  advice = advice_in(report)
+  after = @totals(@build_all(advice.orders), advice.aims)
   expect after.code == @aimed_best(advice.orders).code
   @audit_changes(advice)
   after.code

@@ -1,7 +1,8 @@
 // Writes a proposal for people: a table for each record, and then the totals.
 import unicode
 import ./cost
-import ./firmware { Field, Firmware, Record }
+import ./firmware { Firmware, Record }
+import ./holds
 import ./layout { Layout }
 import ./proposal { Proposal }
 
@@ -13,11 +14,13 @@ pub fn write(proposal: Proposal) -> Text {
   before = layout.original(firmware.records)
   after = proposal.layouts
   tallies = tally_uses(firmware, after)
+  fixed = holds.fixed_records(firmware.records)
 
   var report = ""
   for at, record in firmware.records {
     report.add("record {record.name}: size {after[at].size} (was {before[at].size}), ")
-    report.add("aim {after[at].aim} (was {before[at].aim})\n")
+    report.add("aim {after[at].aim} (was {before[at].aim})")
+    report.add(if fixed[at] { ", fixed\n" } else { "\n" })
     for line in field_table(firmware.records, at, before[at], after, tallies[at]).lines() {
       report.add("  {line}\n")
     }
@@ -66,16 +69,20 @@ fn field_table(
       "{layout.shape_of(fields[field], after).size}",
       "{tallies[field].uses}",
       "{tallies[field].short}",
-      label(records, fields[field]),
+      label(records, records[at], field),
     ])
   }
 
   unicode.format_table(rows, [:right, :right, :right, :right, :right, :right])
 }
 
-fn label(records: [Record], field: Field) -> Text {
+fn label(records: [Record], record: Record, at: Size) -> Text {
+  field = record.fields[at]
   var text = copy field.name
   if field.count > 1 { text.add("[{field.count}]") }
   if field.element is :record(inner) { text.add(" ({records[inner].name})") }
+  if field.is_pinned { text.add(" pinned") }
+  if record.keeps_last and at == record.fields.size - 1 { text.add(" last") }
+  if record.is_in_run(at) { text.add(" together") }
   text
 }
