@@ -42,11 +42,17 @@ pub fn Annealer.new(group: Group, take draft: Draft, rng: Rng, data_limit: Int) 
 // Starts from orders with the least padding, and doesn't let the data grow.
 pub fn Annealer.packed(group: Group, rng: Rng) -> Annealer {
   var annealer = Annealer(group, Draft(group), rng, 0)
+  has_holds = group.has_holds()
   for member in 0..group.members.size {
     annealer.draft.refresh(member)  // What it nests may have shrunk.
     order = annealer.fresh_order(member)
-    annealer.draft.set_order(member, order)
-    annealer.draft.refresh(member)
+    if has_holds {
+      annealer.data_limit = annealer.draft.data_bytes
+      annealer.try_order(member, order, Int.min_value())
+    } else {
+      annealer.draft.set_order(member, order)
+      annealer.draft.refresh(member)
+    }
   }
 
   annealer.data_limit = annealer.draft.data_bytes
@@ -141,7 +147,7 @@ inline fn Annealer.try_move(edit self, kind: Kind, handle: Handle) {
 fn Annealer.try_exchange(edit self, exchange: Exchange) {
   preview = @draft.preview(exchange)
   least_gain = @least_gain()
-  if preview.gain < least_gain { return }
+  if preview.gain < least_gain or not @draft.preview_keeps_holds(exchange) { return }
   if preview.growth == 0 {
     @draft.commit(exchange, preview)
   } else if preview.growth < 0 {

@@ -17,7 +17,7 @@ pub fn Score.plus(self, other: Score) -> Score {
   }
 }
 
-// There's an arrangement for each member of the group.
+// There's an arrangement for each member of the group, whose order is of the member's items.
 pub data Candidate { score: Score, arrangements: List<Arrangement> }
 
 // A choice for each group so far: `choice` for the last, and entry `previous` of the round before.

@@ -83,8 +83,7 @@ fn Draft.place(edit self, member: Int) {
   for slot in about.fields.start..about.fields.end {
     field = @order[slot]
     item = @group.fields[field]
-    @bytes[field] = item.count
-      * if item.inner is some(inner) { @sizes[inner] } else { item.alignment }
+    @bytes[field] = item.count * if item.inner is some(inner) { @sizes[inner] } else { 1 }
     @offsets[field] = aligned(end, item.alignment)
     end = @offsets[field] + @bytes[field]
   }
@@ -92,6 +91,15 @@ fn Draft.place(edit self, member: Int) {
   size = aligned(end, about.alignment)
   @data_bytes += about.instances * (size - @sizes[member])
   @sizes[member] = size
+}
+
+// Whether a member keeps its holds, as it was last laid out.
+pub fn Draft.keeps_holds(self, member: Int) -> Bool {
+  about = @group.members[member]
+  if not about.has_holds { return true }
+  last = about.fields.end - 1
+  (@order[last] == last or not @group.fields[last].is_last)
+    and @order_of(member).all(field => @group.fields[field].may_start_at(@offsets[field]))
 }
 
 fn aligned(offset: Int, alignment: Int) -> Int { (offset + alignment - 1) & -alignment }
@@ -103,7 +111,7 @@ fn Draft.windows(self, member: Int) -> List<Window> {
     var offset = 0
     for hop in @group.hops[access.hops.start..access.hops.end] {
       item = @group.fields[hop.field]
-      stride = if item.inner is some(inner) { @sizes[inner] } else { item.alignment }
+      stride = if item.inner is some(inner) { @sizes[inner] } else { 1 }
       offset += @offsets[hop.field] + hop.index * stride
     }
 
@@ -146,7 +154,15 @@ pub fn Draft.is_idle(self, field: Int) -> Bool {
 
 pub fn Draft.score(self) -> Score {
   var moved = 0
-  for slot, field in @order { moved += Int(slot != field) }
+  for member in 0..@group.members.size {
+    var position = 0
+    for field in @order_of(member) {
+      declared = @group.fields[field].declared
+      if declared.start != position { moved += declared.size() }
+      position += declared.size()
+    }
+  }
+
   Score { gain: @gain, moved, data_bytes: @data_bytes }
 }
 

@@ -48,6 +48,14 @@ inline fn Draft.slide(edit self, start: Int, stop: Int, after: Int) -> Int {
   end
 }
 
+// Whether the exchange that was last previewed keeps its own member's holds.
+pub fn Draft.preview_keeps_holds(self, exchange: Exchange) -> Bool {
+  about = @group.members[exchange.member]
+  if not about.has_holds { return true }
+  (exchange.right.end < about.fields.end or not @group.fields[about.fields.end - 1].is_last)
+    and @shifts.all(shift => (shift.by & @group.fields[shift.field].kept_bits) == 0)
+}
+
 pub fn Draft.start_of(self, slot: Int) -> Int { @offsets[@order[slot]] }
 pub fn Draft.end_of(self, slot: Int) -> Int { @start_of(slot) + @bytes[@order[slot]] }
 
@@ -85,7 +93,7 @@ pub fn Draft.reorder_of(self, member: Int) -> Reorder {
 }
 
 // Gives members any new orders, lays out all that holds them again, and aims their pointers afresh.
-// This is undone unless it gains at least `least_gain` and the data fits.
+// This is undone unless it gains at least `least_gain`, the data fits and the holds are kept.
 pub fn Draft.try_orders(edit self, changes: [Reorder], least_gain: Int, data_limit: Int) {
   affected = @group.with_holders(changes.map(change => change.member))
   old_orders = changes.map(change => @reorder_of(change.member))
@@ -98,7 +106,8 @@ pub fn Draft.try_orders(edit self, changes: [Reorder], least_gain: Int, data_lim
     @work += 100 + 2 * about.fields.size() + 10 * about.accesses.size()
   }
 
-  if @gain - old_gain >= least_gain and @data_bytes <= data_limit { return }
+  is_allowed = @data_bytes <= data_limit and affected.all(member => @keeps_holds(member))
+  if is_allowed and @gain - old_gain >= least_gain { return }
   for change in old_orders { @set_order(change.member, change.order) }
   for at, member in affected {
     @place(member)

@@ -18,12 +18,16 @@ pub fn is_small(group: Group) -> Bool {
   true
 }
 
-// Returns the best arrangement for each data size that the group can have.
+// Returns the best arrangement for each data size that the group can have with its holds kept.
 pub fn search(group: Group) -> List<Candidate> {
+  members = List.filled_by(group.members.size, member => member)
   var draft = Draft(group), best = Map<Int, Candidate>()
   loop {
     is_bettered = best.get(draft.data_bytes) is some(known) and not draft.score().beats(known.score)
-    if not is_bettered { best[draft.data_bytes] = draft.candidate() }
+    if not is_bettered and members.all(member => draft.keeps_holds(member)) {
+      best[draft.data_bytes] = draft.candidate()
+    }
+
     if not advance(edit draft, group.members.size) { return best.values() }
   }
 }

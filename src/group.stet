@@ -1,8 +1,11 @@
 // Splits a firmware into groups of records that can be searched apart, and flattens each group into
-// lists that are quick to walk. Records are in one group if nesting links them.
+// lists that are quick to walk. Records are in one group if nesting links them. A fixed record is
+// only so many bytes to those that hold it, so it links nothing.
 import graph
 import ./firmware { Firmware, Record, Step }
+import ./holds
 import ./layout { Layout }
+import ./paths
 
 // Positions from `start` up to `end` in one of a Group's lists.
 pub data Span { start: Int = 0, end: Int = 0 }
@@ -13,21 +16,56 @@ pub fn Span.size(self) -> Int { @end - @start }
 pub data Member {
   record: Size,
   fields: Span,
-  accesses: Span = Span {},  // those through its own pointer
+  accesses: Span,  // those through its own pointer
   holders: List<Int> = [],
   alignment: Int,
   instances: Int,
   copies: Int,  // with those inside other records
   original_aim: Int,
   aim_cost: Int,
+  has_holds: Bool,
 }
 
-// A field. A scalar's alignment is also its width.
-pub data Item { member: Int, inner: Int?, count: Int, alignment: Int, passing: Span = Span {} }
+// What the search moves as one, and treats as a field: a field, some runs that overlap, or all of a
+// fixed record. It's `count` copies of the member `inner`, or else `count` plain bytes.
+pub data Item {
+  member: Int,
+  inner: Int? = none,
+  count: Int,
+  alignment: Int,  // of its first field, which decides where it starts
+  passing: Span = Span {},
+  // These bits of its offset have to stay as they are. A run keeps its distances only if it moves
+  // by a multiple of its widest alignment, and a pin can't move at all.
+  kept_bits: Int,
+  original_offset: Int,
+  is_last: Bool = false,
+  declared: Span,  // the record's fields that it stands for
+}
+
+const every_bit = -1
+
+pub fn Item.is_pinned(self) -> Bool { @kept_bits == every_bit }
+pub fn Item.is_held(self) -> Bool { @is_pinned() or @is_last or @declared.size() > 1 }
+
+pub fn Item.may_start_at(self, offset: Int) -> Bool {
+  ((offset - @original_offset) & @kept_bits) == 0
+}
+
+// Items of one form can trade places without moving anything else, or breaking a hold.
+pub data Form { bytes: Int, alignment: Int, kept_bits: Int, kept: Int, is_last: Bool }
+
+pub fn Item.form(self, bytes: Int) -> Form {
+  kept = @original_offset & @kept_bits
+  Form { bytes, alignment: @alignment, kept_bits: @kept_bits, kept, is_last: @is_last }
+}
+
+// Where a record went in its group: its member, and the item for each of its fields.
+data Place { member: Int, items: List<Int> }
 
 // All the uses of one scalar through one pointer, which save `gain` bytes if they're short.
 pub data Access { pointer: Int, hops: Span, low: Int, high: Int, step: Int, gain: Int }
 
+// `index` counts the item's copies of a member, or its bytes.
 pub data Hop { field: Int, index: Int }
 
 // A member comes after those that it nests. `passing` lists the accesses whose paths go through
@@ -46,11 +84,14 @@ pub fn Group.passing_through(self, field: Int) -> [Int] {
   @passing[@fields[field].passing.start..@fields[field].passing.end]
 }
 
+pub fn Group.has_holds(self) -> Bool { @members.any(member => member.has_holds) }
+
 pub fn split(firmware: Firmware) -> List<Group> {
+  fixed = holds.fixed_records(firmware.records)
   var links = graph.UnionFind.new()
   for at, record in firmware.records {
     for field in record.fields {
-      if field.element is :record(inner) { _ = links.union(at, inner) }
+      if field.element is :record(inner) and not fixed[inner] { _ = links.union(at, inner) }
     }
   }
 
@@ -72,12 +113,15 @@ pub fn split(firmware: Firmware) -> List<Group> {
   }
 
   layouts = layout.original(firmware.records)
-  var groups = Map<Int, Group>(), member_of = List<Int>()
-  for at, record in firmware.records {
+  var groups = Map<Int, Group>(), places = List<Place>()
+  for at, by_path in uses_by_pointer {
     edit group = groups.get_or_insert(links.find(at), Group {})
-    member_of.push(group.members.size)
-    group.add_member(record, layouts[at], member_of)
-    group.add_accesses(uses_by_pointer[at], member_of)
+    place = group.add_member(firmware.records, at, layouts, fixed, places)
+    places.push(place)
+    for path, access in by_path {
+      hops = group.add_hops(firmware.records, layouts, places, path)
+      group.add_access(access, hops)
+    }
   }
 
   var finished = groups.values()
@@ -89,48 +133,104 @@ pub fn split(firmware: Firmware) -> List<Group> {
   finished
 }
 
-// `member_of` maps records to members, and ends with this one.
-fn Group.add_member(edit self, record: Record, original: Layout, member_of: [Int]) {
-  member = @members.size
+// Adds the record `at` as a member. `places` has those before it.
+fn Group.add_member(
+  edit self,
+  records: [Record],
+  at: Size,
+  layouts: [Layout],
+  fixed: [Bool],
+  places: [Place],
+) -> Place {
+  (record, offsets, member) = (records[at], layouts[at].offsets, @members.size)
+  first_item = @fields.size
+  var items = List<Int>()
+  for position, field in record.fields {
+    shape = layout.shape_of(field, layouts)
+    if position > 0 and (fixed[at] or field.is_tied) {
+      edit block = @fields[@fields.size - 1]
+      block.declared.end += 1
+      block.count = offsets[position] + shape.size - block.original_offset
+      block.kept_bits |= shape.alignment - 1
+    } else {
+      var item = Item {
+        member,
+        count: shape.size,
+        alignment: shape.alignment,
+        kept_bits: shape.alignment - 1,
+        original_offset: offsets[position],
+        declared: Span { start: position, end: position + 1 },
+      }
+
+      if field.element is :record(nested) and not fixed[nested] {
+        inner = places[nested].member
+        item = Item { ..item, inner, count: field.count }
+        if @members[inner].holders.last() != member { @members[inner].holders.push(member) }
+      }
+
+      @fields.push(item)
+    }
+
+    if field.is_pinned { @fields[@fields.size - 1].kept_bits = every_bit }
+    items.push(@fields.size - 1)
+  }
+
+  @fields[@fields.size - 1].is_last = record.keeps_last
   @members.push(Member {
-    record: member_of.size - 1,
-    fields: Span { start: @fields.size, end: @fields.size + record.fields.size },
-    alignment: original.alignment,
+    record: at,
+    fields: Span { start: first_item, end: @fields.size },
+    accesses: Span { start: @accesses.size, end: @accesses.size },
+    alignment: layouts[at].alignment,
     instances: record.instances,
     copies: record.instances,
     original_aim: record.aim,
     aim_cost: record.aim_cost,
+    has_holds: @fields[first_item..].any(item => item.is_held()),
   })
 
-  for field in record.fields {
-    match field.element {
-      :scalar(width) => {
-        @fields.push(Item { member, inner: none, count: field.count, alignment: width })
-      }
-      :record(nested) => {
-        inner = member_of[nested]
-        alignment = @members[inner].alignment
-        @fields.push(Item { member, inner, count: field.count, alignment })
-        if @members[inner].holders.last() != member { @members[inner].holders.push(member) }
-      }
-    }
-  }
+  Place { member, items }
 }
 
-// Adds the accesses through the last member's pointer.
-fn Group.add_accesses(edit self, by_path: Map<List<Step>, Access>, member_of: [Int]) {
-  pointer = @members.size - 1
-  @members[pointer].accesses = Span { start: @accesses.size, end: @accesses.size + by_path.size }
-  for path, access in by_path {
-    hops = Span { start: @hops.size, end: @hops.size + path.size }
-    @accesses.push(Access { ..access, pointer, hops })
-    @possible_gain += access.gain
-    @reach_behind = max(@reach_behind, -access.low)
-    for step in path {
-      field = @members[member_of[step.record]].fields.start + step.field
-      @hops.push(Hop { field, index: step.index })
+// Follows a path as far as its first item of plain bytes, inside which nothing moves.
+fn Group.add_hops(
+  edit self,
+  records: [Record],
+  layouts: [Layout],
+  places: [Place],
+  path: [Step],
+) -> Span {
+  start = @hops.size
+  for depth, step in path {
+    field = places[step.record].items[step.field]
+    if @fields[field].inner is none {
+      offset = paths.offset_of(records, layouts, path[depth..])
+      @hops.push(Hop { field, index: offset - @fields[field].original_offset })
+      break
     }
+
+    @hops.push(Hop { field, index: step.index })
   }
+
+  Span { start, end: @hops.size }
+}
+
+// Adds an access through the last member's pointer.
+fn Group.add_access(edit self, access: Access, hops: Span) {
+  pointer = @members.size - 1
+  @accesses.push(Access { ..access, pointer, hops })
+  @members[pointer].accesses.end = @accesses.size
+  @possible_gain += access.gain
+  @reach_behind = max(@reach_behind, -access.low)
+}
+
+// Turns an order of a member's items, counted from its first, into the order of its record's
+// fields.
+pub fn Group.record_order(self, member: Int, order: [Size]) -> List<Size> {
+  first = @members[member].fields.start
+  order.flat_map(at => {
+    declared = @fields[first + at].declared
+    List.filled_by(declared.size(), within => Size(declared.start + within))
+  })
 }
 
 fn Group.count_copies(edit self) {
@@ -166,4 +266,25 @@ pub fn Group.with_holders(self, members: [Int]) -> List<Int> {
 
   found.sort()
   found
+}
+
+// No orders take less data than this. Without holds, some take just this much.
+pub fn Group.least_data_bytes(self) -> Int {
+  var sizes = List<Int>()
+  for member in @members {
+    var total = 0, reached = 0
+    for item in @fields[member.fields.start..member.fields.end] {
+      bytes = item.count * if item.inner is some(inner) { sizes[inner] } else { 1 }
+      total += bytes
+      if item.is_pinned() {
+        reached = item.original_offset + bytes
+      } else if item.is_last {
+        reached += bytes
+      }
+    }
+
+    sizes.push(max(total, reached).round_up(member.alignment))
+  }
+
+  List.filled_by(sizes.size, at => @members[at].instances * sizes[at]).sum()
 }

@@ -30,3 +30,28 @@ test "uses of one path add up, and those that save nothing are dropped" {
   passing = group.fields.map(field => copy group.passing[field.passing.start..field.passing.end])
   expect passing == [[0, 1], [], [], [1]]
 }
+
+test "runs that overlap are one item, and so is a fixed record, which links nothing" {
+  found = split(reader.read_firmware("""
+    width 2 reach 0..3 short 2 long 5
+    record Pair
+      x: u8
+      y: u16
+    record R
+      a: u8
+      b: u8
+      c: Pair[2]
+      d: u32
+      e: u8 pinned
+      f: u8
+    together R b c
+    together R c d
+    together R e f
+    use R.c[1].y 1
+    """))
+
+  expect found.map(group => group.fields.map(item => (item.count, item.kept_bits)))
+    == [[(4, 1)], [(1, 0), (15, 3), (2, every_bit)]]
+  expect found[1].hops == [Hop { field: 1, index: 7 }]
+  expect found[1].record_order(0, [1, 0, 2]) == [1, 2, 3, 0, 4, 5]
+}

@@ -160,6 +160,14 @@ pub fn Example.with_holds(take self) -> Example {
   self
 }
 
+pub fn Example.has_holds(self) -> Bool {
+  @structs.any(struct => {
+    struct.is_fixed
+      or struct.runs.size > 0
+      or struct.parts.any(part => part.is_pinned or part.is_last)
+  })
+}
+
 fn Struct.is_in_run(self, at: Int) -> Bool { @runs.any(((first, last)) => first <= at <= last) }
 
 fn Example.is_fixed(self, id: Int) -> Bool {
@@ -260,14 +268,18 @@ fn Example.aimed_best(self, orders: [List<Int>]) -> Totals {
 // The least code without reordering anything.
 pub fn Example.code_by_aiming(self) -> Int { @aimed_best(@declared_orders()).code }
 
-// The least code of any orders and aims whose data fits.
-pub fn Example.least_code(self) -> Int? {
+fn Example.orders_that_keep_holds(self) -> List<List<List<Int>>> {
   var choices: List<List<List<Int>>> = [[]]
   for struct in @structs {
     choices = choices.flat_map(start => permutations(struct.parts.size).map(last => start + [last]))
   }
 
-  choices
+  choices.filter(orders => @keeps_holds(orders))
+}
+
+// The least code of any orders and aims whose data fits.
+pub fn Example.least_code(self) -> Int? {
+  @orders_that_keep_holds()
     .filter_map(orders => {
       totals = @aimed_best(orders)
       if totals.data_bytes <= @limit { totals.code } else { none }
@@ -275,7 +287,14 @@ pub fn Example.least_code(self) -> Int? {
     .min()
 }
 
-// With the most aligned fields first, the only padding is at a record's end.
+// Tries every order, so it's only for small firmwares.
+pub fn Example.least_held_data(self) -> Int {
+  no_aims = @structs.map(_ => 0)
+  sizes = @orders_that_keep_holds().map(orders => @totals(@build_all(orders), no_aims).data_bytes)
+  sizes.min() else panic("the original keeps its holds")
+}
+
+// This ignores holds. With the most aligned fields first, the only padding is at a record's end.
 pub fn Example.least_data(self) -> Int {
   declared = @build_all(@declared_orders())
   var orders = @declared_orders()
@@ -365,7 +384,7 @@ fn Example.can_keep_orders(self, advice: Advice, ids: [Int], code: Int) -> Bool 
   var orders = copy advice.orders
   for id in ids { orders[id].sort() }
   totals = @aimed_best(orders)
-  totals.code <= code and totals.data_bytes <= @limit
+  totals.code <= code and totals.data_bytes <= @limit and @keeps_holds(orders)
 }
 
 // Expects that not even several records together could keep their orders.

@@ -101,7 +101,7 @@ fn block_around(draft: Draft, fields: Span, slot: Int, grain: Int) -> Span {
 
 fn run_at(slot: Int) -> Span { Span { start: slot, end: slot + 1 } }
 
-// The bits that have to be 0 in the offset of the field in a slot.
+// The bits that can't change in the offset of the field in a slot.
 fn mask_at(group: Group, draft: Draft, slot: Int) -> Int {
-  group.fields[draft.order[slot]].alignment - 1
+  group.fields[draft.order[slot]].kept_bits
 }

@@ -14,7 +14,7 @@ pub type Effort = Int where 1 <= it <= 10_000
 
 pub const default_effort = 10
 
-// No orders at all take less data than `least_data_bytes`.
+// No orders that keep the holds take less data than `least_data_bytes`.
 pub data Suggestion { arrangements: List<Arrangement>, least_data_bytes: Int }
 
 // If nothing fits the allowed data size, this suggests the original. It may use no port, since a
@@ -32,14 +32,21 @@ pub fn suggest(firmware: Firmware, effort: Effort) -> Suggestion uses nothing {
     for at, chosen in tidying.settled(groups, offers, choices, data_limit) {
       score = score.plus(chosen.score)
       for member, arrangement in chosen.arrangements {
-        arrangements[groups[at].members[member].record] = arrangement
+        order = groups[at].record_order(member, arrangement.order)
+        arrangements[groups[at].members[member].record] = Arrangement { ..arrangement, order }
       }
     }
 
     if not is_true_score(firmware, arrangements, score) { panic("the search miscounted") }
   }
 
-  Suggestion { arrangements, least_data_bytes: candidate.smallest_sizes(offers).sum() }
+  // With holds, a large group may have smaller orders than any that it found.
+  var least_sizes = candidate.smallest_sizes(offers)
+  for at, each in groups {
+    if not exhaustive.is_small(each) { least_sizes[at] = each.least_data_bytes() }
+  }
+
+  Suggestion { arrangements, least_data_bytes: least_sizes.sum() }
 }
 
 // Whether the search's own quick count agrees with the plain one. A miscount can't break a rule,

@@ -9,7 +9,7 @@ fn report_for(example: Example) -> Text? {
   firmware = reader.read_firmware(example.description())
   suggested = suggest(firmware, 1).arrangements
   layouts = layout.lay_out(firmware.records, suggested)
-  if example.least_data() <= example.allowed() {
+  if not example.has_holds() and example.least_data() <= example.allowed() {
     expect cost.data_bytes(firmware, layouts) <= example.allowed()
   }
 
@@ -39,6 +39,35 @@ test "a small firmware gets the least code that's possible" (seed: u32) {
 
 test "a larger firmware's proposal keeps every rule" (seed: u32) {
   example = model.example(seed, 4, 14)
+  code = audited_code(example)
+  if example.original().data_bytes <= example.allowed() {
+    expect code is some(bytes) and bytes <= example.code_by_aiming()
+  }
+}
+
+test "a small firmware gets the least code that its holds allow" (seed: u32) {
+  example = each(model.example(seed, 1, 6), model.example(seed, 3, 3)).with_holds()
+  if example.least_code() is some(least) and least <= example.original().code {
+    text = report_for(example) else panic("there's a way")
+    expect example.audit(text) == least
+    example.audit_joint_changes(text)
+  } else {
+    expect audited_code(example) is none
+  }
+}
+
+test "the least data that's reported with holds is true" (seed: u32) {
+  example = each(model.example(seed, 1, 6), model.example(seed, 3, 3)).with_holds()
+  firmware = reader.read_firmware(example.description())
+  least = example.least_held_data()
+  expect suggest(firmware, 1).least_data_bytes == least
+
+  // This is what would be reported if the groups were large.
+  expect example.least_data() <= group.split(firmware).sum(each => each.least_data_bytes()) <= least
+}
+
+test "a larger firmware's proposal keeps its holds, and every other rule" (seed: u32) {
+  example = model.example(seed, 4, each(8, 20)).with_holds()
   code = audited_code(example)
   if example.original().data_bytes <= example.allowed() {
     expect code is some(bytes) and bytes <= example.code_by_aiming()

@@ -62,14 +62,13 @@ fn bettered(group: Group, offer: [Candidate], current: Candidate, room: Int) -> 
   if draft.score().beats(current.score) { draft.candidate() } else { none }
 }
 
-// Fields with no short use can trade places with others of their shape, so they go back into the
+// Fields with no short use can trade places with others of their form, so they go back into the
 // order in which they were declared.
 fn idle_fields_sorted(group: Group, draft: Draft, member: Int) -> Reorder {
   var order = copy draft.order_of(member)
   idle_slots = List.filled_by(order.size, slot => slot).filter(slot => draft.is_idle(order[slot]))
-  by_shape =
-    idle_slots.group_by(slot => (draft.bytes[order[slot]], group.fields[order[slot]].alignment))
-  for _, slots in by_shape {
+  by_form = idle_slots.group_by(slot => group.fields[order[slot]].form(draft.bytes[order[slot]]))
+  for _, slots in by_form {
     fields = slots.map(slot => order[slot]).sorted()
     for at, slot in slots { order[slot] = fields[at] }
   }
