@@ -28,6 +28,10 @@ pub data Record {
   keeps_last: Bool = false,  // whether its last field has to stay last
 }
 
+pub fn Record.has_holds(self) -> Bool {
+  @is_declared_fixed or @keeps_last or @fields.any(field => field.is_pinned or field.is_tied)
+}
+
 pub fn Record.is_in_run(self, field: Size) -> Bool {
   @fields[field].is_tied or (field + 1 < @fields.size and @fields[field + 1].is_tied)
 }

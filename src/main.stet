@@ -6,6 +6,7 @@ import cli
 import io
 import system
 import ./cost
+import ./firmware { Firmware }
 import ./proposal
 import ./reader
 import ./report
@@ -31,12 +32,19 @@ fn read_input(file: cli.FileOrDash?) -> Text {
   input.read_all().utf8_lossy()
 }
 
-fn why_not(least: Int, allowed: Int) -> Text {
+fn why_not(firmware: Firmware, least: Int) -> Text {
+  allowed = cost.allowed_data_bytes(firmware)
   if least > allowed {
     return "the records need at least {least} data bytes, and {allowed} are allowed"
   }
 
-  "found no way to fit in {allowed} data bytes without more code than the original"
+  or_hold = if firmware.records.any(record => record.has_holds()) {
+    " or a broken hold"
+  } else {
+    ""
+  }
+
+  "found no way to fit in {allowed} data bytes without more code than the original{or_hold}"
 }
 
 fn run(options: Options) {
@@ -46,9 +54,8 @@ fn run(options: Options) {
   }
 
   suggestion = search.suggest(firmware, options.effort)
-  accepted = proposal.judge(firmware, suggestion.arrangements) else fail Failure.does_not_fit(
-    why_not(suggestion.least_data_bytes, cost.allowed_data_bytes(firmware))
-  )
+  accepted = proposal.judge(firmware, suggestion.arrangements)
+    else fail Failure.does_not_fit(why_not(firmware, suggestion.least_data_bytes))
 
   io.with_stdout(print => print(report.write(accepted))) catch e {
     fail Failure.write_failed("the output is incomplete: {e.text()}")

@@ -200,3 +200,290 @@ test "a reader that goes away ends the tool with 141" with scenarios {
     expect process.wait_for_exit(1m) == 141
   })
 }
+
+const narrow_reaches = """
+  width 1 reach -2..1 short 2 long 4
+  width 2 reach -4..2 short 2 long 4 scaled
+  width 4 reach -4..4 short 2 long 4 scaled
+  """
+
+fn expect_report(records: Str, report: Str) {
+  with_tool(() => {
+    expect run_command("", input: "{narrow_reaches}\n{records}")
+      == CommandResult { stdout: "{report}\n" }
+  })
+}
+
+test "a fixed record keeps its offsets, and its pointer still moves" with scenarios {
+  records = """
+    record Settings fixed aim_cost 2
+      version: u8
+      span: i32
+      name: u8[8]
+      zero: i32
+      unit: u8
+    use Settings.span 5
+    use Settings.zero 9
+    use Settings.unit 7
+    use Settings.version 3
+    """
+
+  expect_report(records, """
+    record Settings: size 24 (was 24), aim 20 (was 0), fixed
+      offset  was  from aim  size  uses  short  field
+           0    0       -20     1     3      0  version
+           4    4       -16     4     5      0  span
+           8    8       -12     8     0      0  name[8]
+          16   16        -4     4     9      9  zero
+          20   20         0     1     7      7  unit
+
+    data bytes: 24 (was 24, allowed 24)
+    code bytes: 66 (was 80)
+    code bytes saved: 14
+    """)
+}
+
+test "what a fixed record nests is fixed wherever it appears" with scenarios {
+  records = """
+    record Point aim_cost 2
+      flag: u8
+      value: i32
+      tag: u8
+    record Curve
+      points: Point[2]
+    record Saved fixed
+      curve: Curve
+      crc: u16
+    record Live aim_cost 2
+      point: Point
+      history: i32[8]
+      net: i32
+    use Point.flag 20
+    use Point.tag 16
+    use Point.value 5
+    use Live.history[0] 19
+    use Live.net 18
+    use Live.point.value 4
+    use Live.point.tag 11
+    """
+
+  expect_report(records, """
+    record Point: size 12 (was 12), aim 0 (was 0), fixed
+      offset  was  from aim  size  uses  short  field
+           0    0         0     1    20     20  flag
+           4    4         4     4     5      5  value
+           8    8         8     1    16      0  tag
+
+    record Curve: size 24 (was 24), aim 0 (was 0), fixed
+      offset  was  from aim  size  uses  short  field
+           0    0         0    24     0      0  points[2] (Point)
+
+    record Saved: size 28 (was 28), aim 0 (was 0), fixed
+      offset  was  from aim  size  uses  short  field
+           0    0         0    24     0      0  curve (Curve)
+          24   24        24     2     0      0  crc
+
+    record Live: size 48 (was 48), aim 0 (was 0)
+      offset  was  from aim  size  uses  short  field
+           0   44         0     4    18     18  net
+           4   12         4    32    19     19  history[8]
+          36    0        36    12    15      0  point (Point)
+
+    data bytes: 76 (was 76, allowed 76)
+    code bytes: 248 (was 314)
+    code bytes saved: 66
+    """)
+}
+
+test "free fields pass a pinned one, and a last one stays last" with scenarios {
+  records = """
+    record Frame
+      spare: u8[4]
+      status: i32 pinned
+      buffer: u8[12]
+      net: i32
+      tare: i32
+      crc: i32 last
+    use Frame.net 19
+    use Frame.tare 14
+    use Frame.status 10
+    use Frame.crc 7
+    use Frame.spare[0] 16
+    use Frame.buffer[0] 17
+    use Frame.buffer[10] 12
+    """
+
+  expect_report(records, """
+    record Frame: size 32 (was 32), aim 20 (was 0)
+      offset  was  from aim  size  uses  short  field
+           0   24       -20     4    14      0  tare
+           4    4       -16     4    10      0  status pinned
+           8    8       -12    12    29     12  buffer[12]
+          20    0         0     4    16     16  spare[4]
+          24   20         4     4    19     19  net
+          28   28         8     4     7      0  crc last
+
+    data bytes: 32 (was 32, allowed 32)
+    code bytes: 286 (was 328)
+    code bytes saved: 42
+    """)
+}
+
+test "nothing goes into a run's padding" with scenarios {
+  records = """
+    record Channel
+      ready: u8
+      sum: i32
+      log: u8[3]
+      mode: u8
+      gain: i32
+    together Channel ready sum
+    use Channel.ready 3
+    use Channel.sum 4
+    use Channel.mode 9
+    use Channel.gain 6
+    """
+
+  expect_report(records, """
+    record Channel: size 16 (was 16), aim 8 (was 0)
+      offset  was  from aim  size  uses  short  field
+           0    0        -8     1     3      0  ready together
+           4    4        -4     4     4      4  sum together
+           8   11         0     1     9      9  mode
+           9    8         1     3     0      0  log[3]
+          12   12         4     4     6      6  gain
+
+    data bytes: 16 (was 16, allowed 16)
+    code bytes: 50 (was 74)
+    code bytes saved: 24
+    """)
+}
+
+test "a run with a pinned field stays where it is, and fixes what it nests" with scenarios {
+  records = """
+    record Header aim_cost 2
+      kind: u8
+      length: u16
+      flags: u8
+    record Packet
+      retries: u16
+      header: Header pinned
+      body: u8[2]
+      log: u8[2]
+      state: u16
+    together Packet header body
+    use Header.kind 6
+    use Header.flags 4
+    use Header.length 19
+    use Packet.retries 15
+    use Packet.state 10
+    use Packet.log[0] 12
+    use Packet.header.kind 3
+    use Packet.body[1] 2
+    """
+
+  expect_report(records, """
+    record Header: size 6 (was 6), aim 0 (was 0), fixed
+      offset  was  from aim  size  uses  short  field
+           0    0         0     1     6      6  kind
+           2    2         2     2    19     19  length
+           4    4         4     1     4      0  flags
+
+    record Packet: size 14 (was 14), aim 10 (was 0)
+      offset  was  from aim  size  uses  short  field
+           0   12       -10     2    10      0  state
+           2    2        -8     6     3      0  header (Header) pinned together
+           8    8        -2     2     2      2  body[2] together
+          10   10         0     2    12     12  log[2]
+          12    0         2     2    15     15  retries
+
+    data bytes: 14 (was 14, allowed 14)
+    code bytes: 176 (was 204)
+    code bytes saved: 28
+    """)
+}
+
+test "runs that overlap move as one" with scenarios {
+  records = """
+    record Motor aim_cost 2
+      id: u16 pinned
+      kp: u16
+      ki: u16
+      kd: u16
+      limit: u16
+      log: u16[2]
+      low: u16
+      high: u16
+      mean: u16
+      crc: u16 last pinned
+    together Motor kp kd
+    together Motor ki limit
+    together Motor low mean
+    use Motor.id 5
+    use Motor.kp 17
+    use Motor.limit 12
+    use Motor.log[0] 13
+    use Motor.low 2
+    use Motor.mean 6
+    use Motor.kd 10
+    use Motor.high 10
+    use Motor.crc 15
+    """
+
+  expect_report(records, """
+    record Motor: size 22 (was 22), aim 18 (was 0)
+      offset  was  from aim  size  uses  short  field
+           0    0       -18     2     5      0  id pinned
+           2   14       -16     2     2      0  low together
+           4   16       -14     2    10      0  high together
+           6   18       -12     2     6      0  mean together
+           8    2       -10     2    17      0  kp together
+          10    4        -8     2     0      0  ki together
+          12    6        -6     2    10      0  kd together
+          14    8        -4     2    12     12  limit together
+          16   10        -2     4    13     13  log[2]
+          20   20         2     2    15     15  crc pinned last
+
+    data bytes: 22 (was 22, allowed 22)
+    code bytes: 282 (was 316)
+    code bytes saved: 34
+    """)
+}
+
+test "exits with 1 if the data would fit only by breaking a hold" with scenarios {
+  point = """
+    width 1 reach -2..1 short 2 long 4
+    data 8
+    record Point
+      flag: u8
+      value: i32
+      tag: u8 pinned
+    use Point.tag 3
+    """
+
+  // This one is too large to try in every order, so it isn't known that nothing smaller exists.
+  words = List.filled_by(12, at => "w{at}: u32").join("\n")
+  frame = "data 52\nrecord Frame\nkind: u8 pinned\n{words}\ncrc: u8 last"
+  with_tool(() => {
+    expect run_command("", input: point) == CommandResult {
+      exit_code: 1,
+      stderr: "reach: the records need at least 12 data bytes, and 8 are allowed\n",
+    }
+
+    expect run_command("", input: frame) == CommandResult {
+      exit_code: 1,
+      stderr: "reach: found no way to fit in 52 data bytes without more code than the original"
+        + " or a broken hold\n",
+    }
+  })
+}
+
+test "exits with 2 for a `last` field that isn't the last" with scenarios {
+  with_tool(() => {
+    expect run_command("", input: "record Frame\n  kind: u8\n  crc: u16 last\n  body: u8[4]\n")
+      == CommandResult {
+        exit_code: 2,
+        stderr: "reach: line 3: only a record's last field can be marked `last`\n",
+      }
+  })
+}
