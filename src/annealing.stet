@@ -60,11 +60,31 @@ pub fn Annealer.packed(group: Group, rng: Rng) -> Annealer {
 }
 
 // A nested record's busy fields may go at either end, to be near those of the record around it.
+// With holds they may go anywhere, to join a busy pin or to find room between idle ones.
 fn Annealer.fresh_order(edit self, member: Int) -> List<Int> {
-  lead = @group.reach_behind * @rng.below(3) / 2
+  about = @group.members[member]
+  var lead = @group.reach_behind * @rng.below(3) / 2
+  if about.has_holds and @rng.chance(0.5) { lead = @rng.below(@draft.sizes[member] / 2 + 1) }
   var order = packing.busiest_together(@group, member, @draft.bytes, lead)
-  if not @group.members[member].holders.is_empty() and @rng.chance(0.5) { order.reverse() }
+  if (about.has_holds or not about.holders.is_empty()) and @rng.chance(0.5) { order.reverse() }
   order
+}
+
+// A used field that can't come to the others is a good place for them to gather.
+fn Annealer.gathered_order(edit self, member: Int) -> List<Int> {
+  order = @draft.order_of(member)
+  anchors = order.filter(field => {
+    item = @group.fields[field]
+    (item.is_pinned() or item.is_last) and item.passing.size() > 0
+  })
+
+  center = if @rng.chance(0.7) and @rng.choice(anchors) is some(anchor) {
+    @draft.offsets[anchor] + @rng.below(@draft.bytes[anchor])
+  } else {
+    @rng.below(@draft.sizes[member])
+  }
+
+  packing.busiest_near(@group, order, @draft.offsets, @draft.bytes, center)
 }
 
 // Which nested records lie near a pointer, and which way round, is too large a change for annealing
@@ -74,12 +94,18 @@ pub fn Annealer.shake(edit self, access: Int) -> List<Int> {
   hops = @group.accesses[access].hops
   start = hops.start + @rng.below(max(hops.size() - max_shaken, 0) + 1)
   var members = List<Int>()
+  has_holds = @group.has_holds()
   for hop in reverse start..min(start + max_shaken, hops.end) {
     handle = Handle(@group, access, @group.hops[hop].field)
     member = handle.member
     members.push(member)
     if @rng.chance(0.6) {
-      order = @fresh_order(member)
+      order = if has_holds and @rng.chance(0.5) {
+        @gathered_order(member)
+      } else {
+        @fresh_order(member)
+      }
+
       @try_order(member, order, Int.min_value())
     }
 

@@ -4,6 +4,7 @@ part exchange
 import ./aims { Window }
 import ./candidate { Candidate, Score }
 import ./firmware { Arrangement }
+import ./fitting
 import ./group { Group, Span }
 
 // Where an access stands. It saves `worth` bytes if `past_low` is from 0 to `span`. An offset is

@@ -93,26 +93,42 @@ pub fn Draft.reorder_of(self, member: Int) -> Reorder {
 }
 
 // Gives members any new orders, lays out all that holds them again, and aims their pointers afresh.
-// This is undone unless it gains at least `least_gain`, the data fits and the holds are kept.
+// An order that would then break a hold is fitted to it. This is undone unless that succeeds, it
+// gains at least `least_gain` and the data fits.
 pub fn Draft.try_orders(edit self, changes: [Reorder], least_gain: Int, data_limit: Int) {
   affected = @group.with_holders(changes.map(change => change.member))
-  old_orders = changes.map(change => @reorder_of(change.member))
+  var old_orders = changes.map(change => @reorder_of(change.member)), is_placed = true
   old_aims = affected.map(member => @aims[member])
   old_gain = @gain
   for change in changes { @set_order(change.member, change.order) }
   for member in affected {
-    @refresh(member)
+    is_placed = @place_within_holds(member, edit old_orders)
+    if not is_placed { break }
+    @aim_best(member)
     about = @group.members[member]
     @work += 100 + 2 * about.fields.size() + 10 * about.accesses.size()
   }
 
-  is_allowed = @data_bytes <= data_limit and affected.all(member => @keeps_holds(member))
-  if is_allowed and @gain - old_gain >= least_gain { return }
-  for change in old_orders { @set_order(change.member, change.order) }
+  if is_placed and @gain - old_gain >= least_gain and @data_bytes <= data_limit { return }
+  for change in reverse old_orders { @set_order(change.member, change.order) }
   for at, member in affected {
     @place(member)
     @set_aim(member, old_aims[at], @windows(member))
   }
+}
+
+// Returns false if it found no order that keeps the holds. Any that it replaces joins `old_orders`.
+fn Draft.place_within_holds(edit self, member: Int, edit old_orders: List<Reorder>) -> Bool {
+  old_size = @sizes[member]
+  @place(member)
+  if @keeps_holds(member) { return true }
+  found = fitting.fit(@group, member, @order_of(member), @bytes, min(old_size, @sizes[member]))
+  @work += found.work
+  order = found.order else return false
+  old_orders.push(@reorder_of(member))
+  @set_order(member, order)
+  @place(member)
+  true
 }
 
 // Returns the slot of the member's last field that starts at or before an offset, or else its

@@ -57,6 +57,27 @@ pub fn without_padding(group: Group, ranked: [Int], bytes: [Int], start: Int) ->
   order
 }
 
+// Trades places only among fields of one form, so that the busiest come nearest to the offset
+// `center`. That keeps the record's size and its holds, however little room they leave.
+pub fn busiest_near(
+  group: Group,
+  order: [Int],
+  offsets: [Int],
+  bytes: [Int],
+  center: Int,
+) -> List<Int> {
+  var traded = copy order
+  slots = List
+    .filled_by(order.size, slot => slot)
+    .sorted_by(slot => (offsets[order[slot]] - center).abs())
+  for _, alike in slots.group_by(slot => group.fields[order[slot]].form(bytes[order[slot]])) {
+    fields = alike.map(slot => order[slot]).sorted_by(field => -gain_through(group, field))
+    for at, slot in alike { traded[slot] = fields[at] }
+  }
+
+  traded
+}
+
 fn gain_through(group: Group, field: Int) -> Int {
   group.passing_through(field).sum(access => group.accesses[access].gain)
 }

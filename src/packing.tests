@@ -32,3 +32,22 @@ test "no order is smaller" (seed: u32, lead: u8) {
   packed = layout.lay_out([record], [Arrangement { order, aim: 0 }])[0]
   expect packed.size == bytes.sum().round_up(packed.alignment)
 }
+
+test "busy fields gather near an offset, in the places of others of their form" {
+  group = copy group.split(reader.read_firmware("""
+    width 1 reach 0..0 short 2 long 4
+    width 2 reach 0..0 short 2 long 4
+    record R
+      a: u8
+      b: u16
+      c: u8
+      d: u16
+      e: u8 pinned
+    use R.a 1
+    use R.b 1
+    use R.e 9
+    """))[0]
+
+  expect busiest_near(group, [0, 1, 2, 3, 4], [0, 2, 4, 6, 8], [1, 2, 1, 2, 1], 8)
+    == [2, 3, 0, 1, 4]
+}

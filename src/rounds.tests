@@ -61,3 +61,34 @@ test "finds the one way to make every use of three large records short" {
   limit = Draft(group).data_bytes
   expect best_gain(search(group, default_effort), limit) == group.possible_gain
 }
+
+// The used fields exactly fill the reach around the used pin, and many start beyond other pins.
+// Returns the gain that's found, as a percentage of what making them all short would give.
+fn percent_gathered(seed: Int, ending: Str) -> Int {
+  var rng = random.new(seed), text = ""
+  for width in [1, 2, 4] {
+    text.add("width {width} reach -32..{32 - width} short 2 long 4 scaled\n")
+  }
+
+  used = add_record(edit text, "R", 52, edit rng) + ["status", "low", "high"]
+  var lines = text.lines().map(line => copy line)
+  lines.insert(110, "low: u32\nhigh: u32")
+  lines.insert(95, "version: u8 pinned\nlog: u8[40]")
+  lines.insert(64, "status: u32 pinned")
+  lines.insert(20, "first: u8\nsecond: u32\nthird: u16\nid: u16 pinned")
+  text = lines.join("\n") + "\n{ending}\ntogether R low high\ntogether R first third\n"
+  for path in used { text.add("use R.{path} {1 + rng.below(20)}\n") }
+
+  group = copy group.split(reader.read_firmware(text))[0]
+  gain = best_gain(search(group, default_effort), Draft(group).data_bytes) else panic("it fits")
+  100 * gain / group.possible_gain
+}
+
+test "free fields pass pins and runs, to gather around a pin that's used" {
+  expect percent_gathered(each(1..=5), "crc: u16 last") == 100
+}
+
+// A pin at the end leaves no way to shed padding, and annealing can leave a little of it in reach.
+test "they nearly all do even if the record has to keep its padding" {
+  expect percent_gathered(each(1..=5), "crc: u16 pinned") >= 97
+}

@@ -16,10 +16,19 @@ pub fn tidied(group: Group, take draft: Draft) -> Draft {
 // Gives each record in turn its declared order back, if that gains at least `least_gain` and the
 // data fits.
 pub fn restore_orders(group: Group, edit draft: Draft, least_gain: Int, data_limit: Int) {
+  has_holds = group.has_holds()
   for member, about in group.members {
     declared = List.filled_by(about.fields.size(), at => about.fields.start + at)
     if draft.order_of(member) == declared { continue }
-    draft.try_orders([Reorder { member, order: declared }], least_gain, data_limit)
+    change = Reorder { member, order: declared }
+    if has_holds {
+      // Orders may have to be fitted to the new sizes, which could move more than it puts back.
+      var trial = copy draft
+      trial.try_orders([change], least_gain, data_limit)
+      if trial.score().beats(draft.score()) { draft = trial }
+    } else {
+      draft.try_orders([change], least_gain, data_limit)
+    }
   }
 }
 

@@ -77,3 +77,10 @@ test "a better offer is taken if the spare data is enough for it" {
   offers = [exhaustive.search(groups[0])]
   expect [7, 8].map(limit => settled(groups, offers, [0], limit)[0].score.gain) == [2, 4]
 }
+
+test "a record gets its order back even if its holder then has to make room before a pin" {
+  text = "record Inner\n{padded}\nrecord Outer\ninner: Inner\npin: u16 pinned\nx: u16\ny: u16"
+  packed: List<List<Int>> = [[0, 2, 1], [0, 2, 1, 3]]
+  expect settled_orders(text, packed, 10) == [[0, 2, 1], [0, 2, 1, 3]]
+  expect settled_orders(text, packed, 12) == [[0, 1, 2], [0, 1, 2, 3]]
+}
