@@ -39,9 +39,10 @@ pub fn Annealer.new(group: Group, take draft: Draft, rng: Rng, data_limit: Int) 
   Annealer { group, draft, rng, data_limit }
 }
 
-// Starts from orders with the least padding, and doesn't let the data grow.
-pub fn Annealer.packed(group: Group, rng: Rng) -> Annealer {
-  var annealer = Annealer(group, Draft(group), rng, 0)
+// Starts from orders with the least padding, and doesn't let the data grow. A member keeps the
+// draft's order if the holds don't allow a fresh one that's as small.
+pub fn Annealer.packed(group: Group, take draft: Draft, rng: Rng) -> Annealer {
+  var annealer = Annealer(group, draft, rng, 0)
   has_holds = group.has_holds()
   for member in 0..group.members.size {
     annealer.draft.refresh(member)  // What it nests may have shrunk.

@@ -153,6 +153,17 @@ pub fn Draft.is_idle(self, field: Int) -> Bool {
   @group.passing_through(field).all(access => @marks[access].gain(0) == 0)
 }
 
+// The most padding that a member could shed, or 0 if it takes up no data.
+pub fn Draft.spare_bytes(self, member: Int) -> Int {
+  if @group.members[member].copies == 0 { return 0 }
+  @sizes[member] - @group.least_size(member, @bytes)
+}
+
+// Where a member's first `count` fields end.
+pub fn Draft.end_of_first(self, member: Int, count: Int) -> Int {
+  if count == 0 { 0 } else { @end_of(@group.members[member].fields.start + count - 1) }
+}
+
 pub fn Draft.score(self) -> Score {
   var moved = 0
   for member in 0..@group.members.size {

@@ -268,23 +268,33 @@ pub fn Group.with_holders(self, members: [Int]) -> List<Int> {
   found
 }
 
-// No orders take less data than this. Without holds, some take just this much.
-pub fn Group.least_data_bytes(self) -> Int {
-  var sizes = List<Int>()
-  for member in @members {
-    var total = 0, reached = 0
-    for item in @fields[member.fields.start..member.fields.end] {
-      bytes = item.count * if item.inner is some(inner) { sizes[inner] } else { 1 }
-      total += bytes
-      if item.is_pinned() {
-        reached = item.original_offset + bytes
-      } else if item.is_last {
-        reached += bytes
-      }
+// No order makes a member smaller than this, if `bytes` has each item's size. Without holds, some
+// order makes it just this size.
+pub fn Group.least_size(self, member: Int, bytes: [Int]) -> Int {
+  about = @members[member]
+  var reached = 0
+  for field in about.fields.start..about.fields.end {
+    item = @fields[field]
+    if item.is_pinned() {
+      reached = item.original_offset + bytes[field]
+    } else if item.is_last {
+      reached += bytes[field]
     }
-
-    sizes.push(max(total, reached).round_up(member.alignment))
   }
 
-  List.filled_by(sizes.size, at => @members[at].instances * sizes[at]).sum()
+  max(bytes[about.fields.start..about.fields.end].sum(), reached).round_up(about.alignment)
+}
+
+// No orders take less data than this.
+pub fn Group.least_data_bytes(self) -> Int {
+  var bytes = List<Int>(), sizes = List<Int>()
+  for member, about in @members {
+    for item in @fields[about.fields.start..about.fields.end] {
+      bytes.push(item.count * if item.inner is some(inner) { sizes[inner] } else { 1 })
+    }
+
+    sizes.push(@least_size(member, bytes))
+  }
+
+  List.filled_by(sizes.size, member => @members[member].instances * sizes[member]).sum()
 }

@@ -294,6 +294,27 @@ pub fn Example.least_held_data(self) -> Int {
   sizes.min() else panic("the original keeps its holds")
 }
 
+// Takes away the uses and aims, and allows only the least data that a random walk comes across.
+pub fn Example.unused_and_shrunk(take self) -> Example {
+  @sites.clear()
+  for edit struct in @structs { struct.aim = 0 }
+  var rng = random.stream(@wording, 3), orders = @declared_orders()
+  @limit = @original().data_bytes
+  for _ in 0..150 {
+    var next = copy orders
+    edit order = next[rng.below(next.size)]
+    moved = order.remove(rng.below(order.size))
+    order.insert(rng.below(order.size + 1), moved)
+    data_bytes = @totals(@build_all(next), next.map(_ => 0)).data_bytes
+    if data_bytes <= @limit and @keeps_holds(next) {
+      orders = next
+      @limit = data_bytes
+    }
+  }
+
+  self
+}
+
 // This ignores holds. With the most aligned fields first, the only padding is at a record's end.
 pub fn Example.least_data(self) -> Int {
   declared = @build_all(@declared_orders())

@@ -3,6 +3,7 @@ import parallel
 import random
 import ./annealing { Annealer }
 import ./candidate { Candidate }
+import ./compacting
 import ./draft { Draft, Reorder }
 import ./group { Group }
 import ./squeezing
@@ -25,8 +26,9 @@ data Trial { changes: List<Reorder>, gain: Int, work: Int }
 pub fn search(group: Group, effort: Int) -> List<Candidate> {
   original = Draft(group)
   members = List.filled_by(group.members.size, member => member)
+  compact = if group.has_holds() { compacting.compacted(group, effort) } else { original }
   starts = parallel.filled_by(lanes, lane => {
-    var annealer = Annealer.packed(group, random.stream(0, lane))
+    var annealer = Annealer.packed(group, compact, random.stream(0, lane))
     annealer.anneal(members, starting_heat, 100 * effort)
     annealer.draft
   })

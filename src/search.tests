@@ -205,3 +205,9 @@ test "records of a hundred fields or more keep every rule" {
   example = model.example(u32(each(0..12)), 4, 150)
   expect audited_code(example) is not none
 }
+
+// The search can't promise this for every firmware, so the seeds are fixed.
+test "large records with holds are made as small as a plain search makes them" {
+  example = model.example(u32(each(0..60)), 2, 16).with_holds().unused_and_shrunk()
+  expect audited_code(example) == 0
+}

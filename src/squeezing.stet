@@ -44,9 +44,7 @@ pub fn offers(group: Group, take draft: Draft, tight: Draft) -> List<Candidate> 
 
 // Returns none unless the member takes up data, and has padding that it can do without.
 fn best_squeeze(group: Group, draft: Draft, tight: Draft, member: Int) -> Squeeze? {
-  about = group.members[member]
-  least_size = draft.bytes[about.fields.start..about.fields.end].sum().round_up(about.alignment)
-  if about.copies == 0 or draft.sizes[member] == least_size { return none }
+  if draft.spare_bytes(member) == 0 { return none }
 
   // Closing up the order that it has keeps most of its tuning, and all of it if no short use moves.
   order = draft.order_of(member)
@@ -64,7 +62,7 @@ fn best_squeeze(group: Group, draft: Draft, tight: Draft, member: Int) -> Squeez
 // Keeps a member's first fields where they are, and takes the padding out of the rest.
 fn closed_up(group: Group, draft: Draft, member: Int, kept: Int) -> Reorder {
   order = draft.order_of(member)
-  start = if kept == 0 { 0 } else { draft.end_of(group.members[member].fields.start + kept - 1) }
+  start = draft.end_of_first(member, kept)
   rest = packing.without_padding(group, order[kept..], draft.bytes, start)
   Reorder { member, order: order[..kept].list() + rest }
 }

@@ -1,0 +1,49 @@
+// Looks for a group's smallest orders. Without holds any order can be closed up, but with them only
+// some can be fitted, so this tries many.
+import random { Rng }
+import ./draft { Draft, Reorder }
+import ./fitting
+import ./group { Group }
+import ./packing
+
+const work_per_field = 300
+
+pub fn compacted(group: Group, effort: Int) -> Draft {
+  var draft = Draft(group), rng = random.stream(3, 0), fitting_work = 0
+  members = List.filled_by(group.members.size, member => member)
+  budget = work_per_field * effort * (group.fields.size + 50)
+  while draft.work + fitting_work < budget
+      and members.any(member => draft.spare_bytes(member) > 0) {
+    for member in members {
+      spare = draft.spare_bytes(member)
+      if spare == 0 { continue }
+
+      // The holds, or those of its holders, may let it shed only some.
+      shed = if rng.chance(0.6) { spare } else { 1 + rng.below(spare) }
+      wanted = shuffled(group, draft, member, shed, edit rng)
+      found = fitting.fit(group, member, wanted, draft.bytes, draft.sizes[member] - shed)
+      fitting_work += found.work
+      order = found.order else continue
+      draft.try_orders([Reorder { member, order }], Int.min_value(), draft.data_bytes)
+    }
+  }
+
+  draft
+}
+
+// Shuffles and closes up enough of a member's last fields to shed some bytes of padding. It often
+// leaves the rest alone, since a pin may need the padding that's ahead of it.
+fn shuffled(group: Group, draft: Draft, member: Int, shed: Int, edit rng: Rng) -> List<Int> {
+  order = draft.order_of(member)
+  var kept = order.size, moved_bytes = 0
+  while kept > 0 and draft.sizes[member] - draft.end_of_first(member, kept) - moved_bytes < shed {
+    kept -= 1
+    moved_bytes += draft.bytes[order[kept]]
+  }
+
+  if rng.chance(0.5) { kept = rng.below(kept + 1) }
+  var rest = order[kept..].list()
+  rng.shuffle(edit rest)
+  order[..kept].list()
+    + packing.without_padding(group, rest, draft.bytes, draft.end_of_first(member, kept))
+}

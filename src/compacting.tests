@@ -1,0 +1,18 @@
+import ./group
+import ./reader
+
+fn compact_sizes(text: Str) -> List<Int> {
+  copy compacted(group.split(reader.read_firmware(text))[0], 10).sizes
+}
+
+test "the fields after a late pin go into the padding before it, and the rest of that stays" {
+  pairs = List.filled_by(100, at => "flag{at}: u8\nvalue{at}: u32")
+  text = "record R\n{pairs[..90].join("\n")}\npin: u32 pinned\n{pairs[90..].join("\n")}"
+  expect compact_sizes(text) == [90 * 8 + 4]
+}
+
+test "a nested record sheds only as much as its holder can make up before a pin" {
+  pairs = List.filled_by(8, at => "flag{at}: u8\nvalue{at}: u32").join("\n")
+  outer = "record Outer\ninner: Inner\npin: u32 pinned\nlog: u32[3]"
+  expect compact_sizes("record Inner\n{pairs}\n{outer}") == [52, 68]
+}
