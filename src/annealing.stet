@@ -31,23 +31,23 @@ pub type Annealer {
   pub readonly draft: Draft,
   rng: Rng,
   data_limit: Int,
+  has_holds: Bool,  // anywhere in the group
   temperature: F64 = 0.0,
   draws: Int = 0,
 }
 
 pub fn Annealer.new(group: Group, take draft: Draft, rng: Rng, data_limit: Int) -> Annealer {
-  Annealer { group, draft, rng, data_limit }
+  Annealer { group, draft, rng, data_limit, has_holds: group.has_holds() }
 }
 
 // Starts from orders with the least padding, and doesn't let the data grow. A member keeps the
 // draft's order if the holds don't allow a fresh one that's as small.
 pub fn Annealer.packed(group: Group, take draft: Draft, rng: Rng) -> Annealer {
   var annealer = Annealer(group, draft, rng, 0)
-  has_holds = group.has_holds()
   for member in 0..group.members.size {
     annealer.draft.refresh(member)  // What it nests may have shrunk.
     order = annealer.fresh_order(member)
-    if has_holds {
+    if annealer.has_holds {
       annealer.data_limit = annealer.draft.data_bytes
       annealer.try_order(member, order, Int.min_value())
     } else {
@@ -64,9 +64,16 @@ pub fn Annealer.packed(group: Group, take draft: Draft, rng: Rng) -> Annealer {
 // With holds they may go anywhere, to join a busy pin or to find room between idle ones.
 fn Annealer.fresh_order(edit self, member: Int) -> List<Int> {
   about = @group.members[member]
-  var lead = @group.reach_behind * @rng.below(3) / 2
-  if about.has_holds and @rng.chance(0.5) { lead = @rng.below(@draft.sizes[member] / 2 + 1) }
-  var order = packing.busiest_together(@group, member, @draft.bytes, lead)
+  size = @draft.sizes[member]
+  var lead = @group.reach_behind * @rng.below(3) / 2, padding = 0
+  if about.has_holds and @rng.chance(0.5) { lead = @rng.below(size / 2 + 1) }
+
+  // A pin, here or in a holder, may leave the record no way to shed its padding.
+  if @has_holds and @rng.chance(0.5) {
+    padding = size - @draft.bytes[about.fields.start..about.fields.end].sum()
+  }
+
+  var order = packing.busiest_together(@group, member, @draft.bytes, lead, padding)
   if (about.has_holds or not about.holders.is_empty()) and @rng.chance(0.5) { order.reverse() }
   order
 }
@@ -95,13 +102,12 @@ pub fn Annealer.shake(edit self, access: Int) -> List<Int> {
   hops = @group.accesses[access].hops
   start = hops.start + @rng.below(max(hops.size() - max_shaken, 0) + 1)
   var members = List<Int>()
-  has_holds = @group.has_holds()
   for hop in reverse start..min(start + max_shaken, hops.end) {
     handle = Handle(@group, access, @group.hops[hop].field)
     member = handle.member
     members.push(member)
     if @rng.chance(0.6) {
-      order = if has_holds and @rng.chance(0.5) {
+      order = if @has_holds and @rng.chance(0.5) {
         @gathered_order(member)
       } else {
         @fresh_order(member)
@@ -191,6 +197,13 @@ fn Annealer.try_bold(edit self, pull: Pull) {
     (@rng.between(fields.start, fields.end - 1), @rng.between(fields.start, fields.end - 1))
   grain = @random_grain(member)
   least_gain = @least_gain()
+
+  // Two fields often have to cross a pin together, in opposite directions.
+  has_holds = @group.members[member].has_holds
+  if has_holds and @rng.chance(0.25) {
+    return @try_afresh(moves.trade(member, pull.from, to) else return, least_gain)
+  }
+
   exchange = match @rng.below(8) {
     0 => return @try_order(member, @draft.order_of(member).reversed(), least_gain)
     1 => moves.rotation(@group, @draft, member, from, grain)
@@ -198,7 +211,8 @@ fn Annealer.try_bold(edit self, pull: Pull) {
     else => moves.insertion(@group, @draft, pull, grain) else return
   }
 
-  growth = @draft.preview(exchange).growth
+  // Fitting may take away padding that the preview shows, and a run may need some in order to move.
+  growth = if has_holds { 0 } else { @draft.preview(exchange).growth }
   if growth > 0 { @try_growing(exchange, growth) } else { @try_afresh(exchange, least_gain) }
 }
 

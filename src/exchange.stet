@@ -119,10 +119,9 @@ pub fn Draft.try_orders(edit self, changes: [Reorder], least_gain: Int, data_lim
 
 // Returns false if it found no order that keeps the holds. Any that it replaces joins `old_orders`.
 fn Draft.place_within_holds(edit self, member: Int, edit old_orders: List<Reorder>) -> Bool {
-  old_size = @sizes[member]
   @place(member)
   if @keeps_holds(member) { return true }
-  found = fitting.fit(@group, member, @order_of(member), @bytes, min(old_size, @sizes[member]))
+  found = fitting.fit(@group, member, @order_of(member), @bytes)
   @work += found.work
   order = found.order else return false
   old_orders.push(@reorder_of(member))

@@ -35,7 +35,13 @@ type Fitter {
 }
 
 // Returns the first order that it finds whose size is at most `goal`, or else the smallest.
-pub fn fit(group: Group, member: Int, wanted: [Int], bytes: [Int], goal: Int) -> Fit {
+pub fn fit(
+  group: Group,
+  member: Int,
+  wanted: [Int],
+  bytes: [Int],
+  goal: Int = Int.max_value(),
+) -> Fit {
   alignment = group.members[member].alignment
   unpadded = wanted.sum(field => bytes[field])
   var fitter = Fitter(group, wanted, bytes), found = Fit { order: none, work: 10 * wanted.size }

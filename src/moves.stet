@@ -77,6 +77,12 @@ pub fn insertion(group: Group, draft: Draft, pull: Pull, grain: Int) -> Exchange
   }
 }
 
+// Swaps two fields whatever their sizes. The order may then have to be fitted to the holds.
+pub fn trade(member: Int, a: Int, b: Int) -> Exchange? {
+  if a == b { return none }
+  Exchange { member, left: run_at(min(a, b)), right: run_at(max(a, b)) }
+}
+
 // Cuts the order near a slot and swaps the two parts, which can bring busy fields to an end.
 pub fn rotation(group: Group, draft: Draft, member: Int, slot: Int, grain: Int) -> Exchange {
   fields = group.members[member].fields

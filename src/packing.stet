@@ -2,14 +2,24 @@
 import ./group { Group }
 
 // Returns an order whose busiest fields come about `lead` bytes from the start, with quieter ones
-// on both sides. `bytes` has each field's size.
-pub fn busiest_together(group: Group, member: Int, bytes: [Int], lead: Int) -> List<Int> {
+// on both sides. `bytes` has each field's size. Holds can force a record to keep some `padding`,
+// which then goes among the quietest fields.
+pub fn busiest_together(
+  group: Group,
+  member: Int,
+  bytes: [Int],
+  lead: Int,
+  padding: Int = 0,
+) -> List<Int> {
   about = group.members[member]
   ranked = List
     .filled_by(about.fields.size(), at => about.fields.start + at)
     .sorted_by(field => { -F64(gain_through(group, field)) / F64(bytes[field]) })
 
-  packed = without_padding(group, ranked, bytes, 0)
+  quiet = with_padding(group, ranked, bytes, padding, about.alignment)
+  set_aside = Set.of(quiet)
+  busy = ranked.filter(field => not set_aside.has(field))
+  packed = without_padding(group, busy, bytes, 0) + quiet
 
   // A block that's a multiple of the record's alignment can go on either side with no padding.
   var before = List<Int>(), after = List<Int>(), before_bytes = 0, after_bytes = 0
@@ -31,6 +41,37 @@ pub fn busiest_together(group: Group, member: Int, bytes: [Int], lead: Int) -> L
   }
 
   before.reversed() + after + block
+}
+
+// Pairs some of the last ranked fields, each narrow one before a wide one, to make up an amount of
+// padding. The end of the record makes up what's less than its alignment.
+fn with_padding(
+  group: Group,
+  ranked: [Int],
+  bytes: [Int],
+  padding: Int,
+  alignment: Int,
+) -> List<Int> {
+  wide_alignment = min(alignment, 4)
+  var narrow = Deque<Int>(), wide = Deque<Int>()
+  var order = List<Int>(), end = 0, missing = padding
+  for field in reverse ranked {
+    if missing < alignment { break }
+    item = group.fields[field]
+    if item.is_held() { continue }
+    if item.alignment >= wide_alignment { wide.push_back(field) }
+    if bytes[field] % wide_alignment != 0 { narrow.push_back(field) }
+    if narrow.is_empty() or wide.is_empty() { continue }
+    for next in [narrow.pop_front(), wide.pop_front()] {
+      each = next else panic("neither queue is empty")
+      offset = end.round_up(group.fields[each].alignment)
+      missing -= offset - end
+      end = offset + bytes[each]
+      order.push(each)
+    }
+  }
+
+  order
 }
 
 // From the offset `start`, takes the first of the ranked fields that needs no padding, again and

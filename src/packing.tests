@@ -51,3 +51,12 @@ test "busy fields gather near an offset, in the places of others of their form" 
   expect busiest_near(group, [0, 1, 2, 3, 4], [0, 2, 4, 6, 8], [1, 2, 1, 2, 1], 8)
     == [2, 3, 0, 1, 4]
 }
+
+test "padding that has to stay goes among the quietest fields" {
+  pairs = List.filled_by(4, at => "flag{at}: u8\nvalue{at}: u32").join("\n")
+  text = "width 1 reach 0..0 short 2 long 4\nrecord R\n{pairs}\nuse R.flag3 2\nuse R.flag2 1"
+  group = copy group.split(reader.read_firmware(text))[0]
+
+  // Each of the last two flags is followed by 3 bytes of it.
+  expect busiest_together(group, 0, [1, 4, 1, 4, 1, 4, 1, 4], 0, 8) == [6, 4, 1, 3, 2, 7, 0, 5]
+}

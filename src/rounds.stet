@@ -12,6 +12,7 @@ import ./tidying { tidied }
 // This doesn't follow the number of cores, or the result would depend on the machine.
 const lanes = 4
 const shakes_per_round = 8
+const shaking_work = 4000
 
 const starting_heat = 1.0
 const shaking_heat = 0.25
@@ -26,19 +27,27 @@ data Trial { changes: List<Reorder>, gain: Int, work: Int }
 pub fn search(group: Group, effort: Int) -> List<Candidate> {
   original = Draft(group)
   members = List.filled_by(group.members.size, member => member)
-  compact = if group.has_holds() { compacting.compacted(group, effort) } else { original }
+  has_holds = group.has_holds()
+  compact = if has_holds { compacting.compacted(group, effort) } else { copy original }
   starts = parallel.filled_by(lanes, lane => {
     var annealer = Annealer.packed(group, compact, random.stream(0, lane))
     annealer.anneal(members, starting_heat, 100 * effort)
     annealer.draft
   })
 
-  start = shaken(group, best_of(starts), effort)
+  // Holds can leave so few of the smallest orders that none is good. So half of the shaking then
+  // starts from the original, and may use all the data that it does.
+  work = shaking_work * effort / if has_holds { 2 } else { 1 }
+  start = shaken(group, best_of(starts), work)
   tight = polished(group, start, start.data_bytes, effort)
+  var roomy = copy original
+  if has_holds {
+    end = shaken(group, original, work, original.data_bytes)
+    if end.gain > original.gain { roomy = tidied(group, end) }
+  }
 
   // The original may have been tuned already, by hand or by an earlier run, or some of it may have.
-  var loose =
-    polished(group, if original.gain > tight.gain { original } else { tight }, any_size, effort)
+  var loose = polished(group, if roomy.gain > tight.gain { roomy } else { tight }, any_size, effort)
   tidying.restore_orders(group, edit loose, 1, any_size)
 
   smallest = tidied(group, tight)
@@ -52,19 +61,24 @@ pub fn search(group: Group, effort: Int) -> List<Candidate> {
     offers.append(squeezing.offers(group, original, smallest))
   }
 
+  if loose.gain > roomy.gain > max(original.gain, smallest.gain) {
+    offers.append(squeezing.offers(group, roomy, smallest))
+  }
+
   offers
 }
 
 // In each round, several copies of the draft are shaken in different places and annealed there. The
-// changes that pay are then kept, as far as they go together.
-fn shaken(group: Group, take draft: Draft, effort: Int) -> Draft {
+// changes that pay are then kept, as far as they go together. The data can only shrink, unless
+// it's given `room`.
+fn shaken(group: Group, take draft: Draft, work_per_hop: Int, room: Int? = none) -> Draft {
   weights = running_weights(group)
-  var work_left = 4000 * effort * (group.hops.size + 50), round = 0
+  var work_left = work_per_hop * (group.hops.size + 50), round = 0
   while work_left > 0 and draft.gain < group.possible_gain {
     trials = parallel.filled_by(shakes_per_round, lane => {
       var rng = random.stream(2, round * shakes_per_round + lane)
       ticket = rng.below(weights[weights.size - 1])
-      var annealer = Annealer(group, draft, rng, draft.data_bytes)
+      var annealer = Annealer(group, draft, rng, room else draft.data_bytes)
       members = annealer.shake(weights.partition_point(weight => weight <= ticket))
       annealer.anneal(members, shaking_heat, 700)
       Trial {
@@ -75,7 +89,10 @@ fn shaken(group: Group, take draft: Draft, effort: Int) -> Draft {
     })
 
     for trial in trials.sorted_by(trial => -trial.gain) {
-      if trial.gain >= 0 { draft.try_orders(trial.changes, 0, draft.data_bytes) }
+      if trial.gain >= 0 {
+        draft.try_orders(trial.changes, 0, room else draft.data_bytes)
+      }
+
       work_left -= trial.work
     }
 

@@ -62,6 +62,22 @@ test "finds the one way to make every use of three large records short" {
   expect best_gain(search(group, default_effort), limit) == group.possible_gain
 }
 
+test "finds what trying every order does, with holds" {
+  var misses = List<Int>()
+  for seed in 0..200 {
+    text = model.example(u32(seed), 2, 6).with_holds().description()
+    for group in group.split(reader.read_firmware(text)) {
+      limit = Draft(group).data_bytes
+      if best_gain(search(group, default_effort), limit)
+          != best_gain(exhaustive.search(group), limit) {
+        misses.push(seed)
+      }
+    }
+  }
+
+  expect misses == []
+}
+
 // The used fields exactly fill the reach around the used pin, and many start beyond other pins.
 // Returns the gain that's found, as a percentage of what making them all short would give.
 fn percent_gathered(seed: Int, ending: Str) -> Int {

@@ -161,8 +161,14 @@ fn with_last_fields(take firmware: Firmware, widths: [Int]) -> Firmware {
 }
 
 test "a tuned firmware gets a proposal if reordering its new fields is enough to fit" (seed: u32) {
-  var untuned = reader.read_firmware(model.example(seed, 4, 24).with_limit(1 << 30).description())
-  untuned.records[untuned.records.size - 1].instances += 1
+  example = model.example(seed, 4, 24).with_limit(1 << 30)
+  var untuned = reader.read_firmware(each(example, example.with_holds()).description())
+  edit outermost = untuned.records[untuned.records.size - 1]
+  outermost.instances += 1
+
+  // These two would hold the new fields as well.
+  outermost.is_declared_fixed = false
+  outermost.keeps_last = false
   tuned = applied(untuned, suggest(untuned, default_effort).arrangements)
 
   var rng = random.new(seed)
