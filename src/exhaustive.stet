@@ -23,7 +23,9 @@ pub fn search(group: Group) -> List<Candidate> {
   members = List.filled_by(group.members.size, member => member)
   var draft = Draft(group), best = Map<Int, Candidate>()
   loop {
-    is_bettered = best.get(draft.data_bytes) is some(known) and not draft.score().beats(known.score)
+    // Most orders lose on their gain, which is quicker to compare than the whole score.
+    is_bettered = best.get(draft.data_bytes) is some(known)
+      and (draft.gain < known.score.gain or not draft.score().beats(known.score))
     if not is_bettered and members.all(member => draft.keeps_holds(member)) {
       best[draft.data_bytes] = draft.candidate()
     }
