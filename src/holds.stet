@@ -1,6 +1,7 @@
 // What the holds forbid, and the check that a set of layouts keeps them all.
-import ./firmware { Field, Record }
-import ./layout { Layout }
+import ./firmware { Field, Record, Step }
+import ./layout { Layout, follow_orders, nests_inward }
+import ./paths { is_path, offset_at }
 
 // The rules are stated in these spec functions, which follow README.md. The code below is proved to
 // agree with them, so keep the two apart.
@@ -52,6 +53,24 @@ pub spec fn are_kept(records: [Record], layouts: [Layout], today: [Layout]) -> B
   }
 }
 
+// Whether one of the first `count` fields of the record `outer` fixes the record `at`.
+spec fn fixes(records: [Record], outer: Int, count: Int, at: Int) -> Bool {
+  holder = records.get(outer) else return false
+  at < outer and any position, field in holder.fields {
+    position < count
+      and field.element is :record(inner)
+      and inner == at
+      and (is_held(holder.fields, position) or is_fixed(records, outer))
+  }
+}
+
+// Whether the record `at` is fixed, going only by the holders from `first` on.
+spec fn is_fixed_from(records: [Record], first: Size, at: Int) -> Bool {
+  record = records.get(at) else return false
+  record.is_declared_fixed
+    or any outer in first..records.size { fixes(records, outer, records[outer].fields.size, at) }
+}
+
 // Says of each record whether it's fixed, by its declaration or by nesting.
 pub fn fixed_records(records: [Record]) -> List<Bool> {
   claim result.size == records.size
@@ -59,7 +78,14 @@ pub fn fixed_records(records: [Record]) -> List<Bool> {
 
   var fixed = records.map(record => record.is_declared_fixed)
   for outer, record in reverse records {
+    invariant every each in 0..records.size { fixed[each] == is_fixed_from(records, outer, each) }
+
+    prove fixed[outer] == is_fixed(records, outer)
     for at, field in record.fields {
+      invariant every each in 0..records.size {
+        fixed[each] == (is_fixed_from(records, outer + 1, each) or fixes(records, outer, at, each))
+      }
+
       :record(inner) = field.element else continue
       if inner >= outer { panic("a nested record is declared before its holder") }
       if fixed[outer] or field.is_pinned or record.is_in_run(at) { fixed[inner] = true }
@@ -101,4 +127,68 @@ fn are_own_kept_by(record: Record, layout: Layout, today: Layout) -> Bool {
   }
 
   true
+}
+
+// The rules above go a record and a field at a time. What follows shows that they add up to what
+// the firmware relies on.
+
+// Whatever reads a fixed record or a pinned field at today's offsets finds each scalar, at any
+// depth.
+pub proof fn held_scalars_stay_put(
+  records: [Record],
+  layouts: [Layout],
+  today: [Layout],
+  from: Size,
+  path: [Step],
+) {
+  require are_kept(records, layouts, today), follow_orders(records, layouts), nests_inward(records)
+  require is_path(records, from, path)
+  require is_fixed(records, from) or records[from].fields[path[0].field].is_pinned
+  claim offset_at(records, layouts, path) == offset_at(records, today, path)
+
+  held_scalars_move_with_their_field(records, layouts, today, from, path)
+}
+
+pub proof fn held_scalars_move_with_their_field(
+  records: [Record],
+  layouts: [Layout],
+  today: [Layout],
+  from: Size,
+  path: [Step],
+) {
+  require are_kept(records, layouts, today), nests_inward(records), is_path(records, from, path)
+  require is_fixed(records, from) or is_held(records[from].fields, path[0].field)
+  claim offset_at(records, layouts, path) - offset_at(records, today, path)
+    == shift_of(layouts[from], today[from], path[0].field)
+
+  if records[from].fields[path[0].field].element is :record(inner) {
+    prove is_fixed(records, inner)
+    held_scalars_move_with_their_field(records, layouts, today, inner, path[1..])
+  }
+}
+
+// A sweep from a run's first field to its last finds them all as far apart as today, and no other.
+pub proof fn a_run_moves_whole(
+  records: [Record],
+  layouts: [Layout],
+  today: [Layout],
+  at: Size,
+  first: Size,
+  last: Size,
+) {
+  require are_kept(records, layouts, today), follow_orders(records, layouts)
+  require at < records.size, first <= last < records[at].fields.size
+  require every field in first + 1..=last { records[at].fields[field].is_tied }
+  claim every field in first..=last {
+    shift_of(layouts[at], today[at], field) == shift_of(layouts[at], today[at], first)
+  }
+
+  claim any slot in 0..layouts[at].order.size {
+    slot + last - first < layouts[at].order.size
+      and every field in first..=last { layouts[at].order[slot + field - first] == field }
+  }
+
+  if first < last {
+    a_run_moves_whole(records, layouts, today, at, first, last - 1)
+  }
 }

@@ -92,6 +92,15 @@ pub spec fn follow_orders(records: [Record], layouts: [Layout]) -> Bool {
     and every at, record in records { follows_order(record.fields, layouts[at], layouts) }
 }
 
+// A record holds only those that are declared before it.
+pub spec fn nests_inward(records: [Record]) -> Bool {
+  every outer, record in records {
+    every field in record.fields {
+      if field.element is :record(inner) { inner < outer }
+    }
+  }
+}
+
 // An aim is never negative, by its type.
 pub spec fn aim_inside(layouts: [Layout]) -> Bool {
   every layout in layouts { layout.aim < layout.size }
@@ -176,6 +185,7 @@ fn place(fields: [Field], arrangement: Arrangement, layouts: [Layout]) -> Layout
 
 pub fn lay_out(records: [Record], arrangements: [Arrangement]) -> List<Layout> {
   require arrangements.size == records.size
+  claim nests_inward(records)
   claim are_sound(records, result) and follow_orders(records, result)
   claim every at, layout in result {
     layout.order == arrangements[at].order and layout.aim == arrangements[at].aim

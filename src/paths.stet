@@ -11,7 +11,7 @@ pub spec fn element_at(records: [Record], step: Step) -> Element? {
 }
 
 // The path starts in the record `from`, stays inside its arrays, and ends at a scalar.
-spec fn is_path(records: [Record], from: Size, path: [Step]) -> Bool {
+pub spec fn is_path(records: [Record], from: Size, path: [Step]) -> Bool {
   path.size > 0
     and path[0].record == from
     and every at in 1..path.size {

@@ -3,13 +3,14 @@
 import ./cost { allowed_data_bytes, code_bytes, code_needed, data_allowed, data_bytes, data_needed }
 import ./firmware { Arrangement, Firmware }
 import ./holds
-import ./layout { Layout, aim_inside, are_sound, follow_orders }
+import ./layout { Layout, aim_inside, are_sound, follow_orders, nests_inward }
 import ./paths { are_safe, name_scalars }
 
 pub type Proposal { pub readonly firmware: Firmware, pub readonly layouts: List<Layout> }
   claim are_sound(@firmware.records, @layouts)
   claim follow_orders(@firmware.records, @layouts)
   claim aim_inside(@layouts)
+  claim nests_inward(@firmware.records)
   claim name_scalars(@firmware.records, @firmware.uses)
   claim are_safe(@firmware.records, @layouts, @firmware.uses)
   claim holds.are_kept(@firmware.records, @layouts, layout.original(@firmware.records))
