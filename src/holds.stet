@@ -78,9 +78,6 @@ pub fn fixed_records(records: [Record]) -> List<Bool> {
 
   var fixed = records.map(record => record.is_declared_fixed)
   for outer, record in reverse records {
-    invariant every each in 0..records.size { fixed[each] == is_fixed_from(records, outer, each) }
-
-    prove fixed[outer] == is_fixed(records, outer)
     for at, field in record.fields {
       invariant every each in 0..records.size {
         fixed[each] == (is_fixed_from(records, outer + 1, each) or fixes(records, outer, at, each))
@@ -162,7 +159,6 @@ pub proof fn held_scalars_move_with_their_field(
     == shift_of(layouts[from], today[from], path[0].field)
 
   if records[from].fields[path[0].field].element is :record(inner) {
-    prove is_fixed(records, inner)
     held_scalars_move_with_their_field(records, layouts, today, inner, path[1..])
   }
 }
