@@ -38,6 +38,26 @@ if taskset -c 0 true 2> /dev/null; then one_core='taskset -c 0'; fi
 $one_core "$PROGRAM" --effort 1 large > second
 cmp first second
 
+# With three pins and two runs in each record, the holds are kept and the saving is nearly as large.
+awk '
+  $1 == "record" { name = $2 }
+  $1 == "use" && name { print "together", name, "f20 f24\ntogether", name, "f200 f215"; name = "" }
+  { print $0 ($1 ~ /^f(50|120|250):$/ ? " pinned" : "") }' large > held
+"$PROGRAM" held > held_out
+awk -v unheld="$(awk 'END { print $4 }' out)" '
+  $NF == "pinned" { pins++; if ($1 != $2) { print "moved:", $0; bad = 1 } }
+  $NF == "together" && $7 != "f20" && $7 != "f200" {
+    tied++
+    if ($1 - $2 != shift || substr($7, 2) != substr(before, 2) + 1) { print "parted:", $0; bad = 1 }
+  }
+  { shift = $1 - $2; before = $7; saved = $4 }
+  END { exit bad || pins != 180 || tied != 1140 || saved < 0.95 * unheld }' held_out ||
+  { tail -n 3 out held_out; exit 1; }
+
+"$PROGRAM" --effort 1 held > first
+$one_core "$PROGRAM" --effort 1 held > second
+cmp first second
+
 # A record of 4 GiB of scalars, with uses that take 4 GiB of code.
 awk 'BEGIN {
   print "width 1 reach -8..7 short 2 long 4"
@@ -49,3 +69,10 @@ awk 'BEGIN {
 "$PROGRAM" huge > out
 grep -qF 'data bytes: 4294967296 (was 4294967408, allowed 4294967408)' out
 grep -qF 'code bytes: 2147483648 (was 4160749568)' out
+
+# The same with holds. Fitting it to the pin mustn't take time for each byte.
+sed 's/^log7: .*/& pinned/' huge > held
+echo 'together Huge flag12 log13' >> held
+"$PROGRAM" held > out
+grep -qE '^ *1879048240 +1879048240 .* log7\[33554432\] pinned$' out
+awk 'END { exit $4 <= 0 }' out
