@@ -33,7 +33,7 @@ those of them that are now short.
 
 With no file, it reads standard input. `--effort N` sets how long it searches, and is 10 by default,
 when 60 records of 300 fields take about 2 seconds on four cores. It exits with 1 if it has no
-proposal that fits the data size, and with 2 for a mistake in the input.
+proposal that fits the data size and keeps the holds, and with 2 for a mistake in the input.
 
 ## The input
 Each line declares one thing, before any line that refers to it. `#` starts a comment.
@@ -58,12 +58,68 @@ use Channel.filter.taps[15] 3
 |-|-|
 | `width W reach LOW..HIGH short S long L` | An access of W bytes (1, 2, 4 or 8) takes S code bytes if it's from LOW to HIGH bytes past the pointer, both included, and L otherwise. With `scaled` at the end, a short one also has to be a multiple of W away. |
 | `data BYTES` | The allowed size of all the records' instances together. By default, it's what they take today. |
-| `record NAME` | Starts a record, and may go on with the three options below. |
+| `record NAME` | Starts a record, and may go on with the four options below. |
 | `instances N` | How many there are, apart from those inside other records. By default 1, or 0 if it's nested anywhere. |
 | `aim OFFSET` | Where its pointer aims today. By default 0. |
 | `aim_cost BYTES` | The code that it takes, in all, to aim anywhere but at offset 0. By default 0. |
-| `NAME: TYPE` or `NAME: TYPE[N]` | A field, in today's order. A type is `u8` to `u64`, `i8` to `i64`, `f32`, `f64` or a record. It's laid out as in C, with each scalar aligned to its width. |
+| `fixed` | A hold, described below. |
+| `NAME: TYPE` or `NAME: TYPE[N]` | A field, in today's order. A type is `u8` to `u64`, `i8` to `i64`, `f32`, `f64` or a record. It's laid out as in C, with each scalar aligned to its width. The holds `pinned` and `last` may follow the type. |
+| `together RECORD FIRST LAST` | A hold, described below. |
 | `use RECORD.PATH COUNT` | COUNT instructions in the code reach this scalar from RECORD's pointer. Count places in the code, and not how often they run. |
+
+## Holds
+A hold forbids the moves that something outside the code would notice.
+
+| Hold | What stays as it is today |
+|-|-|
+| `fixed` | The record's size and every offset. It may still move as a whole inside another record. |
+| `pinned` | The field's offset from the start of its own record. Other fields may pass it. |
+| `last` | The record's last field stays last, though its offset may change. |
+| `together RECORD FIRST LAST` | The order and distances of the fields from FIRST to LAST. No other field comes among them, even into their padding. This run may move as a whole. |
+
+Holds may overlap, and then they all apply. A record that's inside a fixed record, a pinned field or
+a run is fixed too, at any depth and wherever else it appears. `last` fixes nothing inside its
+field, and no hold restricts an aim. examples/holds.txt has these records:
+
+```text
+record Settings fixed     # saved in EEPROM
+  version: u8
+  span: u16
+record State aim_cost 2
+  mode: u8
+  boot_flag: u16 pinned   # the bootloader reads offset 2
+  log: u8[20]
+  sum: u16
+  count: u8
+  settings: Settings
+  unit: u8
+  crc: u16 last
+together State sum count  # cleared in one sweep
+```
+
+With its uses, it gets this report:
+
+```text
+record Settings: size 4 (was 4), aim 0 (was 0), fixed
+  offset  was  from aim  size  uses  short  field
+       0    0         0     1     0      0  version
+       2    2         2     2     0      0  span
+
+record State: size 34 (was 36), aim 4 (was 0)
+  offset  was  from aim  size  uses  short  field
+       0    0        -4     1     9      9  mode
+       1   32        -3     1     8      8  unit
+       2    2        -2     2     3      3  boot_flag pinned
+       4   24         0     2     7      7  sum together
+       6   26         2     1     5      5  count together
+       8   28         4     4     4      4  settings (Settings)
+      12    4         8    20     0      0  log[20]
+      32   34        28     2     0      0  crc last
+
+data bytes: 34 (was 36, allowed 36)
+code bytes: 74 (was 120)
+code bytes saved: 46
+```
 
 ## Limits
 - **The data size leaves out the linker's padding between instances.** It's exact when the most
@@ -71,22 +127,25 @@ use Channel.filter.taps[15] 3
   took 32 bytes took 40 in their declared order, and were reported as 32.
 - If the original is already over the data size, the command looks for an arrangement that fits and
   costs no more code. If it finds none, it proposes nothing. In a large group, one may exist all the
-  same.
+  same. Holds make that likelier: with the data size set to the very least that they allow, 5 of 720
+  trials were refused.
 - Each record has one pointer, and only the padding that its order needs, so a proposal can be
   applied by reordering declarations.
 - A pointer never aims outside its record, and an `aim` that does is refused. That would save more
   only with a reach that leaves out some of the record's ends, as -4..-1 does.
-- An index has to be a constant. An access by a computed index is assumed never to be short, so leave
-  it out. If it can be short, list it as a use of element 0, or a proposal may move its array out of
-  reach and save less than it says.
+- An index has to be a constant. An access by a computed index is assumed never to be short, so
+  leave it out. If it can be short, list it as a use of element 0, or a proposal may move its array
+  out of reach and save less than it says.
 - With over about 1,000 separate records whose padding buys code, the data is shared out only
-  roughly. In a trial, 1,000 of them got nearly all of the possible saving, 3,000 got two thirds, and
-  10,000 got none.
+  roughly. In a trial, 1,000 of them got nearly all of the possible saving, 3,000 got two thirds,
+  and 10,000 got none.
 
 ## The search
-Records that nesting links are searched as one group. In a small group, such as one record of up to
-8 scalars, every order and aim is tried. A large group gets simulated annealing, which isn't sure to
-find the best arrangement. More effort usually finds a little more.
+Records that nesting links are searched as one group, but a fixed record links nothing. In a small
+group, such as one record of up to 8 scalars, every order and aim is tried. A run counts as one
+field there. A large group gets simulated annealing, which isn't sure to find the best arrangement.
+More effort usually finds a little more. When one of its larger moves would break a hold, the other
+fields are fitted around that hold (src/fitting.stet).
 
 Padding can buy code, so each group offers arrangements of several sizes, and the allowed data goes
 where it saves most. With over about 1,000 groups, that choice is only approximate. Last, any data
@@ -106,11 +165,17 @@ and src/proposal.stet decides whether they may be proposed.
   instructions of that scalar's width.
 - The code bytes, the data bytes and the saving are counted as the table above says. An access
   counts as short only if a short instruction would land on its scalar.
+- The records that count as fixed are just those that are declared so, or are inside a fixed record,
+  a pinned field or a run, at any depth.
 
 **Checked on every run:**
-- The proposal costs no more code than the original, stays within the allowed data size, and aims
-  each pointer inside its record. It's proved that no proposal skips this check, that a suggestion
-  which keeps these rules is taken, and that there's a proposal whenever the original fits.
+- The proposal costs no more code than the original, stays within the allowed data size, aims each
+  pointer inside its record, and keeps every hold. It's proved that no proposal skips this check,
+  that a suggestion which keeps these rules is taken, and that there's a proposal whenever the
+  original fits, with any holds.
+- It's also proved that passing the check of holds is enough. At any depth, each scalar in a fixed
+  record or a pinned field is as far from that record's start as it is today. A run's fields are
+  declared in their order with no other between them, and all their scalars move by the same amount.
 - The search's orders name each field once, and its own totals agree with the proved count. If not,
   that's a bug, and the command stops with a panic.
 
@@ -118,11 +183,13 @@ The proofs begin at what the reader returns, and end at the numbers that are han
 They don't rule out a panic, such as an overflow, or show that the search ends or saves anything.
 
 **Only tested:**
-- That the reader takes the right names, numbers and defaults from the text, and that the report
-  prints the right ones, with its `uses` and `short` totals. A separate model makes up firmwares,
-  and works out every column of their reports from the printed orders and aims.
-- That the search finds the least code for small firmwares, and the best aims for its orders. For
-  larger ones, that it does no worse than aiming alone, and saves a set amount on 30 samples.
+- That the reader takes the right names, numbers, holds and defaults from the text, and that the
+  report prints the right ones, with its `uses` and `short` totals. A separate model makes up
+  firmwares, and works out every column of their reports from the printed orders and aims.
+- That the search finds the least code that small firmwares' holds allow, and the best aims for its
+  orders. For larger ones, that it does no worse than aiming alone, saves a set amount on 30
+  samples, and brings used fields together past pins and runs.
+- That a message that the records need at least so many bytes is true.
 - That spare data goes to the padding that saves most, and that a tuned firmware which is over the
   limit gets a proposal if it's enough to reorder unused fields at the end of its outermost record.
 - That a record keeps its order, and a pointer its aim, unless the change is needed.

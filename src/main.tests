@@ -487,3 +487,36 @@ test "exits with 2 for a `last` field that isn't the last" with scenarios {
       }
   })
 }
+
+const holds_example: [u8] = embed "../examples/holds.txt"
+
+// README.md shows this too.
+const holds_report = """
+  record Settings: size 4 (was 4), aim 0 (was 0), fixed
+    offset  was  from aim  size  uses  short  field
+         0    0         0     1     0      0  version
+         2    2         2     2     0      0  span
+
+  record State: size 34 (was 36), aim 4 (was 0)
+    offset  was  from aim  size  uses  short  field
+         0    0        -4     1     9      9  mode
+         1   32        -3     1     8      8  unit
+         2    2        -2     2     3      3  boot_flag pinned
+         4   24         0     2     7      7  sum together
+         6   26         2     1     5      5  count together
+         8   28         4     4     4      4  settings (Settings)
+        12    4         8    20     0      0  log[20]
+        32   34        28     2     0      0  crc last
+
+  data bytes: 34 (was 36, allowed 36)
+  code bytes: 74 (was 120)
+  code bytes saved: 46
+
+  """
+
+test "the example with every kind of hold" with scenarios {
+  with_tool(() => {
+    expect run_command("", input: holds_example.utf8_lossy())
+      == CommandResult { stdout: holds_report }
+  })
+}
