@@ -1,9 +1,8 @@
 # Notes
 
 ## Open questions
-- Is the padding after a run's LAST field part of the run? The command assumes not: a run ends with
-  LAST's last byte, and another field may follow at once. If a sweep goes on into that padding, the
-  run has to take in the next field too.
+- May `--least-data` cost more code than the original? The command assumes not, since SPEC.md says
+  that no proposal does (rule 3). So padding stays if the code can't pay for taking it out.
 
 ## Rules that must always hold
 1. Every field is aligned, lies inside its record and overlaps no other, however deeply it's nested.
@@ -15,11 +14,17 @@
 7. No proposal breaks a hold (`fixed`, `pinned`, `last` or `together`), at any depth of nesting.
 8. With any holds, a firmware that fits today gets a proposal.
 9. A message that the records need at least so many bytes is true.
+10. A firmware that gets a proposal without `--least-data` gets one with it, at the same effort, and
+    that one takes no more data.
 
 ## Other rules
 - A record keeps its order unless a new one saves code or is needed to fit the data. A pointer keeps
   its aim unless another saves code, or its record has shrunk so that the aim would be outside it.
   In a large group, that's judged one record at a time.
+- With `--least-data`, the proposal has the least data that costs no more code than the original,
+  and then the least code. A record keeps its order unless a new one saves data or code.
+- Rule 3 is about the whole firmware, so with `--least-data` the code that one record saves can pay
+  for another's padding to go.
 - A pointer aims at a byte inside its record, and that byte needn't be aligned.
 - A record with no instances, of its own or inside others, takes no data, so it may grow freely.
 - No padding is put in to keep a hold. So a record that's nested ahead of a pinned field can change

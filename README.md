@@ -75,7 +75,7 @@ A hold forbids the moves that something outside the code would notice.
 | `fixed` | The record's size and every offset. It may still move as a whole inside another record. |
 | `pinned` | The field's offset from the start of its own record. Other fields may pass it. |
 | `last` | The record's last field stays last, though its offset may change. |
-| `together RECORD FIRST LAST` | The order and distances of the fields from FIRST to LAST. No other field comes among them, even into their padding. This run may move as a whole. |
+| `together RECORD FIRST LAST` | The order and distances of the fields from FIRST to LAST. No other field comes among them, even into their padding. This run may move as a whole. It ends with LAST's last byte, and another field may use the padding after it. |
 
 Holds may overlap, and then they all apply. A record that's inside a fixed record, a pinned field or
 a run is fixed too, at any depth and wherever else it appears. `last` fixes nothing inside its
