@@ -34,11 +34,25 @@ pub fn smallest_sizes(offers: [List<Candidate>]) -> List<Int> {
 
 // Returns the position of a candidate for each group, or none if the smallest ones don't fit.
 pub fn choose(offers: [List<Candidate>], data_limit: Int) -> List<Int>? {
+  if smallest_sizes(offers).sum() > data_limit { return none }
+  rounds = chained(offers, data_limit)
+  choices_of(rounds, rounds[offers.size].size - 1)
+}
+
+// Chooses the least data that gains at least `least_gain` in all, and then the best score. The
+// groups' best candidates have to gain that much.
+pub fn choose_smallest(offers: [List<Candidate>], least_gain: Int) -> List<Int> {
+  rounds = chained(offers, Int.max_value())
+  smallest = rounds[offers.size].find_where(chain => chain.score.gain >= least_gain)
+  choices_of(rounds, smallest else panic("the best candidates gain enough"))
+}
+
+// Returns the unbeaten chains that fit, for no groups, for the first, for the first two and so on.
+fn chained(offers: [List<Candidate>], data_limit: Int) -> List<List<Chain>> {
   smallest = smallest_sizes(offers)
 
   // Each round leaves room for the smallest candidates of the groups after it.
   var room = data_limit - smallest.sum()
-  if room < 0 { return none }
   var rounds: List<List<Chain>> = [[Chain { score: Score {}, previous: 0, choice: 0 }]]
   for group, offer in offers {
     room += smallest[group]
@@ -53,8 +67,13 @@ pub fn choose(offers: [List<Candidate>], data_limit: Int) -> List<Int>? {
     rounds.push(thinned(unbeaten(chains), max(2, max_chains / offers.size)))
   }
 
-  var choices = List.filled(offers.size, 0), at = rounds[offers.size].size - 1
-  for group in reverse 0..offers.size {
+  rounds
+}
+
+// Follows a chain back from its position in the last round.
+fn choices_of(rounds: [List<Chain>], last: Int) -> List<Int> {
+  var choices = List.filled(rounds.size - 1, 0), at = last
+  for group in reverse 0..choices.size {
     chain = rounds[group + 1][at]
     choices[group] = chain.choice
     at = chain.previous

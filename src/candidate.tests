@@ -27,6 +27,24 @@ test "agrees with trying every choice" (a: Offer, b: Offer, c: Offer) {
   expect chosen == fitting.max()
 }
 
+test "the smallest choice agrees with trying every one" (a: Offer, b: Offer, c: Offer) {
+  var totals = List<(Int, Int, Int)>()
+  for x in a {
+    for y in b {
+      for z in c {
+        totals.push((x.2 + y.2 + z.2, -(x.0 + y.0 + z.0), x.1 + y.1 + z.1))
+      }
+    }
+  }
+
+  most_gain = totals.map(total => -total.1).max() else panic("each group offers something")
+  least_gain = most_gain - each(0, 1, 3, 6, 15)
+  choices = choose_smallest([offer_of(a), offer_of(b), offer_of(c)], least_gain)
+  (x, y, z) = (a[choices[0]], b[choices[1]], c[choices[2]])
+  expect totals.filter(total => -total.1 >= least_gain).min()
+    == (x.2 + y.2 + z.2, -(x.0 + y.0 + z.0), x.1 + y.1 + z.1)
+}
+
 test "thinning keeps the smallest and the best" {
   expect thinned([1, 2, 3, 4, 5, 6, 7], 3) == [1, 4, 7]
   expect thinned([1, 2, 3], 2) == [1, 3]
