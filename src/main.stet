@@ -1,4 +1,4 @@
-// reach [--effort N] [FILE]
+// reach [--effort N] [--least-data] [FILE]
 //
 // Reads a firmware's records, access counts and instruction costs, and prints field orders and
 // pointer aims that need less code.
@@ -7,10 +7,10 @@ import io
 import system
 import ./cost
 import ./firmware { Firmware }
-import ./proposal
+import ./proposal { Proposal }
 import ./reader
 import ./report
-import ./search
+import ./search { Suggestion }
 
 // Arranges a firmware's records and aims their base pointers, so that the most used fields fit
 // short instructions. With no file, it reads standard input.
@@ -18,6 +18,8 @@ data Options {
   file: cli.FileOrDash?,
   // how long to search large records
   effort: search.Effort = search.default_effort,
+  // save data first and then code, with no more code than the original
+  least_data: Bool,
 }
 
 Options is cli.Cli { file as "FILE" }
@@ -47,6 +49,12 @@ fn why_not(firmware: Firmware, least: Int) -> Text {
   "found no way to fit in {allowed} data bytes without more code than the original{or_hold}"
 }
 
+fn propose(firmware: Firmware, suggestion: Suggestion, least_data: Bool) -> Proposal? {
+  usual = proposal.judge(firmware, suggestion.arrangements)
+  if not least_data { return usual }
+  proposal.smaller(proposal.judge(firmware, search.suggest_smallest(firmware, suggestion)), usual)
+}
+
 fn run(options: Options) {
   text = read_input(options.file) catch e { fail Failure.bad_input("{e}") }
   firmware = reader.read_firmware(text) catch e {
@@ -54,7 +62,7 @@ fn run(options: Options) {
   }
 
   suggestion = search.suggest(firmware, options.effort)
-  accepted = proposal.judge(firmware, suggestion.arrangements)
+  accepted = propose(firmware, suggestion, options.least_data)
     else fail Failure.does_not_fit(why_not(firmware, suggestion.least_data_bytes))
 
   io.with_stdout(print => print(report.write(accepted))) catch e {

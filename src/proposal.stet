@@ -68,3 +68,15 @@ pub fn judge(firmware: Firmware, suggestion: [Arrangement]) -> Proposal? {
   if is_acceptable(firmware, original) { return Proposal { firmware, layouts: original } }
   none
 }
+
+// Prefers less data, then less code, and then `lean`. So asking for the least data never loses the
+// usual proposal or takes more data than it does, whatever the search suggests.
+pub fn smaller(take lean: Proposal?, take usual: Proposal?) -> Proposal? {
+  first = lean else return usual
+  second = usual else return first
+  if second.totals() < first.totals() { second } else { first }
+}
+
+fn Proposal.totals(self) -> (Int, Int) {
+  (data_bytes(@firmware, @layouts), code_bytes(@firmware, @layouts))
+}

@@ -82,3 +82,22 @@ test "nor can it shrink a record so that a pinned field after it moves" {
   expect is_taken(nest, [[2, 1, 0], [0, 1]])
   expect not is_taken(nest, [[0, 2, 1], [0, 1]])
 }
+
+test "the smaller of two proposals has less data, or else less code" {
+  firmware = reader.read_firmware("""
+    width 1 reach 0..0 short 2 long 4
+    record R
+      a: u8
+      b: u16
+      c: u8
+    use R.c 1
+    """)
+
+  orders: List<List<Size>> = [[2, 0, 1], [0, 2, 1], [2, 1, 0]]
+  ranked = orders.map(order => judge(firmware, [Arrangement { order, aim: 0 }]))
+  (a, b) = (each(0..3), each(0..3))
+  expect smaller(ranked[a], ranked[b])?.layouts[0].order == orders[min(a, b)]
+  expect smaller(ranked[a], none)?.layouts[0].order == orders[a]
+  expect smaller(none, ranked[b])?.layouts[0].order == orders[b]
+  expect smaller(none, none) is none
+}

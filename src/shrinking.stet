@@ -1,0 +1,50 @@
+// Picks the groups' arrangements when data comes first. Taking padding out can cost code, and all
+// the groups together may lose only what they've gained over the original.
+import ./candidate { Candidate, Score }
+import ./group { Group }
+import ./tidying
+
+// Returns a candidate for each group. They gain at least `least_gain` with as little data as it
+// can find.
+pub fn smallest(
+  groups: [Group],
+  take offers: List<List<Candidate>>,
+  least_gain: Int,
+) -> List<Candidate> {
+  var best = picked(groups, offers, least_gain)
+
+  // Giving a record its order back can save data or code as well, which may change the choice.
+  loop {
+    if not add_new(edit offers, best) { return best }
+    next = picked(groups, offers, least_gain)
+    if rank(next) >= rank(best) { return best }
+    best = next
+  }
+}
+
+fn picked(groups: [Group], offers: [List<Candidate>], least_gain: Int) -> List<Candidate> {
+  choices = candidate.choose_smallest(offers, least_gain)
+  sizes = List.filled_by(groups.size, at => offers[at][choices[at]].score.data_bytes)
+
+  // No data is spare, so a record gets its order back only if that's free.
+  tidying.settled(groups, offers, choices, sizes.sum())
+}
+
+// Adds a candidate to each group's offer. Returns false if every one had been offered already.
+pub fn add_new(edit offers: [List<Candidate>], candidates: [Candidate]) -> Bool {
+  var is_any_new = false
+  for at, each in candidates {
+    if offers[at].any(known => known.score == each.score) { continue }
+    offers[at].push(each)
+    is_any_new = true
+  }
+
+  is_any_new
+}
+
+// Lower is better.
+fn rank(chosen: [Candidate]) -> (Int, Int, Int) {
+  var total = Score {}
+  for each in chosen { total = total.plus(each.score) }
+  (total.data_bytes, -total.gain, total.moved)
+}
