@@ -287,6 +287,16 @@ pub fn Example.least_code(self) -> Int? {
     .min()
 }
 
+// With data first: the least data that fits and costs no more code than the original, and the least
+// code that goes with it.
+pub fn Example.least_data_then_code(self) -> Totals? {
+  original_code = @original().code
+  allowed = @orders_that_keep_holds()
+    .map(orders => @aimed_best(orders))
+    .filter(totals => totals.data_bytes <= @limit and totals.code <= original_code)
+  allowed.min_by(totals => (totals.data_bytes, totals.code))
+}
+
 // Tries every order, so it's only for small firmwares.
 pub fn Example.least_held_data(self) -> Int {
   no_aims = @structs.map(_ => 0)
@@ -294,10 +304,16 @@ pub fn Example.least_held_data(self) -> Int {
   sizes.min() else panic("the original keeps its holds")
 }
 
-// Takes away the uses and aims, and allows only the least data that a random walk comes across.
-pub fn Example.unused_and_shrunk(take self) -> Example {
+// Takes away the uses and aims.
+pub fn Example.unused(take self) -> Example {
   @sites.clear()
   for edit struct in @structs { struct.aim = 0 }
+  self
+}
+
+// Also allows only the least data that a random walk comes across.
+pub fn Example.unused_and_shrunk(take self) -> Example {
+  self = @unused()
   var rng = random.stream(@wording, 3), orders = @declared_orders()
   @limit = @original().data_bytes
   for _ in 0..150 {
@@ -350,6 +366,29 @@ fn advice_in(report: Str) -> Advice {
   }
 
   advice
+}
+
+// The firmware once a report's orders and aims are in its source. It mustn't have holds.
+pub fn Example.applied(take self, report: Str) -> Example {
+  advice = advice_in(report)
+  for edit site in @sites {
+    var id = site.pointer, path = ""
+    for step in site.path[1..].split('.') {
+      (name, some(index)) = step.cut('[') else panic("each step has an index")
+      at = number(name[1..])
+      path.add(".f{advice.orders[id].find(at) else panic("it's in the order")}[{index}")
+      id = @structs[id].parts[at].inner else break
+    }
+
+    site.path = path
+  }
+
+  for id, edit struct in @structs {
+    struct.parts = advice.orders[id].map(at => struct.parts[at])
+    struct.aim = advice.aims[id]
+  }
+
+  self
 }
 
 // The whole report that goes with some advice, with single spaces between its columns.
@@ -450,4 +489,19 @@ pub fn Example.audit(self, report: Str) -> Int {
   expect after.code == @aimed_best(advice.orders).code
   @audit_changes(advice)
   after.code
+}
+
+// The totals that a report's orders and aims really come to.
+pub fn Example.totals_in(self, report: Str) -> Totals {
+  advice = advice_in(report)
+  @totals(@build_all(advice.orders), advice.aims)
+}
+
+// With data first, a change is needed if undoing it would take more code, or any more data.
+pub fn Example.audit_data_first(self, report: Str) -> Totals {
+  @audit_rules(report)
+  (advice, after) = (advice_in(report), @totals_in(report))
+  expect after.code == @aimed_best(advice.orders).code
+  @with_limit(after.data_bytes).audit_changes(advice)
+  after
 }

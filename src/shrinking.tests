@@ -1,0 +1,59 @@
+import ./firmware { Arrangement, Firmware }
+import ./layout
+import ./model { Example }
+import ./proposal
+import ./reader
+import ./report
+import ./search
+
+// The judge never has to fall back on the original.
+fn report_for(firmware: Firmware, suggested: [Arrangement]) -> Text? {
+  accepted = try proposal.judge(firmware, suggested)
+  expect accepted.layouts == layout.lay_out(firmware.records, suggested)
+  report.write(accepted)
+}
+
+// The reports without and with data first. Each is the search's own, and not the smaller of the
+// two.
+fn reports_for(example: Example) -> (Text?, Text?) {
+  firmware = reader.read_firmware(example.description())
+  usual = search.suggest(firmware, 1)
+  lean = search.suggest_smallest(firmware, usual)
+  (report_for(firmware, usual.arrangements), report_for(firmware, lean))
+}
+
+// The firmware once its usual proposal has been applied, so that it has little code to spare.
+fn tuned(example: Example) -> Example {
+  roomy = example.with_limit(1 << 30)
+  roomy.applied(reports_for(roomy).0 else panic("it fits"))
+}
+
+test "a small firmware gets the least data, and then the least code" (seed: u32) {
+  plain = each(model.example(seed, 1, 5), model.example(seed, 3, 3))
+  example = each(copy plain, plain.with_holds(), tuned(plain))
+  if example.least_data_then_code() is some(least) {
+    text = reports_for(example).1 else panic("there's a way")
+    expect example.audit_data_first(text) == least
+    example.with_limit(least.data_bytes).audit_joint_changes(text)
+  } else {
+    expect reports_for(example).1 is none
+  }
+}
+
+test "a larger firmware keeps every rule, and takes no more data than usual" (seed: u32) {
+  plain = model.example(seed, 4, each(8, 20))
+  example = each(copy plain, plain.with_holds(), tuned(plain))
+  (usual, lean) = reports_for(example)
+  after = lean.map(text => example.audit_data_first(text))
+  if usual is some(text) {
+    before = example.totals_in(text)
+    expect after is some(totals)
+      and (totals.data_bytes, totals.code) <= (before.data_bytes, before.code)
+  }
+}
+
+test "with no uses and no holds, all the padding that can go does" (seed: u32) {
+  example = model.example(seed, 4, 20).unused().with_limit(1 << 30)
+  text = reports_for(example).1 else panic("it fits")
+  expect example.audit_data_first(text).data_bytes == example.least_data()
+}
