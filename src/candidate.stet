@@ -35,20 +35,76 @@ pub fn smallest_sizes(offers: [List<Candidate>]) -> List<Int> {
 // Returns the position of a candidate for each group, or none if the smallest ones don't fit.
 pub fn choose(offers: [List<Candidate>], data_limit: Int) -> List<Int>? {
   if smallest_sizes(offers).sum() > data_limit { return none }
-  rounds = chained(offers, data_limit)
+  rounds = chained(offers, data_limit, (_, chains, count) => thinned(chains, count))
   choices_of(rounds, rounds[offers.size].size - 1)
 }
 
 // Chooses the least data that gains at least `least_gain` in all, and then the best score. The
 // groups' best candidates have to gain that much.
 pub fn choose_smallest(offers: [List<Candidate>], least_gain: Int) -> List<Int> {
-  rounds = chained(offers, Int.max_value())
+  guide = greedy_sizes(offers, least_gain)
+  var guide_bytes = 0
+  rounds = chained(offers, guide.sum(), (group, chains, count) => {
+    guide_bytes += guide[group]
+    around(chains, guide_bytes, count)
+  })
+
   smallest = rounds[offers.size].find_where(chain => chain.score.gain >= least_gain)
-  choices_of(rounds, smallest else panic("the best candidates gain enough"))
+  choices_of(rounds, smallest else panic("a chain that's as good as the guide is always kept"))
+}
+
+// A group's move from one candidate to a larger one that gains more.
+data Upgrade { group: Int, to: Score, gain: Int, bytes: Int }
+
+fn Upgrade.price(self) -> F64 { F64(@bytes) / F64(@gain) }
+
+// Starts from the smallest candidates, and buys the gain that takes least data until it has enough.
+// Returns each group's size. Only the last upgrade can waste any data.
+fn greedy_sizes(offers: [List<Candidate>], least_gain: Int) -> List<Int> {
+  var sizes = List<Int>(), gain = 0, upgrades = List<Upgrade>()
+  for group, offer in offers {
+    scores = offer.map(candidate => candidate.score)
+    var from =
+      scores.min_by(score => (score.data_bytes, -score.gain)) else panic("a group offers nothing")
+    sizes.push(from.data_bytes)
+    gain += from.gain
+    loop {
+      possible = scores.filter(to => to.gain > from.gain).map(to => {
+        Upgrade { group, to, gain: to.gain - from.gain, bytes: to.data_bytes - from.data_bytes }
+      })
+
+      cheapest = possible.min_by(upgrade => upgrade.price()) else break
+      upgrades.push(cheapest)
+      from = cheapest.to
+    }
+  }
+
+  // A group's upgrades never get cheaper, so they stay in their order.
+  for upgrade in upgrades.sorted_by(each => each.price()) {
+    if gain >= least_gain { break }
+    sizes[upgrade.group] = upgrade.to.data_bytes
+    gain += upgrade.gain
+  }
+
+  sizes
+}
+
+// Keeps at most `count` chains that gain more than all smaller ones. The best with no more than
+// `data_bytes` is in their middle.
+fn around(take chains: List<Chain>, data_bytes: Int, count: Int) -> List<Chain> {
+  chains.dedup_by(chain => chain.score.gain)
+  fitting = chains.partition_point(chain => chain.score.data_bytes <= data_bytes)
+  start = max(0, min(fitting - count / 2, chains.size - count))
+  chains[start..].first_items(count).list()
 }
 
 // Returns the unbeaten chains that fit, for no groups, for the first, for the first two and so on.
-fn chained(offers: [List<Candidate>], data_limit: Int) -> List<List<Chain>> {
+// `trim` is given each group's position and chains in turn, and how many it may keep.
+fn chained(
+  offers: [List<Candidate>],
+  data_limit: Int,
+  trim: fn(Int, take List<Chain>, Int) -> List<Chain>,
+) -> List<List<Chain>> {
   smallest = smallest_sizes(offers)
 
   // Each round leaves room for the smallest candidates of the groups after it.
@@ -64,7 +120,7 @@ fn chained(offers: [List<Candidate>], data_limit: Int) -> List<List<Chain>> {
       }
     }
 
-    rounds.push(thinned(unbeaten(chains), max(2, max_chains / offers.size)))
+    rounds.push(trim(group, unbeaten(chains), max(2, max_chains / offers.size)))
   }
 
   rounds

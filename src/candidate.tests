@@ -1,3 +1,5 @@
+import random
+
 type Small = Int where 0 <= it <= 5
 type Offer = List<(Small, Small, Small)> where 1 <= it.size <= 3
 
@@ -43,6 +45,24 @@ test "the smallest choice agrees with trying every one" (a: Offer, b: Offer, c: 
   (x, y, z) = (a[choices[0]], b[choices[1]], c[choices[2]])
   expect totals.filter(total => -total.1 >= least_gain).min()
     == (x.2 + y.2 + z.2, -(x.0 + y.0 + z.0), x.1 + y.1 + z.1)
+}
+
+// There are too many groups to keep every chain. Each can buy some gain with 2 bytes.
+test "among thousands of groups, only the data that gains most is kept" {
+  var rng = random.new(1)
+  gains = List.filled_by(5000, _ => 1 + rng.below(100))
+  offers = gains.map(gain => {
+    [Score { data_bytes: 6 }, Score { gain, data_bytes: 8 }].map(score => Candidate {
+      score,
+      arrangements: [],
+    })
+  })
+
+  padded = each(0, 1, 1500, 4999, 5000)
+  least_gain = gains.sorted().last_items(padded).sum()
+  choices = choose_smallest(offers, least_gain)
+  expect choices.sum() == padded
+  expect List.filled_by(gains.size, at => choices[at] * gains[at]).sum() == least_gain
 }
 
 test "thinning keeps the smallest and the best" {
