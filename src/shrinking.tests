@@ -57,3 +57,25 @@ test "with no uses and no holds, all the padding that can go does" (seed: u32) {
   text = reports_for(example).1 else panic("it fits")
   expect example.audit_data_first(text).data_bytes == example.least_data()
 }
+
+// Both uses are short only with 3 bytes of padding between them, which no other field can fill.
+test "a large record keeps only the padding that its code needs" {
+  (pairs, hold) = (each(4, 12, 40), each("", "pinned"))
+  idle = List.filled_by(2 * pairs + 3, at => "name{at}: u8[5]\nvalue{at}: u32")
+  firmware = reader.read_firmware("""
+    width 1 reach 0..0 short 2 long 4
+    width 4 reach 4..4 short 2 long 4
+    record R aim {4 + 12 * pairs}
+    id: u32 {hold}
+    {idle[..pairs].join("\n")}
+    flag: u8
+    total: u32
+    {idle[pairs..].join("\n")}
+    use R.flag 9
+    use R.total 9
+    """)
+
+  lean = search.suggest_smallest(firmware, search.suggest(firmware, 1))
+  unpadded = 4 + 1 + 4 + 9 * idle.size
+  expect report_for(firmware, lean) is some(text) and text.contains("data bytes: {unpadded + 4} (")
+}

@@ -14,19 +14,24 @@ data Squeeze { change: Reorder, loss: Int, bytes: Int }
 fn Squeeze.price(self) -> F64 { F64(@loss) / F64(@bytes) }
 
 // The padding that buys least goes first. It stops once `tight`, which has the least data, would
-// save as much.
-pub fn offers(group: Group, take draft: Draft, tight: Draft) -> List<Candidate> {
+// save as much. If it's thorough, it also goes for the padding ahead of a record's short uses.
+pub fn offers(
+  group: Group,
+  take draft: Draft,
+  tight: Draft,
+  is_thorough: Bool = false,
+) -> List<Candidate> {
   members = List.filled_by(group.members.size, member => member)
   spacing = (draft.gain - tight.gain) * group.fields.size / max_offered_fields
   var found: List<Candidate> = [draft.candidate()], next_offer = Int.max_value()
 
   // A record that shrinks can leave padding in those that hold it, so this goes round again.
   loop {
-    plan = members.filter_map(member => best_squeeze(group, draft, tight, member))
+    plan = members.filter_map(member => best_squeeze(group, draft, tight, member, is_thorough))
     if plan.is_empty() { break }
     for planned in plan.sorted_by(each => each.price()) {
       // If those before it have made it dearer, it waits for the next round.
-      squeeze = best_squeeze(group, draft, tight, planned.change.member) else continue
+      squeeze = best_squeeze(group, draft, tight, planned.change.member, is_thorough) else continue
       if squeeze.loss > max(planned.loss, 0) { continue }
       if squeeze.loss > 0 and draft.gain <= next_offer {
         found.push(draft.candidate())
@@ -43,18 +48,25 @@ pub fn offers(group: Group, take draft: Draft, tight: Draft) -> List<Candidate> 
 }
 
 // Returns none unless the member takes up data, and has padding that it can do without.
-fn best_squeeze(group: Group, draft: Draft, tight: Draft, member: Int) -> Squeeze? {
+fn best_squeeze(
+  group: Group,
+  draft: Draft,
+  tight: Draft,
+  member: Int,
+  is_thorough: Bool,
+) -> Squeeze? {
   if draft.spare_bytes(member) == 0 { return none }
 
   // Closing up the order that it has keeps most of its tuning, and all of it if no short use moves.
   order = draft.order_of(member)
   last_busy = order.find_last_where(field => not draft.is_idle(field)) else -1
-  changes = [
+  var changes: List<Reorder> = [
     closed_up(group, draft, member, 0),
     closed_up(group, draft, member, last_busy + 1),
     tight.reorder_of(member),
   ]
 
+  if is_thorough { changes.push(idle_closed_up(group, draft, member)) }
   squeezes = changes.filter_map(change => squeeze_by(group, draft, change))
   squeezes.min_by(squeeze => squeeze.loss)
 }
@@ -65,6 +77,29 @@ fn closed_up(group: Group, draft: Draft, member: Int, kept: Int) -> Reorder {
   start = draft.end_of_first(member, kept)
   rest = packing.without_padding(group, order[kept..], draft.bytes, start)
   Reorder { member, order: order[..kept].list() + rest }
+}
+
+// Cuts an order at multiples of the record's alignment. The pieces with padding and no short use go
+// to the end and are closed up, wherever they were, and the rest keep their layouts.
+fn idle_closed_up(group: Group, draft: Draft, member: Int) -> Reorder {
+  about = group.members[member]
+  var kept = List<Int>(), moved = List<Int>(), start = about.fields.start
+  for stop in about.fields.start + 1..=about.fields.end {
+    end = if stop < about.fields.end { draft.start_of(stop) } else { draft.sizes[member] }
+    if end % about.alignment != 0 { continue }
+    piece = draft.order[start..stop]
+    is_padded = piece.sum(field => draft.bytes[field]) < end - draft.start_of(start)
+    if is_padded and piece.all(field => draft.is_idle(field)) {
+      moved.extend(piece)
+    } else {
+      kept.extend(piece)
+    }
+
+    start = stop
+  }
+
+  kept_end = if kept.last() is some(last) { draft.offsets[last] + draft.bytes[last] } else { 0 }
+  Reorder { member, order: kept + packing.without_padding(group, moved, draft.bytes, kept_end) }
 }
 
 fn squeeze_by(group: Group, draft: Draft, take change: Reorder) -> Squeeze? {
