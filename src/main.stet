@@ -7,6 +7,8 @@ import io
 import system
 import ./cost
 import ./firmware { Firmware }
+import ./layout
+import ./paths
 import ./proposal { Proposal }
 import ./reader
 import ./report
@@ -50,6 +52,18 @@ fn why_not(firmware: Firmware, least: Int) -> Text {
 }
 
 fn propose(firmware: Firmware, suggestion: Suggestion, least_data: Bool) -> Proposal? {
+  proved require paths.name_scalars(firmware.records, firmware.uses)
+  proved require layout.aim_inside(layout.original(firmware.records))
+  claim if result is some(chosen) { chosen.firmware == firmware }
+
+  // Asking for the least data never loses the proposal that there'd be without it, or adds to its
+  // data.
+  spec plain = proposal.judge(firmware, suggestion.arrangements)
+  claim if not least_data { result == plain }
+  claim if plain is some(other) {
+    result is some(chosen) and proposal.is_no_larger(chosen, other)
+  }
+
   usual = proposal.judge(firmware, suggestion.arrangements)
   if not least_data { return usual }
   proposal.smaller(proposal.judge(firmware, search.suggest_smallest(firmware, suggestion)), usual)

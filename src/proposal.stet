@@ -69,9 +69,20 @@ pub fn judge(firmware: Firmware, suggestion: [Arrangement]) -> Proposal? {
   none
 }
 
+// It takes less data, or else as much data and no more code.
+pub spec fn is_no_larger(a: Proposal, b: Proposal) -> Bool {
+  more_data = data_needed(a.firmware, a.layouts) - data_needed(b.firmware, b.layouts)
+  more_code = code_needed(a.firmware, a.layouts) - code_needed(b.firmware, b.layouts)
+  more_data < 0 or (more_data == 0 and more_code <= 0)
+}
+
 // Prefers less data, then less code, and then `lean`. So asking for the least data never loses the
 // usual proposal or takes more data than it does, whatever the search suggests.
 pub fn smaller(take lean: Proposal?, take usual: Proposal?) -> Proposal? {
+  claim result == lean or result == usual
+  claim if lean is some(other) { result is some(chosen) and is_no_larger(chosen, other) }
+  claim if usual is some(other) { result is some(chosen) and is_no_larger(chosen, other) }
+
   first = lean else return usual
   second = usual else return first
   if second.totals() < first.totals() { second } else { first }
