@@ -58,6 +58,27 @@ awk -v unheld="$(awk 'END { print $4 }' out)" '
 $one_core "$PROGRAM" --effort 1 held > second
 cmp first second
 
+# With data first, the proposal is no larger than the usual one, and as repeatable.
+data_in() { awk '$1 == "data" { print $3 }' "$1"; }
+"$PROGRAM" --effort 1 --least-data held > lean
+$one_core "$PROGRAM" --effort 1 --least-data held > second
+cmp lean second
+[ "$(data_in lean)" -le "$(data_in first)" ]
+
+# Each of 10,000 records can lose 2 bytes of padding for 2 or 4 of code, and 6,000 bytes of code are
+# saved elsewhere. That pays for 3,000 of the cheap ones.
+awk 'BEGIN {
+  print "width 1 reach 0..0 short 2 long 4\nwidth 2 reach 2..2 short 2 long 4"
+  for (r = 0; r < 10000; r++) {
+    print "record R" r, "aim_cost 1000\nflag: u8\ntotal: u16\nspare: u8[3]"
+    print "use R" r ".flag 9\nuse R" r ".total", 1 + r % 2
+  }
+  print "record Saver\nlog: u8[4]\nuse Saver.log[3] 3000"
+}' > many
+"$PROGRAM" --least-data many > out
+grep -qF 'data bytes: 74004 (was 80004, allowed 80004)' out
+grep -qxF 'code bytes saved: 0' out
+
 # A record of 4 GiB of scalars, with uses that take 4 GiB of code.
 awk 'BEGIN {
   print "width 1 reach -8..7 short 2 long 4"
@@ -69,6 +90,8 @@ awk 'BEGIN {
 "$PROGRAM" huge > out
 grep -qF 'data bytes: 4294967296 (was 4294967408, allowed 4294967408)' out
 grep -qF 'code bytes: 2147483648 (was 4160749568)' out
+"$PROGRAM" --least-data huge > lean
+[ "$(tail -n 3 lean)" = "$(tail -n 3 out)" ]
 
 # The same with holds. Fitting it to the pin mustn't take time for each byte.
 sed 's/^log7: .*/& pinned/' huge > held
@@ -76,3 +99,6 @@ echo 'together Huge flag12 log13' >> held
 "$PROGRAM" held > out
 grep -qE '^ *1879048240 +1879048240 .* log7\[33554432\] pinned$' out
 awk 'END { exit $4 <= 0 }' out
+"$PROGRAM" --least-data held > lean
+grep -qE '^ *1879048240 +1879048240 .* log7\[33554432\] pinned$' lean
+[ "$(data_in lean)" -le "$(data_in out)" ]
