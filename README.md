@@ -35,6 +35,21 @@ With no file, it reads standard input. `--effort N` sets how long it searches, a
 when 60 records of 300 fields take about 2 seconds on four cores. It exits with 1 if it has no
 proposal that fits the data size and keeps the holds, and with 2 for a mistake in the input.
 
+## Saving data first
+A proposal leaves padding in wherever the data size allows it. With `--least-data`, it takes as few
+data bytes as it can, and of the arrangements that are that small, it's the one with the least code.
+
+    tmp/main --least-data --effort 30 examples/balance.txt
+
+- It may save less code than a run without the option, but it never costs more than the original.
+  So some padding stays if taking it out would cost more code than the whole firmware saves.
+- A record is reordered if that saves data, even one with no uses. It keeps its order if a new one
+  saves neither data nor code.
+- Holds apply as ever, so a fixed record keeps its padding. The `data` line is still a limit.
+- Small groups get the exact answer, and large ones the best that the search finds (see below).
+- A firmware that gets a proposal without the option gets one with it, at the same effort, and that
+  one takes no more data.
+
 ## The input
 Each line declares one thing, before any line that refers to it. `#` starts a comment.
 
@@ -138,7 +153,11 @@ code bytes saved: 46
   out of reach and save less than it says.
 - With over about 1,000 separate records whose padding buys code, the data is shared out only
   roughly. In a trial, 1,000 of them got nearly all of the possible saving, 3,000 got two thirds,
-  and 10,000 got none.
+  and 10,000 got none. `--least-data` is exact there too if the code can pay for the very least
+  data. If it can't, the result may be a little off: in trials of up to 10,000 records, the data
+  was within 2 bytes of the least.
+- A firmware that has been tuned already has little code to pay with, so `--least-data` may leave
+  much of a large held group's padding in. More effort often helps there.
 
 ## The search
 Records that nesting links are searched as one group, but a fixed record links nothing. In a small
@@ -150,6 +169,10 @@ fields are fitted around that hold (src/fitting.stet).
 Padding can buy code, so each group offers arrangements of several sizes, and the allowed data goes
 where it saves most. With over about 1,000 groups, that choice is only approximate. Last, any data
 that's spare is spent on giving records their old orders back, where that costs no code.
+
+`--least-data` starts from that same search, and closes up large groups' padding in one more way.
+Of all the offers, it takes the smallest that together cost no more code than the original
+(src/shrinking.stet). That takes up to about twice as long.
 
 The search (src/search.stet) only suggests orders and aims. src/layout.stet works out the offsets,
 and src/proposal.stet decides whether they may be proposed.
@@ -176,6 +199,9 @@ and src/proposal.stet decides whether they may be proposed.
 - It's also proved that passing the check of holds is enough. At any depth, each scalar in a fixed
   record or a pinned field is as far from that record's start as it is today. A run's fields are
   declared in their order with no other between them, and all their scalars move by the same amount.
+- With `--least-data`, the proposal is compared with the one that the same search gives without it,
+  and the smaller is printed. It's proved that there's then a proposal whenever there'd be one
+  without the option, with less data, or else as much data and no more code.
 - The search's orders name each field once, and its own totals agree with the proved count. If not,
   that's a bug, and the command stops with a panic.
 
@@ -189,6 +215,8 @@ They don't rule out a panic, such as an overflow, or show that the search ends o
 - That the search finds the least code that small firmwares' holds allow, and the best aims for its
   orders. For larger ones, that it does no worse than aiming alone, saves a set amount on 30
   samples, and brings used fields together past pins and runs.
+- That `--least-data` finds the least data and then the least code for small firmwares, and the
+  least data for larger ones with no uses or holds.
 - That a message that the records need at least so many bytes is true.
 - That spare data goes to the padding that saves most, and that a tuned firmware which is over the
   limit gets a proposal if it's enough to reorder unused fields at the end of its outermost record.
