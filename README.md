@@ -154,8 +154,8 @@ code bytes saved: 46
 - With over about 1,000 separate records whose padding buys code, the data is shared out only
   roughly. In a trial, 1,000 of them got nearly all of the possible saving, 3,000 got two thirds,
   and 10,000 got none. `--least-data` is exact there too if the code can pay for the very least
-  data. If it can't, the result may be a little off: in trials of up to 10,000 records, the data
-  was within 2 bytes of the least.
+  data. If it can't, the result may be a little off, though 8 trials of 300 to 10,000 records all
+  got the least data that their code could pay for.
 - A firmware that has been tuned already has little code to pay with, so `--least-data` may leave
   much of a large held group's padding in. More effort often helps there.
 
