@@ -178,7 +178,7 @@ The search (src/search.stet) only suggests orders and aims. src/layout.stet work
 and src/proposal.stet decides whether they may be proposed.
 
 ## What's proved, and what isn't
-**Proved,** for every firmware that the reader accepts, whatever the search suggests:
+**Proved,** for every input that's accepted, whatever orders and aims the search comes up with:
 - Each field is aligned, lies inside its record and overlaps no other. Each record has one layout,
   which serves wherever it's nested, and at any depth every scalar is aligned and shares no byte
   with another.
@@ -186,27 +186,34 @@ and src/proposal.stet decides whether they may be proposed.
   other padding. The original is laid out in the same way, from today's orders and aims.
 - Each `use` leads from its pointer's record to a scalar, stays inside its arrays, and is priced by
   instructions of that scalar's width.
-- The code bytes, the data bytes and the saving are counted as the table above says. An access
-  counts as short only if a short instruction would land on its scalar.
+- The code bytes, the data bytes and the saving are counted as "The input" says, so the data leaves
+  out the linker's padding between instances. An access counts as short only if a short instruction
+  would land on its scalar.
 - The records that count as fixed are just those that are declared so, or are inside a fixed record,
   a pinned field or a run, at any depth.
+- A firmware that fits its data size today always gets a proposal, with any holds. That proposal may
+  be the original.
 
-**Checked on every run:**
-- The proposal costs no more code than the original, stays within the allowed data size, aims each
-  pointer inside its record, and keeps every hold. It's proved that no proposal skips this check,
-  that a suggestion which keeps these rules is taken, and that there's a proposal whenever the
-  original fits, with any holds.
-- It's also proved that passing the check of holds is enough. At any depth, each scalar in a fixed
-  record or a pinned field is as far from that record's start as it is today. A run's fields are
-  declared in their order with no other between them, and all their scalars move by the same amount.
-- With `--least-data`, the proposal is compared with the one that the same search gives without it,
-  and the smaller is printed. It's proved that there's then a proposal whenever there'd be one
-  without the option, with less data, or else as much data and no more code.
-- The search's orders name each field once, and its own totals agree with the proved count. If not,
-  that's a bug, and the command stops with a panic.
+**Checked on every run.** It's proved that no proposal skips these checks:
+- The proposal costs no more code than the original, stays within the allowed data size, and aims
+  each pointer inside its record. Without `--least-data`, the search's answer is always proposed if
+  it keeps these rules and the holds.
+- It keeps every hold, at any depth. Each scalar in a fixed record or a pinned field is as far from
+  that record's start as it is today. A `last` field is last in its own record. A run's fields stay
+  in order with no other between them, and all their scalars move by the same amount.
+- With `--least-data`, there's a proposal whenever there'd be one without it. It takes less data
+  than that one, or else as much data and no more code.
 
-The proofs begin at what the reader returns, and end at the numbers that are handed to the report.
-They don't rule out a panic, such as an overflow, or show that the search ends or saves anything.
+Every run also checks that the search's orders name each field once, and that its totals agree with
+the proved count. If not, that's a bug, and the command stops with a panic.
+
+**Not proved:**
+- That a proposal has the least code or the least data, or saves anything.
+- That a refusal is right. A firmware that's over its data size today may be refused though some
+  arrangement fits, even if all its records are small (see REVIEWS.md).
+- That the input's text is read rightly and the report is printed rightly. The proofs cover what
+  comes between.
+- That the command always finishes, with no panic such as an overflow.
 
 **Only tested:**
 - That the reader takes the right names, numbers, holds and defaults from the text, and that the
