@@ -90,3 +90,109 @@ tmp/main many
    overwrite it, unless `msg` is marked `last` too. README.md doesn't warn of that.
 7. **An access by a computed index can be moved out of reach unseen,** as README.md says. An unlisted
    array at offset 0 gave up its place to save 2 bytes.
+
+## 2027-01-09, at b9f21b5
+A second look at the same code. One new bug, and five more gaps. No proposal broke a rule of SPEC.md
+or a hold, and nothing panicked. The findings above weren't tried again, and are still open.
+
+### What was tried
+- 5,000 records at the edge of "small", with 8 fields if a run counts as one, against an exact
+  solver. Each was run as drawn, and again with its proposal applied.
+- 1,500 firmwares of up to 8 records with nesting and holds, as drawn and tuned, at up to four
+  `data` lines each. None was wrongly refused, every aim was the best for its orders, and no order
+  or aim changed needlessly.
+- 2,921 firmwares without holds, shuffled from a layout in which every use is short. All but 4 got
+  the whole saving back, and those got at least 94% of it.
+- 300 reports declared in C, where gcc agreed with every offset and size, and 200 firmwares on one
+  to four cores, which gave the same reports.
+- Large groups in the shapes of trees, chains, diamonds and shared headers, a path 3,000 records
+  deep, and 20,000 levels of nesting.
+- 12,000 damaged copies of the examples, control characters and odd spaces, repeated and misspelled
+  options, a link, a pipe as the file, and closed input and output.
+
+### Bug: one record of 8 fields and runs is refused though it fits
+
+```sh
+{
+  echo 'width 1 reach -8..7 short 2 long 4'
+  echo 'width 2 reach -16..14 short 2 long 4 scaled'
+  echo 'width 4 reach -32..28 short 2 long 4 scaled'
+  echo 'record R aim_cost 2'
+  printf '%s: u%s\n' a 16 b 8 c 16 d 8 e 16 f 32 g 8 h 16 i 8 j 32 k 8 l 8 m 8 n 16 o 32 p 32 q 8
+  printf 'together R %s %s\n' a d h k n q
+  printf 'use R.%s %s\n' a 3 b 1 c 5 d 2 e 5 f 2 g 9 h 6 i 6 j 2 k 2 l 8 m 5 n 8 o 7 p 5 q 2
+  echo 'data 40'
+} > runs
+tmp/main runs
+```
+
+- **Right answer:** 40 data bytes and 188 code bytes (was 272), by the order
+  `n o p q l a b c d g h i j k m e f` and aim 20. `--effort 100` prints it. The record has three
+  runs and five other fields. README.md says that every order is tried for "one record of up to 8
+  scalars", where "a run counts as one field", and that small groups get the exact answer.
+- **What it did:** it exited with 1, with `--least-data` too, and said "found no way to fit in 40
+  data bytes without more code than the original or a broken hold".
+- Without the `data` line, `--least-data` gives 44 bytes and no warning, where 40 is right.
+- Without `use R.b 1`, it finds 40 bytes even at effort 1.
+- Of the 5,000 such records, each with 17 used scalars, 31 got a wrong answer in some run. 5 of
+  those were refused. One of the others saved 60 code bytes where 72 can be saved.
+
+### Gaps, for the owner to decide
+These go on from the seven above.
+
+8. **Nesting a record drops its own instance from the data, and RAM can then grow unseen.** That's
+   README.md's default for `instances`. Here Msg grows from 6 bytes to 8, and the report says
+   `data bytes: 10 (was 10, allowed 10)`. If there's also a Msg outside Box, the real data goes from
+   16 to 18. With `instances 1` it stays at 16.
+
+   ```text
+   width 1 reach 0..0 short 2 long 4
+   width 2 reach 2..2 short 2 long 4
+   record Msg aim_cost 10
+     total: u16
+     flag: u8
+     spare: u8[3]
+   record Box
+     a: u8
+     msg: Msg
+     b: u8
+   use Msg.flag 5
+   use Msg.total 5
+   ```
+9. **A record with `instances 0` grows even under `--least-data`.** With that option, no Box and
+   `instances 0`, the same Msg still goes from 6 bytes to 8. That's how one might describe a record
+   on the stack or the heap. NOTES.md allows it, but README.md doesn't warn of it.
+10. **A new size can make a computed index dearer, and that isn't counted.** `--least-data` took the
+    elements of an array of `{u8, u32, u32, u8}` from 16 bytes to 12, and reported no change in
+    code. Indexing it then takes more than one shift, so the real code could exceed the original's.
+11. **Several large groups whose padding buys code can take gigabytes.** These 3,000 records took
+    2.6 GB and 6 s, and 5,000 took 7 GB and 14 s. With `G = 1`, the 3,000 took 77 MB and 0.3 s.
+    README.md's Limits says nothing of memory. Few firmwares would have so many records.
+
+    ```sh
+    awk 'BEGIN {
+      G = 10
+      print "width 1 reach 0..0 short 2 long 4\nwidth 2 reach 2..2 short 2 long 4"
+      for (r = 0; r < 3000; r++) {
+        if (r < G) print "record H" r "\nx: u8\ny: u8"
+        print "record R" r, "instances", 1 + r * 37 % 101, "aim_cost 1000"
+        print "flag: u8\ntotal: u16\nspare: u8[3]\nhead: H" r % G
+        print "use R" r ".flag 500\nuse R" r ".total", 1 + r * r * 7 % 97
+      }
+    }' > groups
+    ```
+12. **One pin can make a very large group over 100 times slower.** This takes 30 s, and 0.2 s
+    without `pinned`, for the same totals. With 3,000 records it takes 1.5 s, so it too matters
+    only for a huge firmware.
+
+    ```sh
+    awk 'BEGIN {
+      print "width 1 reach -8..7 short 2 long 4\nrecord Head\nkind: u8\nsize: u8"
+      for (r = 0; r < 10000; r++) {
+        print "record R" r "\nhead: Head"
+        for (f = 0; f < 22; f++) print "f" f ": u8"
+        print "use R" r ".f21 3"
+      }
+      print "record Msg\nhead: Head\nid: u32 pinned\ntag: u8[3]"
+    }' > pin
+    ```
