@@ -207,11 +207,14 @@ const narrow_reaches = """
   width 4 reach -4..4 short 2 long 4 scaled
   """
 
-fn expect_report(records: Str, report: Str, args: Str = "") {
+fn expect_output(input: Str, report: Str, args: Str = "") {
   with_tool(() => {
-    expect run_command(args, input: "{narrow_reaches}\n{records}")
-      == CommandResult { stdout: "{report}\n" }
+    expect run_command(args, input: input) == CommandResult { stdout: "{report}\n" }
   })
+}
+
+fn expect_report(records: Str, report: Str, args: Str = "") {
+  expect_output("{narrow_reaches}\n{records}", report, args)
 }
 
 test "a fixed record keeps its offsets, and its pointer still moves" with scenarios {
@@ -731,5 +734,108 @@ test "--least-data leaves padding in, unless the code that's saved pays for it" 
 
     refused = run_command("--least-data", input: "data 6\n{padded}")
     expect refused.exit_code == 1 and refused == run_command("", input: "data 6\n{padded}")
+  })
+}
+
+test "a record that ends with a `last` field stays at the end of its holder" with scenarios {
+  input = """
+    width 1 reach 0..0 short 2 long 4
+    record Msg
+      kind: u8
+      body: u8 last
+    record Frame aim_cost 100
+      seq: u8
+      count: u8
+      msg: Msg
+    use Frame.msg.kind 9
+    use Frame.count 3
+    use Frame.seq 2
+    """
+
+  expect_output(input, """
+    record Msg: size 2 (was 2), aim 0 (was 0)
+      offset  was  from aim  size  uses  short  field
+           0    0         0     1     0      0  kind
+           1    1         1     1     0      0  body last
+
+    record Frame: size 4 (was 4), aim 0 (was 0)
+      offset  was  from aim  size  uses  short  field
+           0    1         0     1     3      3  count
+           1    0         1     1     2      0  seq
+           2    2         2     2     9      0  msg (Msg)
+
+    data bytes: 4 (was 4, allowed 4)
+    code bytes: 50 (was 52)
+    code bytes saved: 2
+    """)
+}
+
+test "so do an array of them and its holder, but not one that isn't last today" with scenarios {
+  input = """
+    width 1 reach 0..0 short 2 long 4
+    record Msg
+      kind: u8
+      body: u8 last
+    record Frame
+      seq: u8
+      msgs: Msg[2]
+    record Link aim_cost 100
+      state: u8
+      retries: u8
+      frame: Frame
+    record Log aim_cost 100
+      head: u8
+      msg: Msg
+      tail: u8 pinned
+    use Link.frame.msgs[0].kind 9
+    use Link.retries 3
+    use Log.msg.kind 4
+    """
+
+  expect_output(input, """
+    record Msg: size 2 (was 2), aim 0 (was 0)
+      offset  was  from aim  size  uses  short  field
+           0    0         0     1     0      0  kind
+           1    1         1     1     0      0  body last
+
+    record Frame: size 5 (was 5), aim 0 (was 0)
+      offset  was  from aim  size  uses  short  field
+           0    0         0     1     0      0  seq
+           1    1         1     4     0      0  msgs[2] (Msg)
+
+    record Link: size 7 (was 7), aim 0 (was 0)
+      offset  was  from aim  size  uses  short  field
+           0    1         0     1     3      3  retries
+           1    0         1     1     0      0  state
+           2    2         2     5     9      0  frame (Frame)
+
+    record Log: size 4 (was 4), aim 0 (was 0)
+      offset  was  from aim  size  uses  short  field
+           0    1         0     2     4      4  msg (Msg)
+           2    0         2     1     0      0  head
+           3    3         3     1     0      0  tail pinned
+
+    data bytes: 11 (was 11, allowed 11)
+    code bytes: 50 (was 64)
+    code bytes saved: 14
+    """)
+}
+
+test "exits with 1 if the data would fit only with a field behind a nested tail" with scenarios {
+  input = """
+    data 8
+    record Msg
+      body: u8[3] last
+    record Frame
+      flag: u8 pinned
+      id: u32
+      msg: Msg
+    """
+
+  with_tool(() => {
+    expect run_command("", input: input) == CommandResult {
+      exit_code: 1,
+      stderr: "reach: the records need at least 12 data bytes, and 8 are allowed\n",
+    }
   })
 }
