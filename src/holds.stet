@@ -1,6 +1,6 @@
 // What the holds forbid, and the check that a set of layouts keeps them all.
 import ./firmware { Field, Record, Step }
-import ./layout { Layout, follow_orders, nests_inward }
+import ./layout { Layout, are_sound, element_size, follow_orders, nests_inward }
 import ./paths { is_path, offset_at }
 
 // The rules are stated in these spec functions, which follow README.md. The code below is proved to
@@ -187,4 +187,41 @@ pub proof fn a_run_moves_whole(
   if first < last {
     a_run_moves_whole(records, layouts, today, at, first, last - 1)
   }
+}
+
+// The path goes from the record `from` through what's last today, and comes to a field that's marked
+// `last`. In an array, it takes the last element.
+spec fn is_tail(records: [Record], from: Size, path: [Step]) -> Bool {
+  step = path.first() else return false
+  record = records.get(from) else return false
+  field = record.fields.last() else return false
+  step == Step { record: from, field: record.fields.size - 1, index: field.count - 1 }
+    and if path.size == 1 {
+      record.keeps_last
+    } else {
+      field.element is :record(inner) and is_tail(records, inner, path[1..])
+    }
+}
+
+spec fn end_at(records: [Record], layouts: [Layout], path: [Step]) -> Int {
+  step = path.last() else return 0
+  record = records.get(step.record) else return 0
+  field = record.fields.get(step.field) else return 0
+  offset_at(records, layouts, path) + element_size(field, layouts)
+}
+
+// What runs past the end of a `last` field overwrites no scalar of a record that it ends today, at
+// any depth.
+pub proof fn nothing_follows_a_tail(
+  records: [Record],
+  layouts: [Layout],
+  today: [Layout],
+  from: Size,
+  tail: [Step],
+  scalar: [Step],
+) {
+  require are_kept(records, layouts, today), are_sound(records, layouts)
+  require follow_orders(records, layouts), nests_inward(records)
+  require is_tail(records, from, tail), is_path(records, from, scalar)
+  claim end_at(records, layouts, scalar) <= end_at(records, layouts, tail)
 }

@@ -160,6 +160,20 @@ pub fn Example.with_holds(take self) -> Example {
   self
 }
 
+// Ends the first record with a `last` part, and most of the others with an earlier record.
+pub fn Example.with_tails(take self) -> Example {
+  var rng = random.stream(@wording, 4)
+  spare = @limit - @original().data_bytes
+  for id, edit struct in @structs {
+    struct.parts[struct.parts.size - 1].is_last = id == 0
+    if id > 0 and rng.chance(0.8) {
+      struct.parts.push(Part { width: 1, inner: rng.below(id), count: 1 + rng.below(2) })
+    }
+  }
+
+  @with_limit(max(0, @original().data_bytes + spare))
+}
+
 pub fn Example.has_holds(self) -> Bool {
   @structs.any(struct => {
     struct.is_fixed
@@ -182,6 +196,14 @@ fn Example.is_fixed(self, id: Int) -> Bool {
   @structs[id].is_fixed
 }
 
+// Whether a part is marked `last`, or ends its record with one that ends in such a part.
+fn Example.counts_as_last(self, id: Int, at: Int) -> Bool {
+  parts = @structs[id].parts
+  if parts[at].is_last { return true }
+  inner = parts[at].inner else return false
+  at == parts.size - 1 and @counts_as_last(inner, @structs[inner].parts.size - 1)
+}
+
 fn Example.keeps_holds(self, orders: [List<Int>]) -> Bool {
   (were, all) = (@build_all(@declared_orders()), @build_all(orders))
   for id, struct in @structs {
@@ -189,7 +211,7 @@ fn Example.keeps_holds(self, orders: [List<Int>]) -> Bool {
     if @is_fixed(id) and all[id] != were[id] { return false }
     for at, part in struct.parts {
       if part.is_pinned and offsets[at] != was[at] { return false }
-      if part.is_last and offsets[at] != offsets.max() { return false }
+      if @counts_as_last(id, at) and offsets[at] != offsets.max() { return false }
       for (first, last) in struct.runs {
         if first <= at <= last {
           if offsets[at] - offsets[first] != was[at] - was[first] { return false }

@@ -74,6 +74,14 @@ test "a larger firmware's proposal keeps its holds, and every other rule" (seed:
   }
 }
 
+test "nothing goes behind a nested tail, and the other fields are as free as ever" (seed: u32) {
+  small = model.example(seed, 3, 2).with_tails()
+  expect audited_code(small)
+    == if small.least_data_then_code() is none { none } else { small.least_code() }
+  larger = model.example(seed, 4, 10)
+  _ = audited_code(each(copy larger, larger.with_holds()).with_tails())
+}
+
 test "a record is only reordered for data if it has to be" (seed: u32) {
   example = squeezed(model.example(seed, each(4, 8), each(6, 14)), each(0, 1, 2, 3))
   if report_for(example) is some(text) { _ = example.audit(text) }
