@@ -16,6 +16,7 @@
 9. A message that the records need at least so many bytes is true.
 10. A firmware that gets a proposal without `--least-data` gets one with it, at the same effort, and
     that one takes no more data.
+11. A `last` field that ends an outer record today, at any depth, still ends it.
 
 ## Other rules
 - A record keeps its order unless a new one saves code or is needed to fit the data. A pointer keeps

@@ -89,12 +89,19 @@ A hold forbids the moves that something outside the code would notice.
 |-|-|
 | `fixed` | The record's size and every offset. It may still move as a whole inside another record. |
 | `pinned` | The field's offset from the start of its own record. Other fields may pass it. |
-| `last` | The record's last field stays last, though its offset may change. |
+| `last` | The record's last field stays last, though its offset may change. That reaches outward, as below. |
 | `together RECORD FIRST LAST` | The order and distances of the fields from FIRST to LAST. No other field comes among them, even into their padding. This run may move as a whole. It ends with LAST's last byte, and another field may use the padding after it. |
 
 Holds may overlap, and then they all apply. A record that's inside a fixed record, a pinned field or
 a run is fixed too, at any depth and wherever else it appears. `last` fixes nothing inside its
-field, and no hold restricts an aim. examples/holds.txt has these records:
+field, and no hold restricts an aim.
+
+A record's last field counts as `last` too if it's a record, or an array of records, whose own last
+field is `last` or counts as such. So nothing is moved behind a body that runs past its record's
+end, at any depth. A nested record that isn't last in its holder today is free to move. The report
+prints only the marks that were declared.
+
+examples/holds.txt has these records:
 
 ```text
 record Settings fixed     # saved in EEPROM
@@ -199,8 +206,9 @@ and src/proposal.stet decides whether they may be proposed.
   each pointer inside its record. Without `--least-data`, the search's answer is always proposed if
   it keeps these rules and the holds.
 - It keeps every hold, at any depth. Each scalar in a fixed record or a pinned field is as far from
-  that record's start as it is today. A `last` field is last in its own record. A run's fields stay
-  in order with no other between them, and all their scalars move by the same amount.
+  that record's start as it is today. A `last` field is last in its own record, and no scalar lies
+  beyond it in any record that it ends today. A run's fields stay in order with no other between
+  them, and all their scalars move by the same amount.
 - With `--least-data`, there's a proposal whenever there'd be one without it. It takes less data
   than that one, or else as much data and no more code.
 

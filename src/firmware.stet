@@ -25,7 +25,7 @@ pub data Record {
   aim: Size = 0,  // the offset that the base pointer aims at today
   aim_cost: Size = 0,  // the code bytes that it takes to aim anywhere but at offset 0
   is_declared_fixed: Bool = false,  // Nesting can fix it too, which holds.fixed_records finds.
-  keeps_last: Bool = false,  // whether its last field has to stay last
+  keeps_last: Bool = false,  // whether its last field is marked `last` (see holds.tailed_records)
 }
 
 pub fn Record.has_holds(self) -> Bool {

@@ -88,6 +88,7 @@ pub fn Group.has_holds(self) -> Bool { @members.any(member => member.has_holds) 
 
 pub fn split(firmware: Firmware) -> List<Group> {
   fixed = holds.fixed_records(firmware.records)
+  tailed = holds.tailed_records(firmware.records)
   var links = graph.UnionFind.new()
   for at, record in firmware.records {
     for field in record.fields {
@@ -116,7 +117,7 @@ pub fn split(firmware: Firmware) -> List<Group> {
   var groups = Map<Int, Group>(), places = List<Place>()
   for at, by_path in uses_by_pointer {
     edit group = groups.get_or_insert(links.find(at), Group {})
-    place = group.add_member(firmware.records, at, layouts, fixed, places)
+    place = group.add_member(firmware.records, at, layouts, fixed, tailed[at], places)
     places.push(place)
     for path, access in by_path {
       hops = group.add_hops(firmware.records, layouts, places, path)
@@ -140,6 +141,7 @@ fn Group.add_member(
   at: Size,
   layouts: [Layout],
   fixed: [Bool],
+  has_tail: Bool,
   places: [Place],
 ) -> Place {
   (record, offsets, member) = (records[at], layouts[at].offsets, @members.size)
@@ -175,7 +177,7 @@ fn Group.add_member(
     items.push(@fields.size - 1)
   }
 
-  @fields[@fields.size - 1].is_last = record.keeps_last
+  @fields[@fields.size - 1].is_last = has_tail
   @members.push(Member {
     record: at,
     fields: Span { start: first_item, end: @fields.size },

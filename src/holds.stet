@@ -1,7 +1,7 @@
 // What the holds forbid, and the check that a set of layouts keeps them all.
 import ./firmware { Field, Record, Step }
 import ./layout { Layout, are_sound, element_size, follow_orders, nests_inward }
-import ./paths { is_path, offset_at }
+import ./paths { is_path, offset_at, step_offset }
 
 // The rules are stated in these spec functions, which follow README.md. The code below is proved to
 // agree with them, so keep the two apart.
@@ -24,6 +24,18 @@ pub spec fn is_fixed(records: [Record], at: Int) -> Bool {
   }
 }
 
+// A record's last field has to stay last if it's marked so, or if it's a record, or an array of
+// them, whose own last field has to.
+spec fn has_tail(records: [Record], at: Int) -> Bool {
+  decreases at
+
+  record = records.get(at) else return false
+  record.keeps_last
+    or (record.fields.last()?.element is some(:record(inner))
+      and inner < at
+      and has_tail(records, inner))
+}
+
 spec fn shift_of(layout: Layout, today: Layout, field: Int) -> Int {
   (layout.offsets.get(field) else 0) - (today.offsets.get(field) else 0)
 }
@@ -37,9 +49,6 @@ spec fn keeps_own_holds(record: Record, layout: Layout, today: Layout) -> Bool {
             and layout.order[slot - 1] == at - 1
             and shift_of(layout, today, at) == shift_of(layout, today, at - 1)
         })
-        and (if record.keeps_last and at == record.fields.size - 1 {
-          slot == layout.order.size - 1
-        })
     }
   }
 }
@@ -47,6 +56,7 @@ spec fn keeps_own_holds(record: Record, layout: Layout, today: Layout) -> Bool {
 pub spec fn are_kept(records: [Record], layouts: [Layout], today: [Layout]) -> Bool {
   layouts.size == records.size and today.size == records.size and every at, record in records {
     keeps_own_holds(record, layouts[at], today[at])
+      and (if has_tail(records, at) { layouts[at].order.last() == record.fields.size - 1 })
       and (if is_fixed(records, at) {
         layouts[at].size == today[at].size and layouts[at].offsets == today[at].offsets
       })
@@ -92,14 +102,29 @@ pub fn fixed_records(records: [Record]) -> List<Bool> {
   fixed
 }
 
+// Says of each record whether its last field has to stay last, by its mark or by nesting.
+pub fn tailed_records(records: [Record]) -> List<Bool> {
+  claim result.size == records.size
+  claim every at in 0..records.size { result[at] == has_tail(records, at) }
+
+  var tailed = List<Bool>()
+  for record in records {
+    ends_with_tail = record.fields.last()?.element is some(:record(inner)) and tailed[inner]
+    tailed.push(record.keeps_last or ends_with_tail)
+  }
+
+  tailed
+}
+
 pub fn are_kept_by(records: [Record], layouts: [Layout], today: [Layout]) -> Bool {
   require layouts.size == records.size, today.size == records.size
   claim result == are_kept(records, layouts, today)
 
-  fixed = fixed_records(records)
+  (fixed, tailed) = (fixed_records(records), tailed_records(records))
   for at, record in records {
     (layout, was) = (layouts[at], today[at])
     if fixed[at] and (layout.size != was.size or layout.offsets != was.offsets) { return false }
+    if tailed[at] and layout.order.last() != record.fields.size - 1 { return false }
     if not are_own_kept_by(record, layout, was) { return false }
   }
 
@@ -113,10 +138,6 @@ fn are_own_kept_by(record: Record, layout: Layout, today: Layout) -> Bool {
   for slot, at in order {
     field = record.fields[at]
     if field.is_pinned and offsets[at] != today.offsets[at] { return false }
-    if record.keeps_last and at == record.fields.size - 1 and slot != order.size - 1 {
-      return false
-    }
-
     if field.is_tied and at > 0 {
       if slot == 0 or order[slot - 1] != at - 1 { return false }
       if offsets[at] - offsets[at - 1] != today.offsets[at] - today.offsets[at - 1] { return false }
@@ -189,13 +210,15 @@ pub proof fn a_run_moves_whole(
   }
 }
 
-// The path goes from the record `from` through what's last today, and comes to a field that's marked
-// `last`. In an array, it takes the last element.
+// The path goes from the record `from` through what's last today, and comes to a field that's
+// marked `last`. In an array, it takes the last element.
 spec fn is_tail(records: [Record], from: Size, path: [Step]) -> Bool {
   step = path.first() else return false
   record = records.get(from) else return false
   field = record.fields.last() else return false
-  step == Step { record: from, field: record.fields.size - 1, index: field.count - 1 }
+  step.record == from
+    and step.field == record.fields.size - 1
+    and step.index == field.count - 1
     and if path.size == 1 {
       record.keeps_last
     } else {
@@ -203,11 +226,15 @@ spec fn is_tail(records: [Record], from: Size, path: [Step]) -> Bool {
     }
 }
 
-spec fn end_at(records: [Record], layouts: [Layout], path: [Step]) -> Int {
-  step = path.last() else return 0
+spec fn size_at(records: [Record], layouts: [Layout], step: Step) -> Int {
   record = records.get(step.record) else return 0
   field = record.fields.get(step.field) else return 0
-  offset_at(records, layouts, path) + element_size(field, layouts)
+  element_size(field, layouts)
+}
+
+spec fn end_at(records: [Record], layouts: [Layout], path: [Step]) -> Int {
+  step = path.last() else return 0
+  offset_at(records, layouts, path) + size_at(records, layouts, step)
 }
 
 // What runs past the end of a `last` field overwrites no scalar of a record that it ends today, at
@@ -224,4 +251,38 @@ pub proof fn nothing_follows_a_tail(
   require follow_orders(records, layouts), nests_inward(records)
   require is_tail(records, from, tail), is_path(records, from, scalar)
   claim end_at(records, layouts, scalar) <= end_at(records, layouts, tail)
+
+  a_tail_is_held(records, from, tail)
+  if scalar[0] != tail[0] {
+    // The scalar is inside an element that ends before the tail's begins.
+    paths.scalar_is_inside_first_element(records, layouts, from, scalar)
+    paths.last_element_follows_the_rest(records, layouts, scalar[0], tail[0])
+    a_tail_ends_past_its_first_step(records, layouts, from, tail)
+  } else if tail.size > 1 and records[from].fields[tail[0].field].element is :record(inner) {
+    nothing_follows_a_tail(records, layouts, today, inner, tail[1..], scalar[1..])
+  }
+}
+
+proof fn a_tail_is_held(records: [Record], from: Size, tail: [Step]) {
+  require nests_inward(records), is_tail(records, from, tail)
+  claim has_tail(records, from)
+
+  if tail.size > 1 and records[from].fields[tail[0].field].element is :record(inner) {
+    a_tail_is_held(records, inner, tail[1..])
+  }
+}
+
+proof fn a_tail_ends_past_its_first_step(
+  records: [Record],
+  layouts: [Layout],
+  from: Size,
+  tail: [Step],
+) {
+  require are_sound(records, layouts), is_tail(records, from, tail)
+  claim 0 <= step_offset(records, layouts, tail[0]) <= end_at(records, layouts, tail)
+
+  if tail.size > 1 and records[from].fields[tail[0].field].element is :record(inner) {
+    a_tail_ends_past_its_first_step(records, layouts, inner, tail[1..])
+    prove tail[1..].last() == tail.last()
+  }
 }

@@ -92,6 +92,25 @@ pub spec fn follow_orders(records: [Record], layouts: [Layout]) -> Bool {
     and every at, record in records { follows_order(record.fields, layouts[at], layouts) }
 }
 
+// Each field ends before any that's later in its record's order.
+pub proof fn fields_end_before_the_next(
+  records: [Record],
+  layouts: [Layout],
+  at: Size,
+  slot: Size,
+) {
+  require are_sound(records, layouts), follow_orders(records, layouts)
+  require at < records.size, slot < layouts[at].order.size
+
+  spec order = layouts[at].order
+  spec offsets = layouts[at].offsets
+  claim every earlier in 0..slot {
+    end_of(records[at].fields, offsets, layouts, order[earlier]) <= offsets[order[slot]]
+  }
+
+  if slot > 0 { fields_end_before_the_next(records, layouts, at, slot - 1) }
+}
+
 // A record holds only those that are declared before it.
 pub spec fn nests_inward(records: [Record]) -> Bool {
   every outer, record in records {

@@ -1,7 +1,7 @@
 // Follows a path such as `filter.taps[3]` down to its scalar, and shows that what holds for each
 // record alone also holds through any depth of nesting.
 import ./firmware { Element, Record, Step, Use }
-import ./layout { Layout, are_sound, element_size }
+import ./layout { Layout, are_sound, element_size, follow_orders }
 
 // What a step comes to, unless it names a record, a field or an index that isn't there.
 pub spec fn element_at(records: [Record], step: Step) -> Element? {
@@ -35,7 +35,7 @@ pub spec fn name_scalars(records: [Record], all_uses: [Use]) -> Bool {
   }
 }
 
-spec fn step_offset(records: [Record], layouts: [Layout], step: Step) -> Int {
+pub spec fn step_offset(records: [Record], layouts: [Layout], step: Step) -> Int {
   record = records.get(step.record) else return 0
   field = record.fields.get(step.field) else return 0
   outer = layouts.get(step.record) else return 0
@@ -127,7 +127,32 @@ proof fn elements_share_no_byte(records: [Record], layouts: [Layout], a: Step, b
   prove 0 <= b.index * b_size <= fields[b.field].count * b_size - b_size
 }
 
-proof fn scalar_is_inside_first_element(
+pub proof fn last_element_follows_the_rest(
+  records: [Record],
+  layouts: [Layout],
+  other: Step,
+  last: Step,
+) {
+  require are_sound(records, layouts), follow_orders(records, layouts)
+  require other.record == last.record, other != last
+  require element_at(records, other) is not none, element_at(records, last) is not none
+  require layouts[last.record].order.last() == last.field
+  require last.index == records[last.record].fields[last.field].count - 1
+
+  spec fields = records[last.record].fields
+  spec size = element_size(fields[other.field], layouts)
+  claim step_offset(records, layouts, other) + size <= step_offset(records, layouts, last)
+
+  prove 0 <= other.index * size <= fields[other.field].count * size - size
+  layout.fields_end_before_the_next(
+    records,
+    layouts,
+    last.record,
+    layouts[last.record].order.size - 1,
+  )
+}
+
+pub proof fn scalar_is_inside_first_element(
   records: [Record],
   layouts: [Layout],
   from: Size,

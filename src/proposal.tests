@@ -77,7 +77,15 @@ test "a suggestion can't reorder what's inside a hold, at any depth" {
   expect is_taken(nest + ";x: u8;m: Middle last", [[1, 0], [0], [0, 1]])
 }
 
-test "nor can it shrink a record so that a pinned field after it moves" {
+test "a suggestion can't put a field behind a nested tail, at any depth" {
+  nest = "record Msg;body: u8 last;record Frame;seq: u8;msgs: Msg[2];record Link;a: u8;b: u8"
+  expect is_taken(nest + ";frame: Frame", [[0], [0, 1], [1, 0, 2]])
+  expect not is_taken(nest + ";frame: Frame", [[0], [1, 0], [0, 1, 2]])
+  expect not is_taken(nest + ";frame: Frame", [[0], [0, 1], [0, 2, 1]])
+  expect is_taken(nest + ";frame: Frame;c: u8", [[0], [0, 1], [2, 0, 3, 1]])
+}
+
+test "a suggestion can't shrink a record so that a pinned field after it moves" {
   nest = "record Inner;a: u8;b: u16;c: u8;record Outer;inner: Inner;x: u8 pinned"
   expect is_taken(nest, [[2, 1, 0], [0, 1]])
   expect not is_taken(nest, [[0, 2, 1], [0, 1]])
