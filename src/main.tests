@@ -839,3 +839,78 @@ test "exits with 1 if the data would fit only with a field behind a nested tail"
     }
   })
 }
+
+test "a record of three runs and five other fields gets the exact answer" with scenarios {
+  input = """
+    width 1 reach 0..7 short 2 long 4
+    width 2 reach 0..14 short 2 long 4 scaled
+    width 4 reach 0..28 short 2 long 4 scaled
+    record R aim_cost 2
+      a: u16
+      b: u8
+      c: u16
+      d: u8
+      e: u16
+      f: u32
+      g: u8
+      h: u16
+      i: u8
+      j: u32
+      k: u8
+      l: u8
+      m: u8[5]
+      n: u16
+      o: u32
+      p: u32
+      q: u8
+    together R a d
+    together R h k
+    together R n q
+    data 44
+    use R.a 3
+    use R.b 5
+    use R.c 2
+    use R.d 6
+    use R.e 3
+    use R.f 1
+    use R.g 7
+    use R.h 7
+    use R.i 2
+    use R.j 2
+    use R.k 3
+    use R.l 6
+    use R.m[0] 8
+    use R.n 8
+    use R.o 7
+    use R.p 4
+    use R.q 4
+    """
+
+  report = """
+    record R: size 44 (was 52), aim 0 (was 0)
+      offset  was  from aim  size  uses  short  field
+           0    0         0     2     3      3  a together
+           2    2         2     1     5      5  b together
+           4    4         4     2     2      2  c together
+           6    6         6     1     6      6  d together
+           7   16         7     1     7      7  g
+           8   36         8     2     8      8  n together
+          12   40        12     4     7      7  o together
+          16   44        16     4     4      4  p together
+          20   48        20     1     4      0  q together
+          21   29        21     1     6      0  l
+          22   18        22     2     7      0  h together
+          24   20        24     1     2      0  i together
+          28   24        28     4     2      2  j together
+          32   28        32     1     3      0  k together
+          33   30        33     5     8      0  m[5]
+          38    8        38     2     3      0  e
+          40   12        40     4     1      0  f
+
+    data bytes: 44 (was 52, allowed 44)
+    code bytes: 224 (was 268)
+    code bytes saved: 44
+    """
+
+  expect_output(input, report, each("", "--least-data --effort 1"))
+}
