@@ -79,3 +79,15 @@ test "a large record keeps only the padding that its code needs" {
   unpadded = 4 + 1 + 4 + 9 * idle.size
   expect report_for(firmware, lean) is some(text) and text.contains("data bytes: {unpadded + 4} (")
 }
+
+// Each takes a second or so, and so the seeds are few.
+test "a record of 8 fields, runs or arrays gets the exact answer, with data first or not" {
+  example = model.eight_blocks(u32(each(0..12)))
+  original = example.original()
+  possible = example.least_code_by_size()
+    .filter((size, code) => size <= original.data_bytes and code <= original.code)
+  (some(usual), some(lean)) = reports_for(example) else panic("the original fits")
+  expect example.audit(usual) == possible.values().min()
+  totals = example.audit_data_first(lean)
+  expect (totals.data_bytes, totals.code) == possible.map((size, code) => (size, code)).min()
+}
