@@ -168,8 +168,11 @@ code bytes saved: 46
 
 ## The search
 Records that nesting links are searched as one group, but a fixed record links nothing. In a small
-group, such as one record of up to 8 scalars, every order and aim is tried. A run counts as one
-field there. A large group gets simulated annealing, which isn't sure to find the best arrangement.
+group, every order and aim is tried, at any effort. A record that's linked to no other is small if
+it has up to 8 fields and up to 64 used scalars, where a run or an array counts as one field, and
+each used element as one scalar. So are some others, such as two linked records of 5 fields.
+
+A large group gets simulated annealing, which isn't sure to find the best arrangement.
 More effort usually finds a little more. When one of its larger moves would break a hold, the other
 fields are fitted around that hold (src/fitting.stet).
 

@@ -6,7 +6,15 @@ import ./group { Group }
 // This allows a record of 8 fields, or two of 5, and takes some tens of milliseconds.
 const max_work = 1_000_000
 
+// README.md promises the exact answer for a record that's within these, however long it takes.
+const lone_fields = 8
+const lone_accesses = 64
+
 pub fn is_small(group: Group) -> Bool {
+  if group.is_lone() and group.fields.size <= lone_fields and group.accesses.size <= lone_accesses {
+    return true
+  }
+
   var work = group.fields.size + group.hops.size
   for member in group.members {
     for factor in 1..=member.fields.size() {

@@ -84,6 +84,9 @@ pub fn Group.passing_through(self, field: Int) -> [Int] {
   @passing[@fields[field].passing.start..@fields[field].passing.end]
 }
 
+// Whether it's one record, which nesting links to no other.
+pub fn Group.is_lone(self) -> Bool { @members.size == 1 }
+
 pub fn Group.has_holds(self) -> Bool { @members.any(member => member.has_holds) }
 
 pub fn split(firmware: Firmware) -> List<Group> {
