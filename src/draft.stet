@@ -78,7 +78,7 @@ pub fn Draft.refresh(edit self, member: Int) {
 }
 
 // Works out a member's offsets from its order, and from the sizes of the members that it nests.
-fn Draft.place(edit self, member: Int) {
+pub fn Draft.place(edit self, member: Int) {
   about = @group.members[member]
   var end = 0
   for slot in about.fields.start..about.fields.end {
@@ -125,7 +125,8 @@ fn Draft.windows(self, member: Int) -> List<Window> {
   })
 }
 
-fn Draft.aim_best(edit self, member: Int) {
+// Aims a member's pointer for the offsets that it has now, and brings the gain up to date.
+pub fn Draft.aim_best(edit self, member: Int) {
   about = @group.members[member]
   windows = @windows(member)
   aim = aims.best(windows, @sizes[member], about.aim_cost, about.original_aim)

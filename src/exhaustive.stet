@@ -29,32 +29,38 @@ pub fn is_small(group: Group) -> Bool {
 // Returns the best arrangement for each data size that the group can have with its holds kept.
 pub fn search(group: Group) -> List<Candidate> {
   members = List.filled_by(group.members.size, member => member)
-  var draft = Draft(group), best = Map<Int, Candidate>()
+  var draft = Draft(group), best = Map<Int, Candidate>(), first_unaimed = members.size
   loop {
-    // Most orders lose on their gain, which is quicker to compare than the whole score.
-    is_bettered = best.get(draft.data_bytes) is some(known)
-      and (draft.gain < known.score.gain or not draft.score().beats(known.score))
-    if not is_bettered and members.all(member => draft.keeps_holds(member)) {
-      best[draft.data_bytes] = draft.candidate()
+    // Aiming takes most of the time, and runs and pins rule out most orders.
+    if members.all(member => draft.keeps_holds(member)) {
+      for member in first_unaimed..members.size { draft.aim_best(member) }
+      first_unaimed = members.size
+
+      // Most orders lose on their gain, which is quicker to compare than the whole score.
+      is_bettered = best.get(draft.data_bytes) is some(known)
+        and (draft.gain < known.score.gain or not draft.score().beats(known.score))
+      if not is_bettered { best[draft.data_bytes] = draft.candidate() }
     }
 
-    if not advance(edit draft, group.members.size) { return best.values() }
+    first_changed = advance(edit draft, members.size) else return best.values()
+    first_unaimed = min(first_unaimed, first_changed)
   }
 }
 
-// Steps through the members' orders as an odometer does. Returns false after the last.
-fn advance(edit draft: Draft, member_count: Int) -> Bool {
+// Steps through the members' orders as an odometer does, and lays them out. Returns the first
+// member that changed, or none after the last orders.
+fn advance(edit draft: Draft, member_count: Int) -> Int? {
   for member in reverse 0..member_count {
     var order = copy draft.order_of(member)
     has_next = next_permutation(edit order)
     draft.set_order(member, order)
     if has_next {
-      for changed in member..member_count { draft.refresh(changed) }
-      return true
+      for changed in member..member_count { draft.place(changed) }
+      return member
     }
   }
 
-  false
+  none
 }
 
 // After the last permutation, this goes back to the first and returns false.
