@@ -914,3 +914,57 @@ test "a record of three runs and five other fields gets the exact answer" with s
 
   expect_output(input, report, each("", "--least-data --effort 1"))
 }
+
+// Each record's instances, and the uses of its `total`, which are short only if it keeps its
+// padding.
+const traders: List<(Int, Int)> = [
+  (40261, 40261),
+  (48367, 48368),
+  (51707, 51710),
+  (54757, 54758),
+  (42944, 42945),
+  (34029, 34029),
+  (54476, 54476),
+  (50965, 50966),
+  (16664, 16665),
+  (4922, 4923),
+  (11115, 11116),
+  (24480, 24482),
+  (56252, 56254),
+  (25556, 25557),
+  (7587, 7588),
+  (16013, 16014),
+  (47221, 47222),
+  (27286, 27289),
+  (12938, 12940),
+  (56784, 56784),
+  (25163, 25165),
+  (49816, 49819),
+]
+
+test "23 small records that fit only one way get that proposal" with scenarios {
+  var input = "width 1 reach 0..0 short 2 long 4\nwidth 2 reach 2..2 short 2 long 4\n"
+  for at, (instances, count) in traders {
+    input.add("record R{at} instances {instances} aim_cost 1000000\n")
+    input.add(
+      "flag: u8\ntotal: u16\nspare: u8[3]\nuse R{at}.flag 100000\nuse R{at}.total {count}\n"
+    )
+  }
+
+  input.add("record Saver\nlog: u8[4]\nuse Saver.log[3] 379665\ndata 5315114\n")
+  with_tool(() => {
+    result = run_command("", input: input)
+    expect result.stderr == ""
+    for at in 0..traders.size {
+      size = if [2, 4, 7, 9, 10, 11, 12, 16, 17, 18, 21].has(at) { 8 } else { 6 }
+      expect result.stdout.contains("record R{at}: size {size} (was 8), aim 0 (was 0)\n")
+    }
+
+    expect result.stdout.ends_with("""
+      data bytes: 5315114 (was 6074428, allowed 5315114)
+      code bytes: 7437322 (was 7437322)
+      code bytes saved: 0
+
+      """)
+  })
+}

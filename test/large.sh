@@ -79,6 +79,20 @@ awk 'BEGIN {
 grep -qF 'data bytes: 74004 (was 80004, allowed 80004)' out
 grep -qxF 'code bytes saved: 0' out
 
+# These 501 records fit only if the data is shared out exactly, with --least-data or without.
+awk 'BEGIN {
+  print "width 1 reach 0..0 short 2 long 4\nwidth 2 reach 2..2 short 2 long 4"
+  for (r = 0; r < 500; r++) {
+    print "record R" r, "instances", 1 + r * 37 % 100, "aim_cost 1000"
+    print "flag: u8\ntotal: u16\nspare: u8[3]"
+    print "use R" r ".flag 500\nuse R" r ".total", 1 + r * r * 7 % 97
+  }
+  print "record Saver\nlog: u8[4]\nuse Saver.log[3] 6000\ndata 174898"
+}' > snug
+"$PROGRAM" snug > out
+grep -qF 'data bytes: 174898 (' out
+grep -qF 'code bytes: 572772 (was 572772)' out
+
 # A record of 4 GiB of scalars, with uses that take 4 GiB of code.
 awk 'BEGIN {
   print "width 1 reach -8..7 short 2 long 4"
