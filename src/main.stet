@@ -69,6 +69,14 @@ fn propose(firmware: Firmware, suggestion: Suggestion, least_data: Bool) -> Prop
   proposal.smaller(proposal.judge(firmware, search.suggest_smallest(firmware, suggestion)), usual)
 }
 
+// A firmware that's said not to fit wouldn't fit with --least-data either, and the other way round.
+pub proof fn least_data_changes_no_refusal(firmware: Firmware, suggestion: Suggestion) {
+  require paths.name_scalars(firmware.records, firmware.uses)
+  require layout.aim_inside(layout.original(firmware.records))
+  claim (propose(firmware, suggestion, false) is none)
+    == (propose(firmware, suggestion, true) is none)
+}
+
 fn run(options: Options) {
   text = read_input(options.file) catch e { fail Failure.bad_input("{e}") }
   firmware = reader.read_firmware(text) catch e {

@@ -1,5 +1,6 @@
 // These tests run the real main on a simulated machine.
 import server/scenarios { CommandResult, run_command, start_command, write_file }
+import ./model { Example }
 
 // The orders here can't be bettered, so the whole saving comes from aiming into the middle.
 const pan = """
@@ -967,4 +968,26 @@ test "23 small records that fit only one way get that proposal" with scenarios {
 
       """)
   })
+}
+
+fn report_for(example: Example, least_data: Bool) -> Text? {
+  firmware = reader.read_firmware(example.description())
+  report.write(try propose(firmware, search.suggest(firmware, 1), least_data))
+}
+
+// Allows the data that --least-data takes and `spare` bytes more.
+fn expect_same_refusals(example: Example, spare: Int) {
+  lean = report_for(example.with_limit(1 << 30), true) else panic("the original fits")
+  snug = example.with_limit(example.totals_in(lean).data_bytes + spare)
+  usual = report_for(snug, false)
+  expect (usual is none) == (report_for(snug, true) is none)
+  if usual is some(text) { _ = snug.audit(text) }
+}
+
+test "what fits with --least-data fits without it, and no order changes needlessly" (seed: u32) {
+  expect_same_refusals(model.example(seed, 3, 14).with_holds(), each(0, 4))
+}
+
+test "so it does among too many choices to keep" {
+  expect_same_refusals(model.traders(u32(each(0..6)), 26), each(0, 2))
 }

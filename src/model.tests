@@ -177,6 +177,28 @@ pub fn eight_blocks(seed: u32) -> Example {
   made.with_limit(made.original().data_bytes)
 }
 
+// Records whose 2 bytes of padding buy code at nearly the same price, with so many instances that
+// few choices come to the same data. One more record saves enough code for about half of it to go.
+pub fn traders(seed: u32, count: Int) -> Example {
+  var rng = random.stream(seed, 6)
+  var made = Example { forms: Map(), structs: [], sites: [], wording: seed }
+  made.forms[1] = Form { low: 0, high: 0, is_scaled: false, short: 2, long: 4 }
+  made.forms[2] = Form { low: 2, high: 2, is_scaled: false, short: 2, long: 4 }
+  parts =
+    [(1, 1), (2, 1), (1, 3)].map(((width, length)) => Part { width, inner: none, count: length })
+  for pointer in 0..count {
+    instances = 1 + rng.below(60_000)
+    made.structs.push(Struct { parts, instances, aim_cost: 1_000_000 })
+    made.sites.push(Site { pointer, path: ".f0[0]", count: 100_000 })
+    made.sites.push(Site { pointer, path: ".f1[0]", count: instances + rng.below(4) })
+  }
+
+  saved = made.structs.sum(struct => struct.instances) / 2
+  made.structs.push(Struct { parts: [parts[2]], instances: 1, aim_cost: 0 })
+  made.sites.push(Site { pointer: count, path: ".f0[2]", count: saved })
+  made.with_limit(made.original().data_bytes)
+}
+
 // Adds a few holds of every kind, which may overlap.
 pub fn Example.with_holds(take self) -> Example {
   var rng = random.stream(@wording, 2)
