@@ -1,21 +1,20 @@
 # Notes
 
 ## Open questions
-- May `--least-data` cost more code than the original? The command assumes not, since SPEC.md says
-  that no proposal does (rule 3). So padding stays if the code can't pay for taking it out.
+None.
 
 ## Rules that must always hold
 1. Every field is aligned, lies inside its record and overlaps no other, however deeply it's nested.
 2. A nested record has the same internal layout everywhere it appears.
-3. The proposal never costs more code bytes than the original.
+3. The proposal never costs more code bytes than the original, even with `--least-data`.
 4. The proposal stays within the allowed data size.
 5. The saving that's printed is what I get if I apply the printed offsets and aims.
 6. The same input gives the same proposal, on any machine.
 7. No proposal breaks a hold (`fixed`, `pinned`, `last` or `together`), at any depth of nesting.
 8. With any holds, a firmware that fits today gets a proposal.
 9. A message that the records need at least so many bytes is true.
-10. A firmware that gets a proposal without `--least-data` gets one with it, at the same effort, and
-    that one takes no more data.
+10. A firmware gets a proposal without `--least-data` exactly when it gets one with it, at the same
+    effort, and the one with it takes no more data.
 11. A `last` field that ends an outer record today, at any depth, still ends it.
 
 ## Other rules

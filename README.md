@@ -47,8 +47,8 @@ data bytes as it can, and of the arrangements that are that small, it's the one 
   saves neither data nor code.
 - Holds apply as ever, so a fixed record keeps its padding. The `data` line is still a limit.
 - Small groups get the exact answer, and large ones the best that the search finds (see below).
-- A firmware that gets a proposal without the option gets one with it, at the same effort, and that
-  one takes no more data.
+- A firmware gets a proposal with the option exactly when it gets one without it, at the same
+  effort, and the one with it takes no more data.
 
 ## The input
 Each line declares one thing, before any line that refers to it. `#` starts a comment.
@@ -148,9 +148,9 @@ code bytes saved: 46
   aligned instances are placed first. In another order a proposal can need more: six records that
   took 32 bytes took 40 in their declared order, and were reported as 32.
 - If the original is already over the data size, the command looks for an arrangement that fits and
-  costs no more code. If it finds none, it proposes nothing. In a large group, one may exist all the
-  same. Holds make that likelier: with the data size set to the very least that they allow, 5 of 720
-  trials were refused.
+  costs no more code. If it finds none, it proposes nothing. In a large group, or among many
+  records, one may exist all the same. Holds make that likelier: with the data size set to the very
+  least that they allow, 5 of 720 trials were refused.
 - Each record has one pointer, and only the padding that its order needs, so a proposal can be
   applied by reordering declarations.
 - A pointer never aims outside its record, and an `aim` that does is refused. That would save more
@@ -177,12 +177,13 @@ More effort usually finds a little more. When one of its larger moves would brea
 fields are fitted around that hold (src/fitting.stet).
 
 Padding can buy code, so each group offers arrangements of several sizes, and the allowed data goes
-where it saves most. With over about 1,000 groups, that choice is only approximate. Last, any data
+where it saves most. Among many groups, that choice is only approximate (see Limits). Last, any data
 that's spare is spent on giving records their old orders back, where that costs no code.
 
 `--least-data` starts from that same search, and closes up large groups' padding in one more way.
 Of all the offers, it takes the smallest that together cost no more code than the original
-(src/shrinking.stet). That takes up to about twice as long.
+(src/shrinking.stet). That takes up to about twice as long. A run without the option does the same
+before it refuses, and if that fits, spends the spare data on code and on old orders.
 
 The search (src/search.stet) only suggests orders and aims. src/layout.stet works out the offsets,
 and src/proposal.stet decides whether they may be proposed.
@@ -212,7 +213,7 @@ and src/proposal.stet decides whether they may be proposed.
   that record's start as it is today. A `last` field is last in its own record, and no scalar lies
   beyond it in any record that it ends today. A run's fields stay in order with no other between
   them, and all their scalars move by the same amount.
-- With `--least-data`, there's a proposal whenever there'd be one without it. It takes less data
+- With `--least-data`, there's a proposal exactly when there'd be one without it. It takes less data
   than that one, or else as much data and no more code.
 
 Every run also checks that the search's orders name each field once, and that its totals agree with
@@ -221,7 +222,7 @@ the proved count. If not, that's a bug, and the command stops with a panic.
 **Not proved:**
 - That a proposal has the least code or the least data, or saves anything.
 - That a refusal is right. A firmware that's over its data size today may be refused though some
-  arrangement fits, even if all its records are small (see REVIEWS.md).
+  arrangement fits, if it has a large group or its data is shared out roughly.
 - That the input's text is read rightly and the report is printed rightly. The proofs cover what
   comes between.
 - That the command always finishes, with no panic such as an overflow.

@@ -23,7 +23,8 @@ pub data Candidate { score: Score, arrangements: List<Arrangement> }
 // A choice for each group so far: `choice` for the last, and entry `previous` of the round before.
 data Chain { score: Score, previous: Int, choice: Int }
 
-// This bounds the memory and time that choosing takes, when there are very many groups.
+// This bounds the memory and time that choosing takes. Each group gets an equal part of it, and the
+// choice is only approximate if the data can add up to more totals than that.
 const max_chains = 1 << 21
 
 pub fn smallest_sizes(offers: [List<Candidate>]) -> List<Int> {
@@ -51,6 +52,11 @@ pub fn choose_smallest(offers: [List<Candidate>], least_gain: Int) -> List<Int> 
 
   smallest = rounds[offers.size].find_where(chain => chain.score.gain >= least_gain)
   choices_of(rounds, smallest else panic("a chain that's as good as the guide is always kept"))
+}
+
+// Turns a position in each group's offer into the candidate that's there.
+pub fn taken(offers: [List<Candidate>], choices: [Int]) -> List<Candidate> {
+  List.filled_by(offers.size, at => offers[at][choices[at]])
 }
 
 // A group's move from one candidate to a larger one that gains more.

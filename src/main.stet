@@ -56,25 +56,43 @@ fn propose(firmware: Firmware, suggestion: Suggestion, least_data: Bool) -> Prop
   proved require layout.aim_inside(layout.original(firmware.records))
   claim if result is some(chosen) { chosen.firmware == firmware }
 
-  // Asking for the least data never loses the proposal that there'd be without it, or adds to its
-  // data.
-  spec plain = proposal.judge(firmware, suggestion.arrangements)
-  claim if not least_data { result == plain }
-  claim if plain is some(other) {
-    result is some(chosen) and proposal.is_no_larger(chosen, other)
-  }
+  // The usual search's answer stands if it keeps the rules.
+  spec judged = proposal.judge(firmware, suggestion.arrangements)
+  claim if judged is not none and not least_data { result == judged }
 
   usual = proposal.judge(firmware, suggestion.arrangements)
-  if not least_data { return usual }
-  proposal.smaller(proposal.judge(firmware, search.suggest_smallest(firmware, suggestion)), usual)
+  if usual is not none and not least_data { return usual }
+  if usual is none and suggestion.least_data_bytes > cost.allowed_data_bytes(firmware) {
+    return none
+  }
+
+  // The search for the least data may find a way to fit that the usual one missed.
+  smallest = search.suggest_smallest(firmware, suggestion)
+  lean = proposal.judge(firmware, smallest.arrangements)
+  if lean is none { return usual }
+  plain = usual else proposal.judge(firmware, search.relax(firmware, smallest)) else lean
+  if least_data { proposal.smaller(lean, plain) } else { plain }
 }
 
-// A firmware that's said not to fit wouldn't fit with --least-data either, and the other way round.
-pub proof fn least_data_changes_no_refusal(firmware: Firmware, suggestion: Suggestion) {
-  require paths.name_scalars(firmware.records, firmware.uses)
-  require layout.aim_inside(layout.original(firmware.records))
-  claim (propose(firmware, suggestion, false) is none)
-    == (propose(firmware, suggestion, true) is none)
+// A firmware gets a proposal with --least-data exactly when it gets one without, and that one is no
+// larger.
+pub fn least_data_changes_no_refusal(
+  firmware: Firmware,
+  suggestion: Suggestion,
+) -> ProofOnly<Bool> {
+  proved require paths.name_scalars(firmware.records, firmware.uses)
+  proved require layout.aim_inside(layout.original(firmware.records))
+  claim result
+
+  plain = propose(firmware, suggestion, false)
+  lean = propose(firmware, suggestion, true)
+  proof_only(
+    if plain is some(other) {
+      lean is some(chosen) and proposal.is_no_larger(chosen, other)
+    } else {
+      lean is none
+    }
+  )
 }
 
 fn run(options: Options) {

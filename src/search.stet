@@ -36,7 +36,7 @@ pub fn suggest(firmware: Firmware, effort: Effort) -> Suggestion uses nothing {
 
   var arrangements = firmware.records.map(record => record.original()), chosen = List<Candidate>()
   if candidate.choose(offers, data_limit) is some(choices) {
-    chosen = tidying.settled(groups, offers, choices, data_limit)
+    chosen = tidying.settled(groups, offers, candidate.taken(offers, choices), data_limit)
     arrangements = arrangements_of(firmware, groups, chosen)
   }
 
@@ -51,11 +51,20 @@ pub fn suggest(firmware: Firmware, effort: Effort) -> Suggestion uses nothing {
 
 // Goes on from the usual suggestion to the least data that costs no more code than the original,
 // and then to the least code. That may still be over the allowed data size.
-pub fn suggest_smallest(firmware: Firmware, usual: Suggestion) -> List<Arrangement> uses nothing {
+pub fn suggest_smallest(firmware: Firmware, usual: Suggestion) -> Suggestion uses nothing {
   var offers = copy usual.offers
   _ = shrinking.add_new(edit offers, usual.chosen)
   least_gain = longest_code(firmware) - cost.code_bytes(firmware, layout.original(firmware.records))
-  arrangements_of(firmware, usual.groups, shrinking.smallest(usual.groups, offers, least_gain))
+  chosen = shrinking.smallest(usual.groups, offers, least_gain)
+  Suggestion { ..usual, arrangements: arrangements_of(firmware, usual.groups, chosen), chosen }
+}
+
+// Goes on from a smallest suggestion that fits, and spends the data that's left on saving code and
+// on giving records their orders back.
+pub fn relax(firmware: Firmware, smallest: Suggestion) -> List<Arrangement> uses nothing {
+  Suggestion { groups, offers, chosen, .. } = smallest
+  data_limit = cost.allowed_data_bytes(firmware)
+  arrangements_of(firmware, groups, tidying.settled(groups, offers, chosen, data_limit))
 }
 
 // Turns a candidate for each group into an arrangement for each record.

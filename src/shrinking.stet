@@ -40,11 +40,10 @@ fn squeezed(group: Group, offer: [Candidate]) -> List<Candidate> {
 }
 
 fn picked(groups: [Group], offers: [List<Candidate>], least_gain: Int) -> List<Candidate> {
-  choices = candidate.choose_smallest(offers, least_gain)
-  sizes = List.filled_by(groups.size, at => offers[at][choices[at]].score.data_bytes)
+  chosen = candidate.taken(offers, candidate.choose_smallest(offers, least_gain))
 
   // No data is spare, so a record gets its order back only if that's free.
-  tidying.settled(groups, offers, choices, sizes.sum())
+  tidying.settled(groups, offers, chosen, chosen.sum(each => each.score.data_bytes))
 }
 
 // Adds a candidate to each group's offer. Returns false if every one had been offered already.

@@ -18,7 +18,7 @@ fn report_for(firmware: Firmware, suggested: [Arrangement]) -> Text? {
 fn reports_for(example: Example) -> (Text?, Text?) {
   firmware = reader.read_firmware(example.description())
   usual = search.suggest(firmware, 1)
-  lean = search.suggest_smallest(firmware, usual)
+  lean = search.suggest_smallest(firmware, usual).arrangements
   (report_for(firmware, usual.arrangements), report_for(firmware, lean))
 }
 
@@ -75,7 +75,7 @@ test "a large record keeps only the padding that its code needs" {
     use R.total 9
     """)
 
-  lean = search.suggest_smallest(firmware, search.suggest(firmware, 1))
+  lean = search.suggest_smallest(firmware, search.suggest(firmware, 1)).arrangements
   unpadded = 4 + 1 + 4 + 9 * idle.size
   expect report_for(firmware, lean) is some(text) and text.contains("data bytes: {unpadded + 4} (")
 }

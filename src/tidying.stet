@@ -38,10 +38,9 @@ pub fn restore_orders(group: Group, edit draft: Draft, least_gain: Int, data_lim
 pub fn settled(
   groups: [Group],
   offers: [List<Candidate>],
-  choices: [Int],
+  take chosen: List<Candidate>,
   data_limit: Int,
 ) -> List<Candidate> {
-  var chosen = List.filled_by(groups.size, at => offers[at][choices[at]])
   var spare = data_limit - chosen.sum(candidate => candidate.score.data_bytes)
   loop {
     var has_changed = false
@@ -60,7 +59,7 @@ pub fn settled(
 
 // Looks for a candidate that beats the current one, and takes at most `room` data bytes.
 fn bettered(group: Group, offer: [Candidate], current: Candidate, room: Int) -> Candidate? {
-  // With very many groups, the choice among their offers is only approximate.
+  // The choice among the groups' offers may have been only approximate.
   for other in offer {
     if other.score.data_bytes <= room and other.score.beats(current.score) { return other }
   }

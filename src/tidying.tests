@@ -42,7 +42,7 @@ fn settled_orders(text: Str, orders: [List<Int>], data_limit: Int) -> List<List<
     List.filled(1, draft.candidate())
   })
 
-  chosen = settled(groups, offers, groups.map(_ => 0), data_limit)
+  chosen = settled(groups, offers, offers.map(offer => offer[0]), data_limit)
   chosen.flat_map(candidate => candidate.arrangements.map(each => each.order))
 }
 
@@ -75,7 +75,7 @@ test "a better offer is taken if the spare data is enough for it" {
     """))
 
   offers = [exhaustive.search(groups[0])]
-  expect [7, 8].map(limit => settled(groups, offers, [0], limit)[0].score.gain) == [2, 4]
+  expect [7, 8].map(limit => settled(groups, offers, [offers[0][0]], limit)[0].score.gain) == [2, 4]
 }
 
 test "a record gets its order back even if its holder then has to make room before a pin" {
