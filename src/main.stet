@@ -12,14 +12,14 @@ import ./paths
 import ./proposal { Proposal }
 import ./reader
 import ./report
-import ./search { Suggestion }
+import ./search { Effort, Suggestion, default_effort }
 
 // Arranges a firmware's records and aims their base pointers, so that the most used fields fit
 // short instructions. With no file, it reads standard input.
 data Options {
   file: cli.FileOrDash?,
   // how long to search large records
-  effort: search.Effort = search.default_effort,
+  effort: Effort = default_effort,
   // save data first and then code, with no more code than the original
   least_data: Bool,
 }
@@ -51,9 +51,14 @@ fn why_not(firmware: Firmware, least: Int) -> Text {
   "found no way to fit in {allowed} data bytes without more code than the original{or_hold}"
 }
 
+// The reader gives only such firmwares.
+spec fn is_well_formed(firmware: Firmware) -> Bool {
+  paths.name_scalars(firmware.records, firmware.uses)
+    and layout.aim_inside(layout.original(firmware.records))
+}
+
 fn propose(firmware: Firmware, suggestion: Suggestion, least_data: Bool) -> Proposal? {
-  proved require paths.name_scalars(firmware.records, firmware.uses)
-  proved require layout.aim_inside(layout.original(firmware.records))
+  proved require is_well_formed(firmware)
   claim if result is some(chosen) { chosen.firmware == firmware }
 
   // The usual search's answer stands if it keeps the rules.
@@ -74,23 +79,58 @@ fn propose(firmware: Firmware, suggestion: Suggestion, least_data: Bool) -> Prop
   if least_data { proposal.smaller(lean, plain) } else { plain }
 }
 
+// No orders that keep the holds take less data than `least_data_bytes`.
+data Answer { proposal: Proposal?, least_data_bytes: Int }
+
+fn answer(firmware: Firmware, effort: Effort, least_data: Bool) -> Answer {
+  proved require is_well_formed(firmware)
+
+  suggestion = search.suggest(firmware, effort)
+  Answer {
+    proposal: propose(firmware, suggestion, least_data),
+    least_data_bytes: suggestion.least_data_bytes,
+  }
+}
+
+// The next two are never run. Each states a rule about two runs of the command, for the prover.
+
 // A firmware gets a proposal with --least-data exactly when it gets one without, and that one is no
 // larger.
-pub fn least_data_changes_no_refusal(
-  firmware: Firmware,
-  suggestion: Suggestion,
-) -> ProofOnly<Bool> {
-  proved require paths.name_scalars(firmware.records, firmware.uses)
-  proved require layout.aim_inside(layout.original(firmware.records))
+pub fn least_data_changes_no_refusal(firmware: Firmware, effort: Effort) -> ProofOnly<Bool> {
+  proved require is_well_formed(firmware)
   claim result
 
-  plain = propose(firmware, suggestion, false)
-  lean = propose(firmware, suggestion, true)
+  plain = answer(firmware, effort, false).proposal
+  lean = answer(firmware, effort, true).proposal
   proof_only(
     if plain is some(other) {
       lean is some(chosen) and proposal.is_no_larger(chosen, other)
     } else {
       lean is none
+    }
+  )
+}
+
+// An effort above the default gets a proposal whenever the default does. With --least-data it's no
+// larger, and without that it takes no more code.
+pub fn more_effort_loses_nothing(
+  firmware: Firmware,
+  effort: Effort,
+  least_data: Bool,
+) -> ProofOnly<Bool> {
+  proved require is_well_formed(firmware), effort > default_effort
+  claim result
+
+  usual = answer(firmware, default_effort, least_data).proposal
+  longer = answer(firmware, effort, least_data).proposal
+  proof_only(
+    if usual is some(other) {
+      longer is some(chosen)
+        and if least_data {
+          proposal.is_no_larger(chosen, other)
+        } else {
+          proposal.is_no_dearer(chosen, other)
+        }
     }
   )
 }
@@ -101,9 +141,9 @@ fn run(options: Options) {
     fail Failure.bad_input("line {e.line}: {e.message}")
   }
 
-  suggestion = search.suggest(firmware, options.effort)
-  accepted = propose(firmware, suggestion, options.least_data)
-    else fail Failure.does_not_fit(why_not(firmware, suggestion.least_data_bytes))
+  found = answer(firmware, options.effort, options.least_data)
+  accepted =
+    found.proposal else fail Failure.does_not_fit(why_not(firmware, found.least_data_bytes))
 
   io.with_stdout(print => print(report.write(accepted))) catch e {
     fail Failure.write_failed("the output is incomplete: {e.text()}")

@@ -970,9 +970,9 @@ test "23 small records that fit only one way get that proposal" with scenarios {
   })
 }
 
-fn report_for(example: Example, least_data: Bool) -> Text? {
+fn report_for(example: Example, least_data: Bool, effort: Effort = 1) -> Text? {
   firmware = reader.read_firmware(example.description())
-  report.write(try propose(firmware, search.suggest(firmware, 1), least_data))
+  report.write(try answer(firmware, effort, least_data).proposal)
 }
 
 // Allows the data that --least-data takes and `spare` bytes more.
@@ -1035,4 +1035,17 @@ test "two nested records that fit at the default effort fit at a greater one" wi
     expect run_command("--effort {effort} --least-data", input: records).stdout
       .contains("data bytes: 216 (")
   })
+}
+
+test "more effort than the default never does worse, and keeps every rule" {
+  example = model.example(u32(each(0..12)), 4, 50).with_holds().with_limit(1 << 30)
+  least_data = each(false, true)
+  [usual, longer] = [default_effort, default_effort + 1].map(effort => {
+    text = report_for(example, least_data, effort) else panic("the original fits")
+    if not least_data { return (0, example.audit(text)) }
+    totals = example.audit_data_first(text)
+    (totals.data_bytes, totals.code)
+  }) else panic("there are two efforts")
+
+  expect longer <= usual
 }

@@ -76,6 +76,10 @@ pub spec fn is_no_larger(a: Proposal, b: Proposal) -> Bool {
   more_data < 0 or (more_data == 0 and more_code <= 0)
 }
 
+pub spec fn is_no_dearer(a: Proposal, b: Proposal) -> Bool {
+  code_needed(a.firmware, a.layouts) <= code_needed(b.firmware, b.layouts)
+}
+
 // Prefers less data, then less code, and then `lean`. So asking for the least data never loses the
 // usual proposal or takes more data than it does, whatever the search suggests.
 pub fn smaller(take lean: Proposal?, take usual: Proposal?) -> Proposal? {
