@@ -16,6 +16,8 @@ None.
 10. A firmware gets a proposal without `--least-data` exactly when it gets one with it, at the same
     effort, and the one with it takes no more data.
 11. A `last` field that ends an outer record today, at any depth, still ends it.
+12. An effort above the default never loses the default's proposal, and with `--least-data` never
+    takes more data.
 
 ## Other rules
 - A record keeps its order unless a new one saves code or is needed to fit the data. A pointer keeps

@@ -32,8 +32,9 @@ record. `uses` counts the instructions that reach a field from this record's poi
 those of them that are now short.
 
 With no file, it reads standard input. `--effort N` sets how long it searches, and is 10 by default,
-when 60 records of 300 fields take about 2 seconds on four cores. It exits with 1 if it has no
-proposal that fits the data size and keeps the holds, and with 2 for a mistake in the input.
+when 60 records of 300 fields take about 2 seconds on four cores. Above 10, it runs the default
+search as well, and takes that proposal if it's better. It exits with 1 if it has no proposal that
+fits the data size and keeps the holds, and with 2 for a mistake in the input.
 
 ## Saving data first
 A proposal leaves padding in wherever the data size allows it. With `--least-data`, it takes as few
@@ -207,14 +208,16 @@ and src/proposal.stet decides whether they may be proposed.
 
 **Checked on every run.** It's proved that no proposal skips these checks:
 - The proposal costs no more code than the original, stays within the allowed data size, and aims
-  each pointer inside its record. Without `--least-data`, the search's answer is always proposed if
-  it keeps these rules and the holds.
+  each pointer inside its record. Without `--least-data`, it takes no more code than the search's
+  answer, if that keeps these rules and the holds.
 - It keeps every hold, at any depth. Each scalar in a fixed record or a pinned field is as far from
   that record's start as it is today. A `last` field is last in its own record, and no scalar lies
   beyond it in any record that it ends today. A run's fields stay in order with no other between
   them, and all their scalars move by the same amount.
 - With `--least-data`, there's a proposal exactly when there'd be one without it. It takes less data
   than that one, or else as much data and no more code.
+- An effort above the default gets a proposal whenever the default does. It takes no more code than
+  the default's. With `--least-data` it takes less data instead, or else as much and no more code.
 
 Every run also checks that the search's orders name each field once, and that its totals agree with
 the proved count. If not, that's a bug, and the command stops with a panic.

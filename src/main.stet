@@ -82,14 +82,33 @@ fn propose(firmware: Firmware, suggestion: Suggestion, least_data: Bool) -> Prop
 // No orders that keep the holds take less data than `least_data_bytes`.
 data Answer { proposal: Proposal?, least_data_bytes: Int }
 
+spec fn is_as_good(a: Proposal?, b: Proposal?, least_data: Bool) -> Bool {
+  other = b else return true
+  chosen = a else return false
+  if least_data {
+    proposal.is_no_larger(chosen, other)
+  } else {
+    proposal.is_no_dearer(chosen, other)
+  }
+}
+
 fn answer(firmware: Firmware, effort: Effort, least_data: Bool) -> Answer {
   proved require is_well_formed(firmware)
 
+  // The search that was asked for is never wasted.
+  spec asked = propose(firmware, search.suggest(firmware, effort), least_data)
+  claim is_as_good(result.proposal, asked, least_data)
+
   suggestion = search.suggest(firmware, effort)
-  Answer {
-    proposal: propose(firmware, suggestion, least_data),
-    least_data_bytes: suggestion.least_data_bytes,
+  var best = propose(firmware, suggestion, least_data)
+
+  // A longer search takes another path, so it can miss what the default one finds.
+  if effort > default_effort {
+    usual = propose(firmware, search.suggest(firmware, default_effort), least_data)
+    best = if least_data { proposal.smaller(best, usual) } else { proposal.cheaper(best, usual) }
   }
+
+  Answer { proposal: best, least_data_bytes: suggestion.least_data_bytes }
 }
 
 // The next two are never run. Each states a rule about two runs of the command, for the prover.
@@ -123,16 +142,7 @@ pub fn more_effort_loses_nothing(
 
   usual = answer(firmware, default_effort, least_data).proposal
   longer = answer(firmware, effort, least_data).proposal
-  proof_only(
-    if usual is some(other) {
-      longer is some(chosen)
-        and if least_data {
-          proposal.is_no_larger(chosen, other)
-        } else {
-          proposal.is_no_dearer(chosen, other)
-        }
-    }
-  )
+  proof_only(is_as_good(longer, usual, least_data))
 }
 
 fn run(options: Options) {

@@ -80,16 +80,26 @@ pub spec fn is_no_dearer(a: Proposal, b: Proposal) -> Bool {
   code_needed(a.firmware, a.layouts) <= code_needed(b.firmware, b.layouts)
 }
 
-// Prefers less data, then less code, and then `lean`. So asking for the least data never loses the
-// usual proposal or takes more data than it does, whatever the search suggests.
-pub fn smaller(take lean: Proposal?, take usual: Proposal?) -> Proposal? {
-  claim result == lean or result == usual
-  claim if lean is some(other) { result is some(chosen) and is_no_larger(chosen, other) }
-  claim if usual is some(other) { result is some(chosen) and is_no_larger(chosen, other) }
+// Prefers less data, then less code, and then `a`.
+pub fn smaller(take a: Proposal?, take b: Proposal?) -> Proposal? {
+  claim result == a or result == b
+  claim if a is some(other) { result is some(chosen) and is_no_larger(chosen, other) }
+  claim if b is some(other) { result is some(chosen) and is_no_larger(chosen, other) }
 
-  first = lean else return usual
-  second = usual else return first
+  first = a else return b
+  second = b else return first
   if second.totals() < first.totals() { second } else { first }
+}
+
+// Prefers less code, and then `a`.
+pub fn cheaper(take a: Proposal?, take b: Proposal?) -> Proposal? {
+  claim result == a or result == b
+  claim if a is some(other) { result is some(chosen) and is_no_dearer(chosen, other) }
+  claim if b is some(other) { result is some(chosen) and is_no_dearer(chosen, other) }
+
+  first = a else return b
+  second = b else return first
+  if second.totals().1 < first.totals().1 { second } else { first }
 }
 
 fn Proposal.totals(self) -> (Int, Int) {
