@@ -1049,3 +1049,38 @@ test "more effort than the default never does worse, and keeps every rule" {
 
   expect longer <= usual
 }
+
+test "a held record of ten fields loses the padding that one free move takes out" with scenarios {
+  record = """
+    width 1 reach -8..7 short 2 long 4
+    width 2 reach -16..14 short 2 long 4 scaled
+    width 4 reach -32..28 short 2 long 4 scaled
+    width 8 reach -64..56 short 2 long 4 scaled
+    record R aim 56
+      a: u8
+      b: u64[5] pinned
+      c: u16
+      d: u8[5]
+      e: u8
+      f: u16[5]
+      g: u16
+      h: u16[3]
+      i: u32
+      j: u8 last
+    use R.b[3] 3
+    use R.c 8
+    use R.d[4] 3
+    use R.e 21
+    use R.f[1] 2
+    use R.f[4] 9
+    use R.g 3
+    use R.h[1] 6
+    use R.i 5
+    """
+
+  (args, limit) = each(("", 80), ("--least-data", 80), ("--least-data", 88))
+  with_tool(() => {
+    expect run_command(args, input: "{record}\ndata {limit}").stdout
+      .contains("data bytes: 80 (was 88, allowed {limit})\ncode bytes: 120 (was 120)\n")
+  })
+}
