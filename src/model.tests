@@ -457,6 +457,23 @@ pub fn Example.unused(take self) -> Example {
   self
 }
 
+// Aims each pointer anywhere, and uses most of the scalars in its reach and no others. So no order
+// saves any code, and most lose some.
+pub fn Example.all_short(take self) -> Example {
+  var rng = random.stream(@wording, 7)
+  @sites.clear()
+  for pointer, built in @build_all(@declared_orders()) {
+    aim = rng.below(built.size)
+    @structs[pointer] = Struct { ..@structs[pointer], aim, aim_cost: 0 }
+    for path, _ in built.scalars {
+      site = Site { pointer, path, count: 1 + rng.below(9) }
+      if @is_short(site, built, aim) and rng.chance(0.8) { @sites.push(site) }
+    }
+  }
+
+  self
+}
+
 // Also allows only the least data that a random walk comes across.
 pub fn Example.unused_and_shrunk(take self) -> Example {
   self = @unused()
@@ -643,11 +660,41 @@ pub fn Example.totals_in(self, report: Str) -> Totals {
   @totals(@build_all(advice.orders), advice.aims)
 }
 
+// Whether nesting links a record to no other. A fixed one links nothing.
+fn Example.is_lone(self, id: Int) -> Bool {
+  not @is_nested(id) and @structs[id].parts.all(part => if part.inner is some(inner) {
+    @is_fixed(inner)
+  } else {
+    true
+  })
+}
+
+// Expects that no lone record would take less data, and no more code, with one part or run moved.
+fn Example.audit_single_moves(self, advice: Advice, after: Totals) {
+  all = @build_all(advice.orders)
+  for id, order in advice.orders {
+    struct = @structs[id]
+    if not @is_lone(id) or struct.instances == 0 { continue }
+    for (first, last) in List.filled_by(order.size, at => (at, at)) + struct.runs {
+      (moved, rest) =
+        (order.filter(at => first <= at <= last), order.filter(at => not (first <= at <= last)))
+      for slot in 0..=rest.size {
+        var orders = copy advice.orders
+        orders[id] = rest[..slot].list() + moved + rest[slot..].list()
+        if build(struct, orders[id], all).size < all[id].size and @keeps_holds(orders) {
+          expect @aimed_best(orders).code > after.code
+        }
+      }
+    }
+  }
+}
+
 // With data first, a change is needed if undoing it would take more code, or any more data.
 pub fn Example.audit_data_first(self, report: Str) -> Totals {
   @audit_rules(report)
   (advice, after) = (advice_in(report), @totals_in(report))
   expect after.code == @aimed_best(advice.orders).code
   @with_limit(after.data_bytes).audit_changes(advice)
+  @audit_single_moves(advice, after)
   after
 }

@@ -52,6 +52,11 @@ test "a larger firmware keeps every rule, and takes no more data than usual" (se
   }
 }
 
+test "a lone record with no code to spare keeps no padding that one free move takes out" {
+  example = model.example(u32(each(0..600)), 1, 50).with_holds().all_short().with_limit(1 << 30)
+  _ = example.audit_data_first(reports_for(example).1 else panic("it fits"))
+}
+
 test "with no uses and no holds, all the padding that can go does" (seed: u32) {
   example = model.example(seed, 4, 20).unused().with_limit(1 << 30)
   text = reports_for(example).1 else panic("it fits")
