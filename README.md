@@ -48,6 +48,8 @@ data bytes as it can, and of the arrangements that are that small, it's the one 
   saves neither data nor code.
 - Holds apply as ever, so a fixed record keeps its padding. The `data` line is still a limit.
 - Small groups get the exact answer, and large ones the best that the search finds (see below).
+- A record that nesting links to no other keeps no padding that moving one field or run, and aiming
+  afresh, would take out at no cost in code.
 - A firmware gets a proposal with the option exactly when it gets one without it, at the same
   effort, and the one with it takes no more data.
 
@@ -186,6 +188,10 @@ Of all the offers, it takes the smallest that together cost no more code than th
 (src/shrinking.stet). That takes up to about twice as long. A run without the option does the same
 before it refuses, and if that fits, spends the spare data on code and on old orders.
 
+In a record that's linked to no other and still has padding, that search also tries each field in
+every other place (src/nudging.stet). That time grows with the square of the fields, and can be a
+second for 5,000 or 15 for 20,000.
+
 The search (src/search.stet) only suggests orders and aims. src/layout.stet works out the offsets,
 and src/proposal.stet decides whether they may be proposed.
 
@@ -238,7 +244,10 @@ the proved count. If not, that's a bug, and the command stops with a panic.
   orders. For larger ones, that it does no worse than aiming alone, saves a set amount on 30
   samples, and brings used fields together past pins and runs.
 - That `--least-data` finds the least data and then the least code for small firmwares, and the
-  least data for larger ones with no uses or holds.
+  least data for larger ones with no uses or holds. Also that it leaves no padding which one free
+  move would take out of a record that's linked to no other.
+- That a record of 8 fields, runs or arrays with up to 64 used scalars gets the exact answer, with
+  `--least-data` or without. Twelve samples are compared with a separate solver.
 - That a message that the records need at least so many bytes is true.
 - That spare data goes to the padding that saves most, and that a tuned firmware which is over the
   limit gets a proposal if it's enough to reorder unused fields at the end of its outermost record.

@@ -103,7 +103,7 @@ pub fn Draft.keeps_holds(self, member: Int) -> Bool {
     and @order_of(member).all(field => @group.fields[field].may_start_at(@offsets[field]))
 }
 
-fn aligned(offset: Int, alignment: Int) -> Int { (offset + alignment - 1) & -alignment }
+pub fn aligned(offset: Int, alignment: Int) -> Int { (offset + alignment - 1) & -alignment }
 
 // Lists the aims that would make each of a member's accesses short.
 fn Draft.windows(self, member: Int) -> List<Window> {

@@ -52,10 +52,8 @@ pub fn suggest(firmware: Firmware, effort: Effort) -> Suggestion uses nothing {
 // Goes on from the usual suggestion to the least data that costs no more code than the original,
 // and then to the least code. That may still be over the allowed data size.
 pub fn suggest_smallest(firmware: Firmware, usual: Suggestion) -> Suggestion uses nothing {
-  var offers = copy usual.offers
-  _ = shrinking.add_new(edit offers, usual.chosen)
   least_gain = longest_code(firmware) - cost.code_bytes(firmware, layout.original(firmware.records))
-  chosen = shrinking.smallest(usual.groups, offers, least_gain)
+  chosen = shrinking.smallest(usual.groups, usual.offers, usual.chosen, least_gain)
   Suggestion { ..usual, arrangements: arrangements_of(firmware, usual.groups, chosen), chosen }
 }
 

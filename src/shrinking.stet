@@ -1,32 +1,55 @@
 // Picks the groups' arrangements when data comes first. Taking padding out can cost code, and all
 // the groups together may lose only what they've gained over the original.
+import parallel
 import ./candidate { Candidate, Score }
 import ./draft { Draft }
 import ./exhaustive
 import ./group { Group }
+import ./nudging
 import ./squeezing
 import ./tidying
 
 // Returns a candidate for each group. They gain at least `least_gain` with as little data as it
-// can find.
+// can find. `usual` is the choice without data first, which is empty if nothing fitted.
 pub fn smallest(
   groups: [Group],
   take offers: List<List<Candidate>>,
+  usual: [Candidate],
   least_gain: Int,
 ) -> List<Candidate> {
+  _ = add_new(edit offers, usual)
+  originals = groups.map(group => Draft(group).candidate())
   for at, group in groups {
-    if not exhaustive.is_small(group) { offers[at].append(squeezed(group, offers[at])) }
+    if exhaustive.is_small(group) { continue }
+    offers[at].append(squeezed(group, offers[at]))
+    if not is_outdone(group, offers[at], originals[at]) {
+      offers[at].push(nudging.nudged(group, originals[at]))
+    }
   }
 
+  // Among many groups the pick is only approximate. If one of these were smaller, it would be
+  // proposed with its padding still in.
   var best = picked(groups, offers, least_gain)
+  if rank(originals) < rank(best) { best = originals }
+  if not usual.is_empty() and total(usual).gain >= least_gain and rank(usual) < rank(best) {
+    best = usual.list()
+  }
 
-  // Giving a record its order back can save data or code as well, which may change the choice.
+  // Moving a field or giving a record its order back can save data or code as well, which may
+  // change the choice.
   loop {
+    best = parallel.filled_by(groups.size, at => nudging.nudged(groups[at], best[at]))
     if not add_new(edit offers, best) { return best }
     next = picked(groups, offers, least_gain)
     if rank(next) >= rank(best) { return best }
     best = next
   }
+}
+
+// Whether an offer gains as much as this candidate, with the least data that any order could take.
+fn is_outdone(group: Group, offer: [Candidate], other: Candidate) -> Bool {
+  least = group.least_data_bytes()
+  offer.any(each => each.score.data_bytes == least and each.score.gain >= other.score.gain)
 }
 
 // If the code can't pay for a large group's least data, what matters is the sizes just above that.
@@ -43,11 +66,11 @@ fn picked(groups: [Group], offers: [List<Candidate>], least_gain: Int) -> List<C
   chosen = candidate.taken(offers, candidate.choose_smallest(offers, least_gain))
 
   // No data is spare, so a record gets its order back only if that's free.
-  tidying.settled(groups, offers, chosen, chosen.sum(each => each.score.data_bytes))
+  tidying.settled(groups, offers, chosen, total(chosen).data_bytes)
 }
 
 // Adds a candidate to each group's offer. Returns false if every one had been offered already.
-pub fn add_new(edit offers: [List<Candidate>], candidates: [Candidate]) -> Bool {
+fn add_new(edit offers: [List<Candidate>], candidates: [Candidate]) -> Bool {
   var is_any_new = false
   for at, each in candidates {
     if offers[at].any(known => known.score == each.score) { continue }
@@ -58,9 +81,14 @@ pub fn add_new(edit offers: [List<Candidate>], candidates: [Candidate]) -> Bool 
   is_any_new
 }
 
+fn total(chosen: [Candidate]) -> Score {
+  var sum = Score {}
+  for each in chosen { sum = sum.plus(each.score) }
+  sum
+}
+
 // Lower is better.
 fn rank(chosen: [Candidate]) -> (Int, Int, Int) {
-  var total = Score {}
-  for each in chosen { total = total.plus(each.score) }
-  (total.data_bytes, -total.gain, total.moved)
+  Score { data_bytes, gain, moved } = total(chosen)
+  (data_bytes, -gain, moved)
 }

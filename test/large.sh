@@ -93,6 +93,20 @@ awk 'BEGIN {
 grep -qF 'data bytes: 174898 (' out
 grep -qF 'code bytes: 572772 (was 572772)' out
 
+# Each of 5,000 fields is tried in every place, and only the padding that buys code stays.
+awk 'BEGIN {
+  print "width 1 reach 0..0 short 2 long 4\nwidth 4 reach 4..4 short 2 long 4"
+  print "record R aim 15004\nid: u32 pinned"
+  for (f = 0; f < 2503; f++) {
+    if (f == 1250) print "flag: u8\ntotal: u32"
+    print "name" f ": u8[5]\nvalue" f ": u32"
+  }
+  print "use R.flag 9\nuse R.total 9"
+}' > long
+"$PROGRAM" --least-data long > out
+grep -qF 'data bytes: 22540 (was 30048, allowed 30048)' out
+grep -qF 'code bytes: 36 (was 36)' out
+
 # A record of 4 GiB of scalars, with uses that take 4 GiB of code.
 awk 'BEGIN {
   print "width 1 reach -8..7 short 2 long 4"

@@ -1,0 +1,48 @@
+import random
+import ./group
+import ./model
+import ./reader
+
+fn with_order(take draft: Draft, order: [Int]) -> Draft {
+  draft.set_order(0, order)
+  draft.refresh(0)
+  draft
+}
+
+test "the slots that shrink a record are just those that laying out each order finds" (seed: u32) {
+  example = model.example(seed, 1, each(6, 24)).with_holds()
+  group = copy group.split(reader.read_firmware(example.description()))[0]
+  var draft = Draft(group), rng = random.new(seed)
+  for _ in 0..40 {
+    field = rng.below(group.fields.size)
+    rest = draft.order.filter(other => other != field)
+    moved = List.filled_by(rest.size + 1, slot => {
+      with_order(draft, rest[..slot].list() + [field] + rest[slot..].list())
+    })
+
+    allowed = List.filled_by(moved.size, slot => slot).filter(slot => moved[slot].keeps_holds(0))
+    expect shrinking_slots(group, draft, field, rest).sorted()
+      == allowed.filter(slot => moved[slot].sizes[0] < draft.sizes[0])
+
+    draft = moved[rng.choice(allowed) else panic("it can stay where it is")]
+  }
+}
+
+test "only the padding that buys no code goes, however many moves that takes" {
+  pairs = List.filled_by(4, at => "name{at}: u8[6]\nvalue{at}: u32").join("\n")
+  group = copy group.split(reader.read_firmware("""
+    width 1 reach 0..0 short 2 long 4
+    width 4 reach 4..4 short 2 long 4
+    record R
+    flag: u8
+    total: u32
+    {pairs}
+    use R.flag 9
+    use R.total 9
+    """))[0]
+
+  original = Draft(group).candidate()
+  score = nudged(group, original).score
+  expect original.score.data_bytes == 56
+  expect score.data_bytes == 48 and score.gain == original.score.gain
+}
