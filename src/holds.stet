@@ -283,6 +283,5 @@ proof fn a_tail_ends_past_its_first_step(
 
   if tail.size > 1 and records[from].fields[tail[0].field].element is :record(inner) {
     a_tail_ends_past_its_first_step(records, layouts, inner, tail[1..])
-    prove tail[1..].last() == tail.last()
   }
 }
