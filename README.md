@@ -101,8 +101,8 @@ field, and no hold restricts an aim.
 
 A record's last field counts as `last` too if it's a record, or an array of records, whose own last
 field is `last` or counts as such. So nothing is moved behind a body that runs past its record's
-end, at any depth. A nested record that isn't last in its holder today is free to move. The report
-prints only the marks that were declared.
+end, at any depth. A nested record that isn't last in its holder today doesn't count as `last`. The
+report prints only the marks that were declared.
 
 examples/holds.txt has these records:
 
@@ -161,11 +161,16 @@ code bytes saved: 46
 - An index has to be a constant. An access by a computed index is assumed never to be short, so
   leave it out. If it can be short, list it as a use of element 0, or a proposal may move its array
   out of reach and save less than it says.
-- With over about 1,000 separate records whose padding buys code, the data is shared out only
-  roughly. In a trial, 1,000 of them got nearly all of the possible saving, 3,000 got two thirds,
-  and 10,000 got none. `--least-data` is exact there too if the code can pay for the very least
-  data. If it can't, the result may be a little off, though 8 trials of 300 to 10,000 records all
-  got the least data that their code could pay for.
+- Among many records, the data may be shared out only roughly. That can begin once the number of
+  groups (see below), used or not, times the number of different totals that their sizes can add up
+  to, is over 2 million. For separate records with two sizes each, that's from 17 records if they
+  have thousands of instances, about 200 with up to 100 each, and about 1,400 with one each. With
+  more sizes it takes fewer. It can't happen while the number of groups times the spare bytes, which
+  are those allowed beyond the least that was found, is under a million. In a trial, 1,000 records
+  got nearly all of the possible saving, 3,000 got two thirds, and 10,000 got none.
+- `--least-data` is exact among many records too, if the code can pay for the very least data. If it
+  can't, the result may be a little off, though 8 trials of 300 to 10,000 records all got the least
+  data that their code could pay for.
 - A firmware that has been tuned already has little code to pay with, so `--least-data` may leave
   much of a large held group's padding in. More effort often helps there.
 
@@ -175,9 +180,9 @@ group, every order and aim is tried, at any effort. A record that's linked to no
 it has up to 8 fields and up to 64 used scalars, where a run or an array counts as one field, and
 each used element as one scalar. So are some others, such as two linked records of 5 fields.
 
-A large group gets simulated annealing, which isn't sure to find the best arrangement.
-More effort usually finds a little more. When one of its larger moves would break a hold, the other
-fields are fitted around that hold (src/fitting.stet).
+A large group gets simulated annealing, which isn't sure to find the best arrangement. More effort
+usually finds a little more. When one of its larger moves would break a hold, the other fields are
+fitted around that hold (src/fitting.stet).
 
 Padding can buy code, so each group offers arrangements of several sizes, and the allowed data goes
 where it saves most. Among many groups, that choice is only approximate (see Limits). Last, any data
