@@ -1,36 +1,31 @@
 # Notes
 
-## Open questions
-None.
-
 ## Rules that must always hold
 1. Every field is aligned, lies inside its record and overlaps no other, however deeply it's nested.
 2. A nested record has the same internal layout everywhere it appears.
-3. The proposal never costs more code bytes than the original, even with `--least-data`.
+3. The proposal never costs more code bytes than the original. That's counted over the whole
+   firmware, so with `--least-data` the code that one record saves can pay for another's padding to
+   go.
 4. The proposal stays within the allowed data size.
-5. The saving that's printed is what I get if I apply the printed offsets and aims.
+5. Applying the printed offsets and aims gives the saving that's printed.
 6. The same input gives the same proposal, on any machine.
-7. No proposal breaks a hold (`fixed`, `pinned`, `last` or `together`), at any depth of nesting.
-8. With any holds, a firmware that fits today gets a proposal.
+7. No proposal breaks a hold (`fixed`, `pinned`, `last` or `together`), at any depth of nesting. So
+   a `last` field that ends an outer record today still ends it.
+8. A firmware that fits today gets a proposal, whatever its holds.
 9. A message that the records need at least so many bytes is true.
 10. A firmware gets a proposal without `--least-data` exactly when it gets one with it, at the same
     effort, and the one with it takes no more data.
-11. A `last` field that ends an outer record today, at any depth, still ends it.
-12. An effort above the default never loses the default's proposal, and with `--least-data` never
+11. An effort above the default never loses the default's proposal, and with `--least-data` never
     takes more data.
 
 ## Other rules
-- A record keeps its order unless a new one saves code or is needed to fit the data. A pointer keeps
-  its aim unless another saves code, or its record has shrunk so that the aim would be outside it.
-  In a large group, that's judged one record at a time.
-- With `--least-data`, the proposal has the least data that costs no more code than the original,
-  and then the least code. A record keeps its order unless a new one saves data or code.
-- Rule 3 is about the whole firmware, so with `--least-data` the code that one record saves can pay
-  for another's padding to go.
-- A pointer aims at a byte inside its record, and that byte needn't be aligned.
+- Without `--least-data`, a record keeps its order unless a new one saves code or is needed to fit
+  the data. A pointer keeps its aim unless another saves code, or its record has shrunk so that the
+  aim would be outside it. In a large group, these are judged one record at a time.
+- The byte that a pointer aims at needn't be aligned.
 - A record with no instances, of its own or inside others, takes no data, so it may grow freely.
-- No padding is put in to keep a hold. So a record that's nested ahead of a pinned field can change
-  its size only if other fields make up the difference.
+- A record that's nested ahead of a pinned field can change its size only if other fields make up
+  the difference, since no padding is put in to keep a hold.
 - Two runs that share a field move as one. Two that are only next to each other may part.
 - A `together` line ends its record's list of fields, as a `use` line does.
 - For a large group with holds, the bytes that the records are said to need at least may be fewer
