@@ -1,9 +1,6 @@
-import ./group
-import ./reader
+import ./helpers { first_group_in }
 
-fn compact_sizes(text: Str) -> List<Int> {
-  copy compacted(group.split(reader.read_firmware(text))[0], 10).sizes
-}
+fn compact_sizes(text: Str) -> List<Int> { copy compacted(first_group_in(text), 10).sizes }
 
 test "the fields after a late pin go into the padding before it, and the rest of that stays" {
   pairs = List.filled_by(100, at => "flag{at}: u8\nvalue{at}: u32")

@@ -1,5 +1,4 @@
-import ./group
-import ./reader
+import ./helpers { first_group_in }
 
 test "each permutation comes up once" {
   var order = [0, 1, 2, 3, 4], seen = Set<List<Int>>(), steps = 1
@@ -12,7 +11,7 @@ test "each permutation comes up once" {
 }
 
 test "padding can buy code, so there's a candidate for each size" {
-  firmware = reader.read_firmware("""
+  group = first_group_in("""
     width 1 reach 0..0 short 2 long 4
     width 2 reach 2..2 short 2 long 4
     record R aim_cost 100
@@ -23,7 +22,7 @@ test "padding can buy code, so there's a candidate for each size" {
     use R.total 1
     """)
 
-  found = search(group.split(firmware)[0])
+  found = search(group)
   expect found.map(each => (each.score.data_bytes, each.score.gain)) == [(6, 2), (8, 4)]
   expect found[1].arrangements[0].order == [1, 0, 2]
 }
@@ -33,5 +32,5 @@ test "a record of 8 fields with 64 used scalars is small, however long its runs 
   ties = List.filled_by(8, at => "together R a{at} c{at}").join("\n")
   used = List.filled_by(64, at => "use R.a{at % 8}[{at / 8}] 1").join("\n")
   text = "width 1 reach 0..7 short 2 long 4\nrecord R\n{runs}\n{ties}\n{used}"
-  expect is_small(group.split(reader.read_firmware(text))[0])
+  expect is_small(first_group_in(text))
 }

@@ -1,12 +1,11 @@
 import random
 import ./draft { Draft }
-import ./group
+import ./helpers { first_group_in }
 import ./model
-import ./reader
 
 // Fits a record's items, counted from 0. A `;` starts a new line.
 fn fitted(fields: Str, wanted: [Int], goal: Int = 999) -> List<Int>? {
-  group = copy group.split(reader.read_firmware("record R\n" + fields.replace(";", "\n")))[0]
+  group = first_group_in("record R\n" + fields.replace(";", "\n"))
   fit(group, 0, wanted, Draft(group).bytes, goal).order
 }
 
@@ -38,7 +37,7 @@ test "it goes on until the order is as small as was asked" {
 
 test "whatever it finds has each field once and keeps the holds" (seed: u32) {
   text = model.example(seed, 1, each(6, 30)).with_holds().description()
-  group = copy group.split(reader.read_firmware(text))[0]
+  group = first_group_in(text)
   var draft = Draft(group), wanted = copy draft.order, rng = random.new(seed)
   expect fit(group, 0, wanted, draft.bytes, draft.sizes[0]).order == wanted
   rng.shuffle(edit wanted)

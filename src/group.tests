@@ -1,7 +1,7 @@
-import ./reader
+import ./helpers { groups_in }
 
 fn groups() -> List<Group> {
-  split(reader.read_firmware("""
+  groups_in("""
     width 1 reach 0..3 short 2 long 5
     record Inner
       x: u8
@@ -15,7 +15,7 @@ fn groups() -> List<Group> {
     use Inner.x 1
     use Outer.right[1].x 4
     use Outer.left.x 0
-    """))
+    """)
 }
 
 test "records are grouped by nesting" {
@@ -32,7 +32,7 @@ test "uses of one path add up, and those that save nothing are dropped" {
 }
 
 test "runs that overlap are one item, and so is a fixed record, which links nothing" {
-  found = split(reader.read_firmware("""
+  found = groups_in("""
     width 2 reach 0..3 short 2 long 5
     record Pair
       x: u8
@@ -48,7 +48,7 @@ test "runs that overlap are one item, and so is a fixed record, which links noth
     together R c d
     together R e f
     use R.c[1].y 1
-    """))
+    """)
 
   expect found.map(group => group.fields.map(item => (item.count, item.kept_bits)))
     == [[(4, 1)], [(1, 0), (15, 3), (2, every_bit)]]

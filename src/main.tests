@@ -970,17 +970,17 @@ test "23 small records that fit only one way get that proposal" with scenarios {
   })
 }
 
-fn report_for(example: Example, least_data: Bool, effort: Effort = 1) -> Text? {
+fn answer_report(example: Example, least_data: Bool, effort: Effort = 1) -> Text? {
   firmware = reader.read_firmware(example.description())
   report.write(try answer(firmware, effort, least_data).proposal)
 }
 
 // Allows the data that --least-data takes and `spare` bytes more.
 fn expect_same_refusals(example: Example, spare: Int) {
-  lean = report_for(example.with_limit(1 << 30), true) else panic("the original fits")
+  lean = answer_report(example.with_limit(1 << 30), true) else panic("the original fits")
   snug = example.with_limit(example.totals_in(lean).data_bytes + spare)
-  usual = report_for(snug, false)
-  expect (usual is none) == (report_for(snug, true) is none)
+  usual = answer_report(snug, false)
+  expect (usual is none) == (answer_report(snug, true) is none)
   if usual is some(text) { _ = snug.audit(text) }
 }
 
@@ -1041,7 +1041,7 @@ test "more effort than the default never does worse, and keeps every rule" {
   example = model.example(u32(each(0..12)), 4, 50).with_holds().with_limit(1 << 30)
   least_data = each(false, true)
   [usual, longer] = [default_effort, default_effort + 1].map(effort => {
-    text = report_for(example, least_data, effort) else panic("the original fits")
+    text = answer_report(example, least_data, effort) else panic("the original fits")
     if not least_data { return (0, example.audit(text)) }
     totals = example.audit_data_first(text)
     (totals.data_bytes, totals.code)

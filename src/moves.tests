@@ -1,9 +1,8 @@
-import ./group
+import ./helpers { first_group_in }
 import ./model
-import ./reader
 
 fn words_and_bytes() -> Group {
-  group.split(reader.read_firmware("""
+  first_group_in("""
     width 1 reach 0..0 short 2 long 4
     record R aim_cost 99
       a: u32
@@ -12,7 +11,7 @@ fn words_and_bytes() -> Group {
       d: u8
       e: u8
     use R.e 1
-    """))[0]
+    """)
 }
 
 fn exchange_of(left: (Int, Int), right: (Int, Int)) -> Exchange {
@@ -36,7 +35,7 @@ test "a byte is pulled into reach along with the rest of its word" {
 }
 
 test "an even swap never makes a record larger" (seed: u32) {
-  group = copy group.split(reader.read_firmware(model.example(seed, 1, 12).description()))[0]
+  group = first_group_in(model.example(seed, 1, 12).description())
   var draft = Draft(group)
   for from in 0..group.fields.size {
     for to in 0..group.fields.size {

@@ -1,7 +1,6 @@
 import random
-import ./group
+import ./helpers { first_group_in }
 import ./model
-import ./reader
 
 fn with_order(take draft: Draft, order: [Int]) -> Draft {
   draft.set_order(0, order)
@@ -11,7 +10,7 @@ fn with_order(take draft: Draft, order: [Int]) -> Draft {
 
 test "the slots that shrink a record are just those that laying out each order finds" (seed: u32) {
   example = model.example(seed, 1, each(6, 24)).with_holds()
-  group = copy group.split(reader.read_firmware(example.description()))[0]
+  group = first_group_in(example.description())
   var draft = Draft(group), rng = random.new(seed)
   for _ in 0..40 {
     field = rng.below(group.fields.size)
@@ -30,7 +29,7 @@ test "the slots that shrink a record are just those that laying out each order f
 
 test "only the padding that buys no code goes, however many moves that takes" {
   pairs = List.filled_by(4, at => "name{at}: u8[6]\nvalue{at}: u32").join("\n")
-  group = copy group.split(reader.read_firmware("""
+  group = first_group_in("""
     width 1 reach 0..0 short 2 long 4
     width 4 reach 4..4 short 2 long 4
     record R
@@ -39,7 +38,7 @@ test "only the padding that buys no code goes, however many moves that takes" {
     {pairs}
     use R.flag 9
     use R.total 9
-    """))[0]
+    """)
 
   original = Draft(group).candidate()
   score = nudged(group, original).score

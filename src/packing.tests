@@ -1,11 +1,12 @@
 import ./firmware { Arrangement }
 import ./group
+import ./helpers { first_group_in }
 import ./layout
 import ./model
 import ./reader
 
 test "the busiest fields come after the lead" {
-  firmware = reader.read_firmware("""
+  group = first_group_in("""
     width 2 reach -4..2 short 2 long 4
     record R
       a: u16
@@ -19,7 +20,6 @@ test "the busiest fields come after the lead" {
     use R.b 3
     """)
 
-  group = copy group.split(firmware)[0]
   expect busiest_together(group, 0, [2; 5], 0) == [4, 3, 2, 1, 0]
   expect busiest_together(group, 0, [2; 5], 4) == [1, 3, 4, 2, 0]
 }
@@ -34,7 +34,7 @@ test "no order is smaller" (seed: u32, lead: u8) {
 }
 
 test "busy fields gather near an offset, in the places of others of their form" {
-  group = copy group.split(reader.read_firmware("""
+  group = first_group_in("""
     width 1 reach 0..0 short 2 long 4
     width 2 reach 0..0 short 2 long 4
     record R
@@ -46,7 +46,7 @@ test "busy fields gather near an offset, in the places of others of their form" 
     use R.a 1
     use R.b 1
     use R.e 9
-    """))[0]
+    """)
 
   expect busiest_near(group, [0, 1, 2, 3, 4], [0, 2, 4, 6, 8], [1, 2, 1, 2, 1], 8)
     == [2, 3, 0, 1, 4]
@@ -55,7 +55,7 @@ test "busy fields gather near an offset, in the places of others of their form" 
 test "padding that has to stay goes among the quietest fields" {
   pairs = List.filled_by(4, at => "flag{at}: u8\nvalue{at}: u32").join("\n")
   text = "width 1 reach 0..0 short 2 long 4\nrecord R\n{pairs}\nuse R.flag3 2\nuse R.flag2 1"
-  group = copy group.split(reader.read_firmware(text))[0]
+  group = first_group_in(text)
 
   // Each of the last two flags is followed by 3 bytes of it.
   expect busiest_together(group, 0, [1, 4, 1, 4, 1, 4, 1, 4], 0, 8) == [6, 4, 1, 3, 2, 7, 0, 5]

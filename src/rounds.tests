@@ -1,7 +1,6 @@
 import ./exhaustive
-import ./group
+import ./helpers { first_group_in, groups_in }
 import ./model
-import ./reader
 import ./search { default_effort }
 
 fn best_gain(candidates: [Candidate], data_limit: Int) -> Int? {
@@ -12,7 +11,7 @@ fn best_gain(candidates: [Candidate], data_limit: Int) -> Int? {
 test "finds what trying every order does" {
   var misses = List<Int>()
   for seed in 0..200 {
-    group = copy group.split(reader.read_firmware(model.example(u32(seed), 2, 5).description()))[0]
+    group = first_group_in(model.example(u32(seed), 2, 5).description())
     limit = Draft(group).data_bytes
     if best_gain(search(group, default_effort), limit)
         != best_gain(exhaustive.search(group), limit) {
@@ -57,7 +56,7 @@ test "finds the one way to make every use of three large records short" {
   text.add("left: Left\nright: Right\n")
   for path in left + right + own { text.add("use Outer.{path} {1 + rng.below(20)}\n") }
 
-  group = copy group.split(reader.read_firmware(text))[0]
+  group = first_group_in(text)
   limit = Draft(group).data_bytes
   expect best_gain(search(group, default_effort), limit) == group.possible_gain
 }
@@ -66,7 +65,7 @@ test "finds what trying every order does, with holds" {
   var misses = List<Int>()
   for seed in 0..200 {
     text = model.example(u32(seed), 2, 6).with_holds().description()
-    for group in group.split(reader.read_firmware(text)) {
+    for group in groups_in(text) {
       limit = Draft(group).data_bytes
       if best_gain(search(group, default_effort), limit)
           != best_gain(exhaustive.search(group), limit) {
@@ -95,7 +94,7 @@ fn percent_gathered(seed: Int, ending: Str) -> Int {
   text = lines.join("\n") + "\n{ending}\ntogether R low high\ntogether R first third\n"
   for path in used { text.add("use R.{path} {1 + rng.below(20)}\n") }
 
-  group = copy group.split(reader.read_firmware(text))[0]
+  group = first_group_in(text)
   gain = best_gain(search(group, default_effort), Draft(group).data_bytes) else panic("it fits")
   100 * gain / group.possible_gain
 }

@@ -1,11 +1,12 @@
 import random
 import ./firmware { Field, Record }
+import ./helpers { report_on_suggestion }
 import ./model { Example }
 import ./proposal
 import ./reader
-import ./report
 
-fn report_for(example: Example) -> Text? {
+// The report on the search's own suggestion, which has to fit if an order without holds can.
+fn search_report(example: Example) -> Text? {
   firmware = reader.read_firmware(example.description())
   suggested = suggest(firmware, 1).arrangements
   layouts = layout.lay_out(firmware.records, suggested)
@@ -13,14 +14,11 @@ fn report_for(example: Example) -> Text? {
     expect cost.data_bytes(firmware, layouts) <= example.allowed()
   }
 
-  // The judge never has to fall back on the original.
-  accepted = try proposal.judge(firmware, suggested)
-  expect accepted.layouts == layouts
-  report.write(accepted)
+  report_on_suggestion(firmware, suggested)
 }
 
 // Returns the code that the printed proposal needs, once the model has audited it.
-fn audited_code(example: Example) -> Int? { example.audit(try report_for(example)) }
+fn audited_code(example: Example) -> Int? { example.audit(try search_report(example)) }
 
 // Allows the least data that's possible, and some quarters of the padding that the original adds.
 fn squeezed(example: Example, quarters: Int) -> Example {
@@ -48,7 +46,7 @@ test "a larger firmware's proposal keeps every rule" (seed: u32) {
 test "a small firmware gets the least code that its holds allow" (seed: u32) {
   example = each(model.example(seed, 1, 6), model.example(seed, 3, 3)).with_holds()
   if example.least_code() is some(least) and least <= example.original().code {
-    text = report_for(example) else panic("there's a way")
+    text = search_report(example) else panic("there's a way")
     expect example.audit(text) == least
     example.audit_joint_changes(text)
   } else {
@@ -84,12 +82,12 @@ test "nothing goes behind a nested tail, and the other fields are as free as eve
 
 test "a record is only reordered for data if it has to be" (seed: u32) {
   example = squeezed(model.example(seed, each(4, 8), each(6, 14)), each(0, 1, 2, 3))
-  if report_for(example) is some(text) { _ = example.audit(text) }
+  if search_report(example) is some(text) { _ = example.audit(text) }
 }
 
 test "nor could several of a small firmware's records keep their orders together" (seed: u32) {
   example = squeezed(model.example(seed, 3, 3), each(0, 2, 4))
-  if report_for(example) is some(text) { example.audit_joint_changes(text) }
+  if search_report(example) is some(text) { example.audit_joint_changes(text) }
 }
 
 test "a record that can't change, and has room of its own, changes nothing else" (seed: u32) {

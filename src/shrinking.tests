@@ -1,17 +1,7 @@
-import ./firmware { Arrangement, Firmware }
-import ./layout
+import ./helpers { report_on_suggestion }
 import ./model { Example }
-import ./proposal
 import ./reader
-import ./report
 import ./search
-
-// The judge never has to fall back on the original.
-fn report_for(firmware: Firmware, suggested: [Arrangement]) -> Text? {
-  accepted = try proposal.judge(firmware, suggested)
-  expect accepted.layouts == layout.lay_out(firmware.records, suggested)
-  report.write(accepted)
-}
 
 // The reports without and with data first. Each is the search's own, and not the smaller of the
 // two.
@@ -19,7 +9,7 @@ fn reports_for(example: Example) -> (Text?, Text?) {
   firmware = reader.read_firmware(example.description())
   usual = search.suggest(firmware, 1)
   lean = search.suggest_smallest(firmware, usual).arrangements
-  (report_for(firmware, usual.arrangements), report_for(firmware, lean))
+  (report_on_suggestion(firmware, usual.arrangements), report_on_suggestion(firmware, lean))
 }
 
 // The firmware once its usual proposal has been applied, so that it has little code to spare.
@@ -82,7 +72,8 @@ test "a large record keeps only the padding that its code needs" {
 
   lean = search.suggest_smallest(firmware, search.suggest(firmware, 1)).arrangements
   unpadded = 4 + 1 + 4 + 9 * idle.size
-  expect report_for(firmware, lean) is some(text) and text.contains("data bytes: {unpadded + 4} (")
+  expect report_on_suggestion(firmware, lean) is some(text)
+    and text.contains("data bytes: {unpadded + 4} (")
 }
 
 // Each takes a second or so, and so the seeds are few.

@@ -1,5 +1,4 @@
-import ./group
-import ./reader
+import ./helpers { first_group_in }
 
 // Each record is declared with 2 bytes of padding, which make the uses of `total` short.
 fn trader(name: Str, options: Str, count: Int) -> Text {
@@ -8,7 +7,7 @@ fn trader(name: Str, options: Str, count: Int) -> Text {
 }
 
 test "the padding that buys least for each byte goes first, and each size is offered" {
-  group = copy group.split(reader.read_firmware("""
+  group = first_group_in("""
     width 1 reach 0..0 short 2 long 4
     width 2 reach 2..2 short 2 long 4
     {trader("A", "", 7)}{trader("B", "", 0)}{trader("C", "instances 2", 9)}{trader("D", "", 5)}
@@ -17,7 +16,7 @@ test "the padding that buys least for each byte goes first, and each size is off
       b: B
       c: C
       d: D
-    """))[0]
+    """)
 
   var tight = Draft(group)
   for member in 0..4 {

@@ -1,9 +1,8 @@
 import ./exhaustive
-import ./group
-import ./reader
+import ./helpers { first_group_in, groups_in }
 
 fn tidied_order(uses: Str, order: [Int]) -> List<Int> {
-  firmware = reader.read_firmware("""
+  group = first_group_in("""
     width 1 reach 0..0 short 2 long 4
     record R aim_cost 99
       a: u8
@@ -14,7 +13,6 @@ fn tidied_order(uses: Str, order: [Int]) -> List<Int> {
     {uses}
     """)
 
-  group = copy group.split(firmware)[0]
   var draft = Draft(group)
   draft.set_order(0, order)
   draft.refresh(0)
@@ -31,7 +29,7 @@ test "fields with no short use keep their order among those of their shape" {
 
 // Starts from these orders for the records, in turn, and returns their orders once they've settled.
 fn settled_orders(text: Str, orders: [List<Int>], data_limit: Int) -> List<List<Size>> {
-  groups = group.split(reader.read_firmware(text))
+  groups = groups_in(text)
   offers = groups.map(group => {
     var draft = Draft(group)
     for member, about in group.members {
@@ -63,7 +61,7 @@ test "data that a later record gives up goes to an earlier one" {
 }
 
 test "a better offer is taken if the spare data is enough for it" {
-  groups = group.split(reader.read_firmware("""
+  groups = groups_in("""
     width 1 reach 0..0 short 2 long 4
     width 2 reach 2..2 short 2 long 4
     record R aim_cost 100
@@ -72,7 +70,7 @@ test "a better offer is taken if the spare data is enough for it" {
       spare: u8[3]
     use R.flag 1
     use R.total 1
-    """))
+    """)
 
   offers = [exhaustive.search(groups[0])]
   expect [7, 8].map(limit => settled(groups, offers, [offers[0][0]], limit)[0].score.gain) == [2, 4]
