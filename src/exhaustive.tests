@@ -1,4 +1,5 @@
 import ./helpers { first_group_in }
+import ./trader { Trader }
 
 test "each permutation comes up once" {
   var order = [0, 1, 2, 3, 4], seen = Set<List<Int>>(), steps = 1
@@ -11,18 +12,8 @@ test "each permutation comes up once" {
 }
 
 test "padding can buy code, so there's a candidate for each size" {
-  group = first_group_in("""
-    width 1 reach 0..0 short 2 long 4
-    width 2 reach 2..2 short 2 long 4
-    record R aim_cost 100
-      total: u16
-      flag: u8
-      spare: u8[3]
-    use R.flag 1
-    use R.total 1
-    """)
-
-  found = search(group)
+  unpadded = Trader { order: [:total, :flag, :spare] }
+  found = search(first_group_in(trader.description([unpadded])))
   expect found.map(each => (each.score.data_bytes, each.score.gain)) == [(6, 2), (8, 4)]
   expect found[1].arrangements[0].order == [1, 0, 2]
 }

@@ -1,6 +1,7 @@
 // These tests run the real main on a simulated machine.
 import server/scenarios { CommandResult, run_command, start_command, write_file }
 import ./model { Example }
+import ./trader { Trader }
 
 // The orders here can't be bettered, so the whole saving comes from aiming into the middle.
 const pan = """
@@ -89,14 +90,17 @@ test "only one of two padded records is reordered, if that's enough to fit" with
 
 test "spare data is spent on code before it's spent on keeping an order" with scenarios {
   cold = List.filled_by(6, at => "a{at}: u8\nb{at}: u16").join("\n")
+  hot = Trader {
+    name: "Hot",
+    order: [:total, :flag, :spare],
+    aim_cost: 1000,
+    flag_uses: 100,
+    total_uses: 100,
+  }
+
   input = """
     data 126
-    width 1 reach 0..0 short 2 long 4
-    width 2 reach 2..2 short 2 long 4
-    record Hot aim_cost 1000
-      total: u16
-      flag: u8
-      spare: u8[3]
+    {trader.description([hot])}
     record Cold
     {cold}
     record Top
@@ -104,8 +108,6 @@ test "spare data is spent on code before it's spent on keeping an order" with sc
       cold: Cold
     record Log
       text: u8[100]
-    use Hot.flag 100
-    use Hot.total 100
     """
 
   // The least data is 124 bytes, and both uses are short if Hot gets the other 2 as padding.
@@ -162,18 +164,7 @@ test "exits with 1 if the data can't fit" with scenarios {
 }
 
 test "exits with 1 if fitting the data would cost code" with scenarios {
-  padded = """
-    data 6
-    width 1 reach 0..0 short 2 long 4
-    width 2 reach 2..2 short 2 long 4
-    record R aim_cost 100
-      flag: u8
-      total: u16
-      spare: u8[3]
-    use R.flag 1
-    use R.total 1
-    """
-
+  padded = "data 6\n{trader.description([Trader {}])}"
   with_tool(() => {
     expect run_command("", input: padded) == CommandResult {
       exit_code: 1,
@@ -716,17 +707,7 @@ test "--least-data exits with 1 if the data can't fit" with scenarios {
 }
 
 test "--least-data leaves padding in, unless the code that's saved pays for it" with scenarios {
-  padded = """
-    width 1 reach 0..0 short 2 long 4
-    width 2 reach 2..2 short 2 long 4
-    record R aim_cost 100
-      flag: u8
-      total: u16
-      spare: u8[3]
-    use R.flag 1
-    use R.total 1
-    """
-
+  padded = trader.description([Trader {}])
   saver = "record Other\nlog: u8[4]\nuse Other.log[3] 1"
   with_tool(() => {
     expect run_command("--least-data", input: padded).stdout.contains("data bytes: 8 (was 8,")
@@ -916,9 +897,8 @@ test "a record of three runs and five other fields gets the exact answer" with s
   expect_output(input, report, each("", "--least-data --effort 1"))
 }
 
-// Each record's instances, and the uses of its `total`, which are short only if it keeps its
-// padding.
-const traders: List<(Int, Int)> = [
+// Each trader's instances, and the uses of its `total`.
+const instances_and_uses: List<(Int, Int)> = [
   (40261, 40261),
   (48367, 48368),
   (51707, 51710),
@@ -944,15 +924,13 @@ const traders: List<(Int, Int)> = [
 ]
 
 test "23 small records that fit only one way get that proposal" with scenarios {
-  var input = "width 1 reach 0..0 short 2 long 4\nwidth 2 reach 2..2 short 2 long 4\n"
-  for at, (instances, count) in traders {
-    input.add("record R{at} instances {instances} aim_cost 1000000\n")
-    input.add(
-      "flag: u8\ntotal: u16\nspare: u8[3]\nuse R{at}.flag 100000\nuse R{at}.total {count}\n"
-    )
-  }
+  traders = List.filled_by(instances_and_uses.size, at => {
+    (instances, total_uses) = instances_and_uses[at]
+    Trader { name: "R{at}", instances, aim_cost: 1_000_000, flag_uses: 100_000, total_uses }
+  })
 
-  input.add("record Saver\nlog: u8[4]\nuse Saver.log[3] 379665\ndata 5315114\n")
+  saver = "record Saver\nlog: u8[4]\nuse Saver.log[3] 379665"
+  input = "{trader.description(traders)}{saver}\ndata 5315114\n"
   with_tool(() => {
     result = run_command("", input: input)
     expect result.stderr == ""
@@ -989,7 +967,7 @@ test "what fits with --least-data fits without it, and no order changes needless
 }
 
 test "so it does among too many choices to keep" {
-  expect_same_refusals(model.traders(u32(each(0..6)), 26), each(0, 2))
+  expect_same_refusals(model.close_trades(u32(each(0..6)), 26), each(0, 2))
 }
 
 test "two nested records that fit at the default effort fit at a greater one" with scenarios {

@@ -1,6 +1,7 @@
 // A slow model of the spec, which calls none of the command's code. It makes up firmwares, writes
 // their descriptions, and audits the printed reports byte by byte.
 import random
+import ./trader
 
 data Form { low: Int, high: Int, is_scaled: Bool, short: Int, long: Int }
 
@@ -177,15 +178,15 @@ pub fn eight_blocks(seed: u32) -> Example {
   made.with_limit(made.original().data_bytes)
 }
 
-// Records whose 2 bytes of padding buy code at nearly the same price, with so many instances that
+// Traders whose 2 bytes of padding buy code at nearly the same price, with so many instances that
 // few choices come to the same data. One more record saves enough code for about half of it to go.
-pub fn traders(seed: u32, count: Int) -> Example {
+pub fn close_trades(seed: u32, count: Int) -> Example {
   var rng = random.stream(seed, 6)
   var made = Example { forms: Map(), structs: [], sites: [], wording: seed }
   made.forms[1] = Form { low: 0, high: 0, is_scaled: false, short: 2, long: 4 }
   made.forms[2] = Form { low: 2, high: 2, is_scaled: false, short: 2, long: 4 }
   parts =
-    [(1, 1), (2, 1), (1, 3)].map(((width, length)) => Part { width, inner: none, count: length })
+    trader.padded_order.map(field => Part { width: field.width, inner: none, count: field.count })
   for pointer in 0..count {
     instances = 1 + rng.below(60_000)
     made.structs.push(Struct { parts, instances, aim_cost: 1_000_000 })

@@ -4,6 +4,7 @@ import ./helpers { report_on_suggestion }
 import ./model { Example }
 import ./proposal
 import ./reader
+import ./trader { Trader }
 
 // The report on the search's own suggestion, which has to fit if an order without holds can.
 fn search_report(example: Example) -> Text? {
@@ -103,18 +104,9 @@ test "a record that can't change, and has room of its own, changes nothing else"
   expect suggest(beside, 1).arrangements == suggest(alone, 1).arrangements + [log.original()]
 }
 
-// Adds a record of 6 bytes with one of its two used fields short. With 2 bytes of padding, both
-// are.
-fn add_trader(edit text: Text, name: Str, count: Int, edit rng: random.Rng) {
-  var fields = ["flag: u8", "total: u16", "spare: u8[3]"]
-  rng.shuffle(edit fields)
-  text.add("record {name} aim_cost 1000\n{fields.join("\n")}\n")
-  text.add("use {name}.flag {count}\nuse {name}.total {count}\n")
-}
-
 test "spare data goes to the padding that saves most, in whichever group" (seed: u32) {
   var rng = random.new(seed), counts = List<Int>(), least_data = 0
-  var text = "width 1 reach 0..0 short 2 long 4\nwidth 2 reach 2..2 short 2 long 4\n"
+  var text = "{trader.widths}\n"
   for holder in 0..1 + rng.below(3) {
     // Nothing is saved by the padding that this one has today.
     text.add("record Cold{holder}\na: u8\nb: u16\nc: u8\n")
@@ -123,7 +115,9 @@ test "spare data goes to the padding that saves most, in whichever group" (seed:
     for _ in 0..1 + rng.below(7) {
       name = "R{counts.size}"
       count = 1 + rng.below(100)
-      add_trader(edit text, name, count, edit rng)
+      var record = Trader { name, aim_cost: 1000, flag_uses: count, total_uses: count }
+      rng.shuffle(edit record.order)
+      text.add(record.lines())
       counts.push(count)
       fields.add("in_{name}: {name}\n")
       least_data += 6

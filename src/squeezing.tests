@@ -1,16 +1,17 @@
 import ./helpers { first_group_in }
-
-// Each record is declared with 2 bytes of padding, which make the uses of `total` short.
-fn trader(name: Str, options: Str, count: Int) -> Text {
-  fields = "flag: u8\ntotal: u16\nspare: u8[3]"
-  "record {name} aim_cost 99 {options}\n{fields}\nuse {name}.flag 50\nuse {name}.total {count}\n"
-}
+import ./trader { Trader }
 
 test "the padding that buys least for each byte goes first, and each size is offered" {
+  padded = Trader { aim_cost: 99, flag_uses: 50 }
+  traders = [
+    Trader { ..padded, name: "A", total_uses: 7 },
+    Trader { ..padded, name: "B", total_uses: 0 },
+    Trader { ..padded, name: "C", total_uses: 9, instances: 2 },
+    Trader { ..padded, name: "D", total_uses: 5 },
+  ]
+
   group = first_group_in("""
-    width 1 reach 0..0 short 2 long 4
-    width 2 reach 2..2 short 2 long 4
-    {trader("A", "", 7)}{trader("B", "", 0)}{trader("C", "instances 2", 9)}{trader("D", "", 5)}
+    {trader.description(traders)}
     record Top
       a: A
       b: B

@@ -1,5 +1,6 @@
 import ./exhaustive
 import ./helpers { first_group_in, groups_in }
+import ./trader { Trader }
 
 fn tidied_order(uses: Str, order: [Int]) -> List<Int> {
   group = first_group_in("""
@@ -61,17 +62,7 @@ test "data that a later record gives up goes to an earlier one" {
 }
 
 test "a better offer is taken if the spare data is enough for it" {
-  groups = groups_in("""
-    width 1 reach 0..0 short 2 long 4
-    width 2 reach 2..2 short 2 long 4
-    record R aim_cost 100
-      total: u16
-      flag: u8
-      spare: u8[3]
-    use R.flag 1
-    use R.total 1
-    """)
-
+  groups = groups_in(trader.description([Trader { order: [:total, :flag, :spare] }]))
   offers = [exhaustive.search(groups[0])]
   expect [7, 8].map(limit => settled(groups, offers, [offers[0][0]], limit)[0].score.gain) == [2, 4]
 }

@@ -65,14 +65,19 @@ $one_core "$PROGRAM" --effort 1 --least-data held > second
 cmp lean second
 [ "$(data_in lean)" -le "$(data_in first)" ]
 
+# A trader's 2 bytes of padding make the uses of its `total` short (see src/trader.tests).
+traders='
+  BEGIN { print "width 1 reach 0..0 short 2 long 4\nwidth 2 reach 2..2 short 2 long 4" }
+  function trader(name, options, flag_uses, total_uses) {
+    print "record", name, options "aim_cost 1000\nflag: u8\ntotal: u16\nspare: u8[3]"
+    print "use", name ".flag", flag_uses "\nuse", name ".total", total_uses
+  }'
+
 # Each of 10,000 records can lose 2 bytes of padding for 2 or 4 of code, and 6,000 bytes of code are
 # saved elsewhere. That pays for 3,000 of the cheap ones.
-awk 'BEGIN {
-  print "width 1 reach 0..0 short 2 long 4\nwidth 2 reach 2..2 short 2 long 4"
-  for (r = 0; r < 10000; r++) {
-    print "record R" r, "aim_cost 1000\nflag: u8\ntotal: u16\nspare: u8[3]"
-    print "use R" r ".flag 9\nuse R" r ".total", 1 + r % 2
-  }
+awk "$traders"'
+BEGIN {
+  for (r = 0; r < 10000; r++) trader("R" r, "", 9, 1 + r % 2)
   print "record Saver\nlog: u8[4]\nuse Saver.log[3] 3000"
 }' > many
 "$PROGRAM" --least-data many > out
@@ -80,12 +85,10 @@ grep -qF 'data bytes: 74004 (was 80004, allowed 80004)' out
 grep -qxF 'code bytes saved: 0' out
 
 # These 501 records fit only if the data is shared out exactly, with --least-data or without.
-awk 'BEGIN {
-  print "width 1 reach 0..0 short 2 long 4\nwidth 2 reach 2..2 short 2 long 4"
+awk "$traders"'
+BEGIN {
   for (r = 0; r < 500; r++) {
-    print "record R" r, "instances", 1 + r * 37 % 100, "aim_cost 1000"
-    print "flag: u8\ntotal: u16\nspare: u8[3]"
-    print "use R" r ".flag 500\nuse R" r ".total", 1 + r * r * 7 % 97
+    trader("R" r, "instances " (1 + r * 37 % 100) " ", 500, 1 + r * r * 7 % 97)
   }
   print "record Saver\nlog: u8[4]\nuse Saver.log[3] 6000\ndata 174898"
 }' > snug
