@@ -2,7 +2,10 @@ type Near = Int where -12 <= it <= 40
 type Small = Int where 0 <= it <= 12
 type StepBits = Int where 0 <= it <= 3
 
-test "agrees with trying every aim" (drawn: List<(Near, Small, StepBits, Small)>, cost: Small) {
+test "the best aim agrees with trying every one" (
+  drawn: List<(Near, Small, StepBits, Small)>,
+  cost: Small,
+) {
   windows = drawn.map(((first, span, bits, gain)) => {
     Window { first, last: first + span, step: 1 << bits, gain }
   })

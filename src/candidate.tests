@@ -9,7 +9,7 @@ fn offer_of(scores: [(Small, Small, Small)]) -> List<Candidate> {
   })
 }
 
-test "agrees with trying every choice" (a: Offer, b: Offer, c: Offer) {
+test "the choice that gains most agrees with trying every one" (a: Offer, b: Offer, c: Offer) {
   limit = each(0, 4, 8, 15)
   var fitting = List<(Int, Int, Int)>()
   for x in a {

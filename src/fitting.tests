@@ -18,7 +18,7 @@ test "a field that's too large for the space before a pin gives way to later one
   expect fitted("a: u16;b: u16;p: u32 pinned;log: u32[2]", [3, 1, 0, 2]) == [1, 0, 2, 3]
 }
 
-test "one that's needed to fill that space is brought forward" {
+test "a field that's needed to fill the space before a pin is brought forward" {
   bytes = List.filled_by(10, at => "b{at}: u8").join(";")
   expect fitted("log: u8[20];{bytes};p: u8 pinned;c: u8[7]", [
     12, 1, 2, 3, 4, 5, 6, 7, 8, 9, 10, 11, 0,
@@ -29,13 +29,13 @@ test "a run waits for an offset that keeps its distances" {
   expect fitted("a: u8;b: u32;c: u8;d: u8[3];together R a b", [1, 0, 2]) == [1, 2, 0]
 }
 
-test "it goes on until the order is as small as was asked" {
+test "fitting goes on until the order is as small as was asked" {
   fields = "a: u8;p: u32 pinned;b: u8"
   expect fitted(fields, [0, 1, 2], 12) == [0, 1, 2]
   expect fitted(fields, [0, 1, 2], each(8, 0)) == [0, 2, 1]
 }
 
-test "whatever it finds has each field once and keeps the holds" (seed: u32) {
+test "a fitted order has each field once and keeps the holds" (seed: u32) {
   text = model.example(seed, 1, each(6, 30)).with_holds().description()
   group = first_group_in(text)
   var draft = Draft(group), wanted = copy draft.order, rng = random.new(seed)

@@ -134,7 +134,7 @@ test "what fits with --least-data fits without it, and no order changes needless
   expect_same_refusals(model.example(seed, 3, 14).with_holds(), each(0, 4))
 }
 
-test "so it does among too many choices to keep" {
+test "what fits with --least-data fits without it, even if the data is shared out roughly" {
   expect_same_refusals(model.close_trades(u32(each(0..6)), 26), each(0, 2))
 }
 

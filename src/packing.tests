@@ -24,7 +24,10 @@ test "the busiest fields come after the lead" {
   expect busiest_together(group, 0, [2; 5], 4) == [1, 3, 4, 2, 0]
 }
 
-test "no order is smaller" (seed: u32, lead: u8) {
+test "no order is smaller than the one that puts the busiest fields together" (
+  seed: u32,
+  lead: u8,
+) {
   firmware = reader.read_firmware(model.example(seed, 1, 12).description())
   record = firmware.records[0]
   bytes = record.fields.map(field => layout.shape_of(field, []).size)

@@ -24,13 +24,13 @@ test "a suggestion that keeps the rules is proposed" {
   expect offsets_after("data 12", [0, 2, 3, 1, 4]) == [0, 4, 1, 2, 8]
 }
 
-test "one that costs more code or too much data gives way to the original" {
+test "a suggestion that costs more code or too much data gives way to the original" {
   expect offsets_after("", [2, 3, 0, 1, 4]) == [0, 4, 8, 9, 12]
   expect offsets_after("", [0, 1, 2, 4, 3]) == [0, 4, 8, 9, 12]
   expect offsets_after("data 20", [0, 1, 2, 4, 3]) == [0, 4, 8, 16, 12]
 }
 
-test "there's no proposal if the original doesn't fit either" {
+test "there's no proposal if the suggestion breaks a rule and the original doesn't fit" {
   expect offsets_after("data 11", [0, 2, 3, 1, 4]) is none
   expect offsets_after("data 12", [2, 3, 0, 1, 4]) is none
 }

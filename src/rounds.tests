@@ -8,7 +8,7 @@ fn best_gain(candidates: [Candidate], data_limit: Int) -> Int? {
 }
 
 // Annealing can't promise this for every firmware, so the seeds are fixed.
-test "finds what trying every order does" {
+test "annealing finds what trying every order does" {
   var misses = List<Int>()
   for seed in 0..200 {
     group = first_group_in(model.example(u32(seed), 2, 5).description())
@@ -44,7 +44,7 @@ fn add_record(edit text: Text, name: Str, used_bytes: Int, edit rng: random.Rng)
 
 // The used fields exactly fill the reach. They can all be short only if the outer record's own lie
 // between the two nested records, and those have their used fields at the ends that face them.
-test "finds the one way to make every use of three large records short" {
+test "annealing finds the one way to make every use of three large records short" {
   var rng = random.new(each(1, 2, 3, 4, 5)), text = ""
   for width in [1, 2, 4] {
     text.add("width {width} reach -64..{64 - width} short 2 long 4 scaled\n")
@@ -61,7 +61,7 @@ test "finds the one way to make every use of three large records short" {
   expect best_gain(search(group, default_effort), limit) == group.possible_gain
 }
 
-test "finds what trying every order does, with holds" {
+test "annealing finds what trying every order does, with holds" {
   var misses = List<Int>()
   for seed in 0..200 {
     text = model.example(u32(seed), 2, 6).with_holds().description()
@@ -104,6 +104,6 @@ test "free fields pass pins and runs, to gather around a pin that's used" {
 }
 
 // A pin at the end leaves no way to shed padding, and annealing can leave a little of it in reach.
-test "they nearly all do even if the record has to keep its padding" {
+test "nearly all free fields gather around a used pin, even if the padding has to stay" {
   expect percent_gathered(each(1..=5), "crc: u16 pinned") >= 97
 }

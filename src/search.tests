@@ -86,7 +86,7 @@ test "a record is only reordered for data if it has to be" (seed: u32) {
   if search_report(example) is some(text) { _ = example.audit(text) }
 }
 
-test "nor could several of a small firmware's records keep their orders together" (seed: u32) {
+test "no set of a small firmware's reordered records could keep their orders together" (seed: u32) {
   example = squeezed(model.example(seed, 3, 3), each(0, 2, 4))
   if search_report(example) is some(text) { example.audit_joint_changes(text) }
 }

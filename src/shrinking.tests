@@ -18,7 +18,7 @@ fn tuned(example: Example) -> Example {
   roomy.applied(reports_for(roomy).0 else panic("it fits"))
 }
 
-test "a small firmware gets the least data, and then the least code" (seed: u32) {
+test "with data first, a small firmware gets the least data, and then the least code" (seed: u32) {
   plain = each(model.example(seed, 1, 5), model.example(seed, 3, 3))
   example = each(copy plain, plain.with_holds(), tuned(plain))
   if example.least_data_then_code() is some(least) {
@@ -30,7 +30,7 @@ test "a small firmware gets the least data, and then the least code" (seed: u32)
   }
 }
 
-test "a larger firmware keeps every rule, and takes no more data than usual" (seed: u32) {
+test "with data first, a larger firmware keeps every rule and takes no more data" (seed: u32) {
   plain = model.example(seed, 4, each(8, 20))
   example = each(copy plain, plain.with_holds(), tuned(plain))
   (usual, lean) = reports_for(example)
@@ -54,7 +54,7 @@ test "with no uses and no holds, all the padding that can go does" (seed: u32) {
 }
 
 // Both uses are short only with 3 bytes of padding between them, which no other field can fill.
-test "a large record keeps only the padding that its code needs" {
+test "with data first, a large record keeps only the padding that its code needs" {
   (pairs, hold) = (each(4, 12, 40), each("", "pinned"))
   idle = List.filled_by(2 * pairs + 3, at => "name{at}: u8[5]\nvalue{at}: u32")
   firmware = reader.read_firmware("""

@@ -106,7 +106,7 @@ const instances_and_uses: List<(Int, Int)> = [
   (49816, 49819),
 ]
 
-test "23 small records that fit only one way get that proposal" with scenarios {
+test "23 small records that fit only one way get a proposal" with scenarios {
   traders = List.filled_by(instances_and_uses.size, at => {
     (instances, total_uses) = instances_and_uses[at]
     Trader { name: "R{at}", instances, aim_cost: 1_000_000, flag_uses: 100_000, total_uses }

@@ -28,7 +28,7 @@ const holds_report = """
 
   """
 
-test "the example with every kind of hold" with scenarios {
+test "the example with every kind of hold gets its report" with scenarios {
   with_tool(() => {
     expect run_command("", input: holds_example.utf8_lossy())
       == CommandResult { stdout: holds_report }
@@ -183,7 +183,8 @@ test "a record that ends with a `last` field stays at the end of its holder" wit
     """)
 }
 
-test "so do an array of them and its holder, but not one that isn't last today" with scenarios {
+test "a nested `last` holds through arrays and at any depth, but only if it's last today"
+    with scenarios {
   input = """
     width 1 reach 0..0 short 2 long 4
     record Msg
