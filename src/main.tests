@@ -96,6 +96,51 @@ test "the balance gets the same proposal everywhere" with scenarios {
   })
 }
 
+test "a pointer keeps its aim unless another saves code" with scenarios {
+  input = """
+    width 1 reach -2..1 short 2 long 4
+    record Kept aim 6 aim_cost 2
+      log: u8[10]
+    record Moved aim 6 aim_cost 2
+      log: u8[10]
+    use Kept.log[5] 4
+    use Moved.log[1] 4
+    use Moved.log[6] 1
+    """
+
+  expect_output(input, """
+    record Kept: size 10 (was 10), aim 6 (was 6)
+      offset  was  from aim  size  uses  short  field
+           0    0        -6    10     4      4  log[10]
+
+    record Moved: size 10 (was 10), aim 0 (was 6)
+      offset  was  from aim  size  uses  short  field
+           0    0         0    10     5      4  log[10]
+
+    data bytes: 20 (was 20, allowed 20)
+    code bytes: 22 (was 30)
+    code bytes saved: 8
+    """)
+}
+
+test "line ends can be mixed, and the uses of one field add up" with scenarios {
+  input = "# A keypad\r\nwidth 1 reach 0..0 short 2 long 4\rrecord Keys aim_cost 50  # dear\r"
+    + "  held: u8\n  code: u8\r\n\r\nuse Keys.held 5\nuse Keys.code 3\ruse Keys.code 4"
+
+  report = """
+    record Keys: size 2 (was 2), aim 0 (was 0)
+      offset  was  from aim  size  uses  short  field
+           0    1         0     1     7      7  code
+           1    0         1     1     5      0  held
+
+    data bytes: 2 (was 2, allowed 2)
+    code bytes: 34 (was 38)
+    code bytes saved: 4
+    """
+
+  expect_output(input, report, "-")
+}
+
 test "exits with 2 for input that it can't use" with scenarios {
   with_tool(() => {
     expect run_command("pan --effort 0").exit_code == 2
@@ -104,6 +149,22 @@ test "exits with 2 for input that it can't use" with scenarios {
     expect run_command("", input: "record A\n  b: B\n") == CommandResult {
       exit_code: 2,
       stderr: "reach: line 2: no record named `B` is declared above\n",
+    }
+  })
+}
+
+test "exits with 2 for an aim that's outside its record" with scenarios {
+  input = """
+    width 1 reach -2..1 short 2 long 4
+    record Pan aim 8
+      flag: u8
+      net: i32
+    """
+
+  with_tool(() => {
+    expect run_command("", input: input) == CommandResult {
+      exit_code: 2,
+      stderr: "reach: line 2: the aim is outside the record's 8 bytes\n",
     }
   })
 }

@@ -1,6 +1,6 @@
 // Tests how the command fits a firmware into the allowed data size, and when it refuses one.
 import server/scenarios { CommandResult, run_command }
-import ../main { pan, with_tool }
+import ../main { expect_output, pan, with_tool }
 import ../trader { Trader }
 
 test "only one of two padded records is reordered, if that's enough to fit" with scenarios {
@@ -40,6 +40,32 @@ test "spare data is spent on code before it's spent on keeping an order" with sc
   with_tool(() => {
     expect run_command("", input: input).stdout.ends_with("code bytes saved: 400\n")
   })
+}
+
+test "spare data goes to the record whose padding saves more code" with scenarios {
+  unpadded = Trader { order: [:flag, :spare, :total], flag_uses: 9 }
+  input = "data 14\n" + trader.description([
+    Trader { ..unpadded, name: "Pan", total_uses: 3 },
+    Trader { ..unpadded, name: "Lid", total_uses: 5 },
+  ])
+
+  expect_output(input, """
+    record Pan: size 6 (was 6), aim 0 (was 0)
+      offset  was  from aim  size  uses  short  field
+           0    0         0     1     9      9  flag
+           1    1         1     3     0      0  spare[3]
+           4    4         4     2     3      0  total
+
+    record Lid: size 8 (was 6), aim 0 (was 0)
+      offset  was  from aim  size  uses  short  field
+           0    0         0     1     9      9  flag
+           2    4         2     2     5      5  total
+           4    1         4     3     0      0  spare[3]
+
+    data bytes: 14 (was 12, allowed 14)
+    code bytes: 58 (was 68)
+    code bytes saved: 10
+    """)
 }
 
 test "a tuned record that new fields have taken over the limit is closed up" with scenarios {
@@ -141,7 +167,8 @@ test "exits with 1 if the data can't fit" with scenarios {
 }
 
 test "exits with 1 if fitting the data would cost code" with scenarios {
-  padded = "data 6\n{trader.description([Trader {}])}"
+  record = each(Trader {}, Trader { name: "Pan", flag_uses: 9, total_uses: 2 })
+  padded = "data 6\n{trader.description([record])}"
   with_tool(() => {
     expect run_command("", input: padded) == CommandResult {
       exit_code: 1,

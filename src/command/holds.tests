@@ -356,6 +356,38 @@ test "runs that overlap move as one" with scenarios {
     """)
 }
 
+test "runs that are only next to each other may part" with scenarios {
+  input = """
+    width 1 reach 0..2 short 2 long 4
+    record Motor aim_cost 50
+      kp: u8
+      ki: u8
+      low: u8
+      high: u8
+      state: u8[2]
+    together Motor kp ki
+    together Motor low high
+    use Motor.low 6
+    use Motor.high 5
+    use Motor.state[0] 4
+    use Motor.kp 1
+    """
+
+  expect_output(input, """
+    record Motor: size 6 (was 6), aim 0 (was 0)
+      offset  was  from aim  size  uses  short  field
+           0    2         0     1     6      6  low together
+           1    3         1     1     5      5  high together
+           2    4         2     2     4      4  state[2]
+           4    0         4     1     1      0  kp together
+           5    1         5     1     0      0  ki together
+
+    data bytes: 6 (was 6, allowed 6)
+    code bytes: 34 (was 50)
+    code bytes saved: 16
+    """)
+}
+
 test "a record of three runs and five other fields gets the exact answer" with scenarios {
   input = """
     width 1 reach 0..7 short 2 long 4

@@ -1,6 +1,6 @@
 // Tests the command with --least-data.
 import server/scenarios { CommandResult, run_command, write_file }
-import ../main { expect_report, narrow_reaches, with_tool }
+import ../main { expect_output, expect_report, narrow_reaches, with_tool }
 import ../trader { Trader }
 
 const scale = """
@@ -60,6 +60,73 @@ test "--least-data leaves padding in, unless the code that's saved pays for it" 
     refused = run_command("--least-data", input: "data 6\n{padded}")
     expect refused.exit_code == 1 and refused == run_command("", input: "data 6\n{padded}")
   })
+}
+
+test "--least-data spends the code that's saved on the padding that buys least" with scenarios {
+  traders = [
+    Trader { name: "Pan", flag_uses: 9, total_uses: 2 },
+    Trader { name: "Lid", flag_uses: 9, total_uses: 3 },
+  ]
+
+  input = trader.description(traders) + "record Log\ntext: u8[4]\nuse Log.text[3] 2"
+
+  report = """
+    record Pan: size 6 (was 8), aim 0 (was 0)
+      offset  was  from aim  size  uses  short  field
+           0    0         0     1     9      9  flag
+           1    4         1     3     0      0  spare[3]
+           4    2         4     2     2      0  total
+
+    record Lid: size 8 (was 8), aim 0 (was 0)
+      offset  was  from aim  size  uses  short  field
+           0    0         0     1     9      9  flag
+           2    2         2     2     3      3  total
+           4    4         4     3     0      0  spare[3]
+
+    record Log: size 4 (was 4), aim 3 (was 0)
+      offset  was  from aim  size  uses  short  field
+           0    0        -3     4     2      2  text[4]
+
+    data bytes: 18 (was 20, allowed 20)
+    code bytes: 54 (was 54)
+    code bytes saved: 0
+    """
+
+  expect_output(input, report, "--least-data")
+}
+
+test "--least-data lets a record grow only if it has no instances" with scenarios {
+  unpadded = Trader { order: [:flag, :spare, :total], flag_uses: 9, total_uses: 5 }
+  traders = [
+    Trader { ..unpadded, name: "Stacked", instances: 0 },
+    Trader { ..unpadded, name: "Msg", instances: 1 },
+  ]
+
+  input = trader.description(traders) + "record Box\nmsg: Msg"
+
+  report = """
+    record Stacked: size 8 (was 6), aim 0 (was 0)
+      offset  was  from aim  size  uses  short  field
+           0    0         0     1     9      9  flag
+           2    4         2     2     5      5  total
+           4    1         4     3     0      0  spare[3]
+
+    record Msg: size 6 (was 6), aim 0 (was 0)
+      offset  was  from aim  size  uses  short  field
+           0    0         0     1     9      9  flag
+           1    1         1     3     0      0  spare[3]
+           4    4         4     2     5      0  total
+
+    record Box: size 6 (was 6), aim 0 (was 0)
+      offset  was  from aim  size  uses  short  field
+           0    0         0     6     0      0  msg (Msg)
+
+    data bytes: 12 (was 12, allowed 12)
+    code bytes: 66 (was 76)
+    code bytes saved: 10
+    """
+
+  expect_output(input, report, "--least-data")
 }
 
 test "--least-data reorders an unused record only if that saves data" with scenarios {
