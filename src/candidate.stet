@@ -20,6 +20,12 @@ pub fn Score.plus(self, other: Score) -> Score {
 // There's an arrangement for each member of the group, whose order is of the member's items.
 pub data Candidate { score: Score, arrangements: List<Arrangement> }
 
+pub fn total(chosen: [Candidate]) -> Score {
+  var sum = Score {}
+  for each in chosen { sum = sum.plus(each.score) }
+  sum
+}
+
 // A choice for each group so far: `choice` for the last, and entry `previous` of the round before.
 data Chain { score: Score, previous: Int, choice: Int }
 

@@ -291,7 +291,7 @@ pub fn Group.least_size(self, member: Int, bytes: [Int]) -> Int {
 }
 
 // No orders take less data than this.
-pub fn Group.least_data_bytes(self) -> Int {
+pub fn Group.data_lower_bound(self) -> Int {
   var bytes = List<Int>(), sizes = List<Int>()
   for member, about in @members {
     for item in @fields[about.fields.start..about.fields.end] {

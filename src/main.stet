@@ -62,25 +62,27 @@ fn propose(firmware: Firmware, suggestion: Suggestion, least_data: Bool) -> Prop
   claim if result is some(chosen) { chosen.firmware == firmware }
 
   // The usual search's answer stands if it keeps the rules.
-  spec judged = proposal.judge(firmware, suggestion.arrangements)
+  spec judged = proposal.judge(firmware, suggestion.arrangements(firmware))
   claim if judged is not none and not least_data { result == judged }
 
-  usual = proposal.judge(firmware, suggestion.arrangements)
+  usual = proposal.judge(firmware, suggestion.arrangements(firmware))
   if usual is not none and not least_data { return usual }
-  if usual is none and suggestion.least_data_bytes > cost.allowed_data_bytes(firmware) {
+  if usual is none and suggestion.data_lower_bound > cost.allowed_data_bytes(firmware) {
     return none
   }
 
   // The search for the least data may find a way to fit that the usual one missed.
   smallest = search.suggest_smallest(firmware, suggestion)
-  lean = proposal.judge(firmware, smallest.arrangements)
+  lean = proposal.judge(firmware, smallest.arrangements(firmware))
   if lean is none { return usual }
-  plain = usual else proposal.judge(firmware, search.relax(firmware, smallest)) else lean
+  plain = usual
+    else proposal.judge(firmware, search.relax(firmware, smallest).arrangements(firmware))
+    else lean
   if least_data { proposal.smaller(lean, plain) } else { plain }
 }
 
-// No orders that keep the holds take less data than `least_data_bytes`.
-data Answer { proposal: Proposal?, least_data_bytes: Int }
+// No orders that keep the holds take less data than `data_lower_bound`.
+data Answer { proposal: Proposal?, data_lower_bound: Int }
 
 spec fn is_as_good(a: Proposal?, b: Proposal?, least_data: Bool) -> Bool {
   other = b else return true
@@ -108,7 +110,7 @@ fn answer(firmware: Firmware, effort: Effort, least_data: Bool) -> Answer {
     best = if least_data { proposal.smaller(best, usual) } else { proposal.cheaper(best, usual) }
   }
 
-  Answer { proposal: best, least_data_bytes: suggestion.least_data_bytes }
+  Answer { proposal: best, data_lower_bound: suggestion.data_lower_bound }
 }
 
 // The next two are never run. Each states a rule about two runs of the command, for the prover.
@@ -153,7 +155,7 @@ fn run(options: Options) {
 
   found = answer(firmware, options.effort, options.least_data)
   accepted =
-    found.proposal else fail Failure.does_not_fit(why_not(firmware, found.least_data_bytes))
+    found.proposal else fail Failure.does_not_fit(why_not(firmware, found.data_lower_bound))
 
   io.with_stdout(print => print(report.write(accepted))) catch e {
     fail Failure.write_failed("the output is incomplete: {e.text()}")

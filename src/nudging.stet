@@ -6,7 +6,7 @@ import ./group { Group, Item }
 
 // If the group is a lone record, no one move makes the result smaller without losing some gain.
 pub fn nudged(group: Group, candidate: Candidate) -> Candidate {
-  if not group.is_lone() or candidate.score.data_bytes == group.least_data_bytes() {
+  if not group.is_lone() or candidate.score.data_bytes == group.data_lower_bound() {
     return candidate
   }
 

@@ -16,17 +16,17 @@ pub type Effort = Int where 1 <= it <= 10_000
 
 pub const default_effort = 10
 
-// No orders that keep the holds take less data than `least_data_bytes`.
+// A choice among the groups' offers. It keeps the offers, so that another choice can be made.
 pub type Suggestion {
-  pub readonly arrangements: List<Arrangement>,
-  pub readonly least_data_bytes: Int,
   groups: List<Group>,
-  offers: List<List<Candidate>>,
-  chosen: List<Candidate>,  // empty if nothing fits
+  offers: List<List<Candidate>>,  // by group
+  chosen: List<Candidate>?,       // by group, or none if nothing fits the allowed data size
+  // No orders that keep the holds take fewer data bytes than this.
+  pub readonly data_lower_bound: Int,
 }
 
-// If nothing fits the allowed data size, this suggests the original. It may use no port, since a
-// clock, fresh random numbers or the count of cores would make the result differ between runs.
+// Suggests the least code that fits the allowed data size. It may use no port, since a clock, fresh
+// random numbers or the count of cores would keep the result from being the same every time.
 pub fn suggest(firmware: Firmware, effort: Effort) -> Suggestion uses nothing {
   groups = group.split(firmware)
   data_limit = cost.allowed_data_bytes(firmware)
@@ -34,49 +34,53 @@ pub fn suggest(firmware: Firmware, effort: Effort) -> Suggestion uses nothing {
     if exhaustive.is_small(each) { exhaustive.search(each) } else { rounds.search(each, effort) }
   })
 
-  var arrangements = firmware.records.map(record => record.original()), chosen = List<Candidate>()
-  if candidate.choose(offers, data_limit) is some(choices) {
-    chosen = tidying.settled(groups, offers, candidate.taken(offers, choices), data_limit)
-    arrangements = arrangements_of(firmware, groups, chosen)
-  }
+  chosen = candidate.choose(offers, data_limit).map(choices => {
+    tidying.settled(groups, offers, candidate.taken(offers, choices), data_limit)
+  })
 
   // With holds, a large group may have smaller orders than any that it found.
   var least_sizes = candidate.smallest_sizes(offers)
   for at, each in groups {
-    if not exhaustive.is_small(each) { least_sizes[at] = each.least_data_bytes() }
+    if not exhaustive.is_small(each) { least_sizes[at] = each.data_lower_bound() }
   }
 
-  Suggestion { arrangements, least_data_bytes: least_sizes.sum(), groups, offers, chosen }
+  Suggestion { groups, offers, chosen, data_lower_bound: least_sizes.sum() }
 }
 
-// Goes on from the usual suggestion to the least data that costs no more code than the original,
-// and then to the least code. That may still be over the allowed data size.
-pub fn suggest_smallest(firmware: Firmware, usual: Suggestion) -> Suggestion uses nothing {
+// Goes on from what `suggest` gave to the least data that costs no more code than the original, and
+// then to the least code. That may still be over the allowed data size.
+pub fn suggest_smallest(firmware: Firmware, code_first: Suggestion) -> Suggestion uses nothing {
   least_gain = longest_code(firmware) - cost.code_bytes(firmware, layout.original(firmware.records))
-  chosen = shrinking.smallest(usual.groups, usual.offers, usual.chosen, least_gain)
-  Suggestion { ..usual, arrangements: arrangements_of(firmware, usual.groups, chosen), chosen }
+  chosen = shrinking.smallest(code_first.groups, code_first.offers, code_first.chosen, least_gain)
+  Suggestion { ..code_first, chosen }
 }
 
 // Goes on from a smallest suggestion that fits, and spends the data that's left on saving code and
 // on giving records their orders back.
-pub fn relax(firmware: Firmware, smallest: Suggestion) -> List<Arrangement> uses nothing {
-  Suggestion { groups, offers, chosen, .. } = smallest
+pub fn relax(firmware: Firmware, take suggestion: Suggestion) -> Suggestion uses nothing {
   data_limit = cost.allowed_data_bytes(firmware)
-  arrangements_of(firmware, groups, tidying.settled(groups, offers, chosen, data_limit))
+  suggestion.chosen = suggestion.chosen.map(chosen => {
+    tidying.settled(suggestion.groups, suggestion.offers, chosen, data_limit)
+  })
+
+  suggestion
 }
 
-// Turns a candidate for each group into an arrangement for each record.
-fn arrangements_of(firmware: Firmware, groups: [Group], chosen: [Candidate]) -> List<Arrangement> {
-  var arrangements = firmware.records.map(record => record.original()), score = Score {}
+// An arrangement for each record, which is its original one if nothing fits.
+pub fn Suggestion.arrangements(self, firmware: Firmware) -> List<Arrangement> uses nothing {
+  var arrangements = firmware.records.map(record => record.original())
+  chosen = @chosen else return arrangements
   for at, each in chosen {
-    score = score.plus(each.score)
     for member, arrangement in each.arrangements {
-      order = groups[at].record_order(member, arrangement.order)
-      arrangements[groups[at].members[member].record] = Arrangement { ..arrangement, order }
+      order = @groups[at].record_order(member, arrangement.order)
+      arrangements[@groups[at].members[member].record] = Arrangement { ..arrangement, order }
     }
   }
 
-  if not is_true_score(firmware, arrangements, score) { panic("the search miscounted") }
+  if not is_true_score(firmware, arrangements, candidate.total(chosen)) {
+    panic("the search miscounted")
+  }
+
   arrangements
 }
 

@@ -9,7 +9,7 @@ import ./trader { Trader }
 // The report on the search's own suggestion, which has to fit if an order without holds can.
 fn search_report(example: Example) -> Text? {
   firmware = reader.read_firmware(example.description())
-  suggested = suggest(firmware, 1).arrangements
+  suggested = suggest(firmware, 1).arrangements(firmware)
   layouts = layout.lay_out(firmware.records, suggested)
   if not example.has_holds() and example.least_data() <= example.allowed() {
     expect cost.data_bytes(firmware, layouts) <= example.allowed()
@@ -59,10 +59,10 @@ test "the least data that's reported with holds is true" (seed: u32) {
   example = each(model.example(seed, 1, 6), model.example(seed, 3, 3)).with_holds()
   firmware = reader.read_firmware(example.description())
   least = example.least_held_data()
-  expect suggest(firmware, 1).least_data_bytes == least
+  expect suggest(firmware, 1).data_lower_bound == least
 
   // This is what would be reported if the groups were large.
-  expect example.least_data() <= group.split(firmware).sum(each => each.least_data_bytes()) <= least
+  expect example.least_data() <= group.split(firmware).sum(each => each.data_lower_bound()) <= least
 }
 
 test "a larger firmware's proposal keeps its holds, and every other rule" (seed: u32) {
@@ -101,7 +101,8 @@ test "a record that can't change, and has room of its own, changes nothing else"
     data_limit: Size(example.allowed() + 100),
   }
 
-  expect suggest(beside, 1).arrangements == suggest(alone, 1).arrangements + [log.original()]
+  expect suggest(beside, 1).arrangements(beside)
+    == suggest(alone, 1).arrangements(alone) + [log.original()]
 }
 
 test "spare data goes to the padding that saves most, in whichever group" (seed: u32) {
@@ -128,7 +129,8 @@ test "spare data goes to the padding that saves most, in whichever group" (seed:
 
   padded = rng.below(counts.size + 1)
   firmware = reader.read_firmware("data {least_data + 2 * padded}\n{text}")
-  layouts = layout.lay_out(firmware.records, suggest(firmware, default_effort).arrangements)
+  layouts =
+    layout.lay_out(firmware.records, suggest(firmware, default_effort).arrangements(firmware))
   most_saved = 2 * counts.sorted().last_items(padded).sum()
   expect cost.code_bytes(firmware, layouts) == 6 * counts.sum() - most_saved
 }
@@ -169,14 +171,14 @@ test "a tuned firmware gets a proposal if reordering its new fields is enough to
   // These two would hold the new fields as well.
   outermost.is_declared_fixed = false
   outermost.keeps_last = false
-  tuned = applied(untuned, suggest(untuned, default_effort).arrangements)
+  tuned = applied(untuned, suggest(untuned, default_effort).arrangements(untuned))
 
   var rng = random.new(seed)
   widths = List.filled_by(4 + rng.below(9), _ => 1 << rng.below(4))
   fitting = with_last_fields(tuned, widths.sorted())
   var grown = with_last_fields(tuned, widths)
   grown.data_limit = Size(cost.data_bytes(fitting, layout.original(fitting.records)))
-  expect proposal.judge(grown, suggest(grown, 1).arrangements) is not none
+  expect proposal.judge(grown, suggest(grown, 1).arrangements(grown)) is not none
 }
 
 // Annealing promises nothing for any one firmware, so the seeds are fixed and the savings added up.
@@ -203,7 +205,7 @@ test "a score that's off by one byte is noticed" {
 
 test "the least data that's reported is what sorting by alignment takes" (seed: u32) {
   example = model.example(seed, 4, each(4, 14))
-  expect suggest(reader.read_firmware(example.description()), 1).least_data_bytes
+  expect suggest(reader.read_firmware(example.description()), 1).data_lower_bound
     == example.least_data()
 }
 

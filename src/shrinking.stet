@@ -10,14 +10,14 @@ import ./squeezing
 import ./tidying
 
 // Returns a candidate for each group. They gain at least `least_gain` with as little data as it
-// can find. `usual` is the choice without data first, which is empty if nothing fitted.
+// can find. `code_first` is the choice that put code first, if any fitted.
 pub fn smallest(
   groups: [Group],
   take offers: List<List<Candidate>>,
-  usual: [Candidate],
+  code_first: List<Candidate>?,
   least_gain: Int,
 ) -> List<Candidate> {
-  _ = add_new(edit offers, usual)
+  if code_first is some(chosen) { _ = add_new(edit offers, chosen) }
   originals = groups.map(group => Draft(group).candidate())
   for at, group in groups {
     if exhaustive.is_small(group) { continue }
@@ -31,8 +31,10 @@ pub fn smallest(
   // proposed with its padding still in.
   var best = picked(groups, offers, least_gain)
   if rank(originals) < rank(best) { best = originals }
-  if not usual.is_empty() and total(usual).gain >= least_gain and rank(usual) < rank(best) {
-    best = usual.list()
+  if code_first is some(chosen)
+      and candidate.total(chosen).gain >= least_gain
+      and rank(chosen) < rank(best) {
+    best = chosen
   }
 
   // Moving a field or giving a record its order back can save data or code as well, which may
@@ -48,7 +50,7 @@ pub fn smallest(
 
 // Whether an offer gains as much as this candidate, with the least data that any order could take.
 fn is_outdone(group: Group, offer: [Candidate], other: Candidate) -> Bool {
-  least = group.least_data_bytes()
+  least = group.data_lower_bound()
   offer.any(each => each.score.data_bytes == least and each.score.gain >= other.score.gain)
 }
 
@@ -66,7 +68,7 @@ fn picked(groups: [Group], offers: [List<Candidate>], least_gain: Int) -> List<C
   chosen = candidate.taken(offers, candidate.choose_smallest(offers, least_gain))
 
   // No data is spare, so a record gets its order back only if that's free.
-  tidying.settled(groups, offers, chosen, total(chosen).data_bytes)
+  tidying.settled(groups, offers, chosen, candidate.total(chosen).data_bytes)
 }
 
 // Adds a candidate to each group's offer. Returns false if every one had been offered already.
@@ -81,14 +83,8 @@ fn add_new(edit offers: [List<Candidate>], candidates: [Candidate]) -> Bool {
   is_any_new
 }
 
-fn total(chosen: [Candidate]) -> Score {
-  var sum = Score {}
-  for each in chosen { sum = sum.plus(each.score) }
-  sum
-}
-
 // Lower is better.
 fn rank(chosen: [Candidate]) -> (Int, Int, Int) {
-  Score { data_bytes, gain, moved } = total(chosen)
+  Score { data_bytes, gain, moved } = candidate.total(chosen)
   (data_bytes, -gain, moved)
 }

@@ -8,8 +8,11 @@ import ./search
 fn reports_for(example: Example) -> (Text?, Text?) {
   firmware = reader.read_firmware(example.description())
   usual = search.suggest(firmware, 1)
-  lean = search.suggest_smallest(firmware, usual).arrangements
-  (report_on_suggestion(firmware, usual.arrangements), report_on_suggestion(firmware, lean))
+  lean = search.suggest_smallest(firmware, usual).arrangements(firmware)
+  (
+    report_on_suggestion(firmware, usual.arrangements(firmware)),
+    report_on_suggestion(firmware, lean),
+  )
 }
 
 // The firmware once its usual proposal has been applied, so that it has little code to spare.
@@ -70,7 +73,7 @@ test "with data first, a large record keeps only the padding that its code needs
     use R.total 9
     """)
 
-  lean = search.suggest_smallest(firmware, search.suggest(firmware, 1)).arrangements
+  lean = search.suggest_smallest(firmware, search.suggest(firmware, 1)).arrangements(firmware)
   unpadded = 4 + 1 + 4 + 9 * idle.size
   expect report_on_suggestion(firmware, lean) is some(text)
     and text.contains("data bytes: {unpadded + 4} (")
