@@ -1,7 +1,6 @@
 // These tests run the real main on a simulated machine, and cover its input, output and exit codes.
 // Those in command/ cover its rules, a file for each topic, with the helpers that are here.
 import server/scenarios { CommandResult, run_command, start_command }
-import ./model { Example }
 
 // The orders here can't be bettered, so the whole saving comes from aiming into the middle.
 pub const pan = """
@@ -175,39 +174,4 @@ test "a reader that goes away ends the tool with 141" with scenarios {
     process.close_output()
     expect process.wait_for_exit(1m) == 141
   })
-}
-
-fn answer_report(example: Example, least_data: Bool, effort: Effort = 1) -> Text? {
-  firmware = reader.read_firmware(example.description())
-  report.write(try answer(firmware, effort, least_data).proposal)
-}
-
-// Allows the data that --least-data takes and `spare` bytes more.
-fn expect_same_refusals(example: Example, spare: Int) {
-  lean = answer_report(example.with_limit(1 << 30), true) else panic("the original fits")
-  snug = example.with_limit(example.totals_in(lean).data_bytes + spare)
-  usual = answer_report(snug, false)
-  expect (usual is none) == (answer_report(snug, true) is none)
-  if usual is some(text) { _ = snug.audit(text) }
-}
-
-test "what fits with --least-data fits without it, and no order changes needlessly" (seed: u32) {
-  expect_same_refusals(model.example(seed, 3, 14).with_holds(), each(0, 4))
-}
-
-test "what fits with --least-data fits without it, even if the data is shared out roughly" {
-  expect_same_refusals(model.close_trades(u32(each(0..6)), 26), each(0, 2))
-}
-
-test "more effort than the default never does worse, and keeps every rule" {
-  example = model.example(u32(each(0..12)), 4, 50).with_holds().with_limit(1 << 30)
-  least_data = each(false, true)
-  [usual, longer] = [default_effort, default_effort + 1].map(effort => {
-    text = answer_report(example, least_data, effort) else panic("the original fits")
-    if not least_data { return (0, example.audit(text)) }
-    totals = example.audit_data_first(text)
-    (totals.data_bytes, totals.code)
-  }) else panic("there are two efforts")
-
-  expect longer <= usual
 }

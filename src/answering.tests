@@ -1,0 +1,38 @@
+import ./model { Example }
+import ./reader
+import ./report
+
+fn answer_report(example: Example, priority: Priority, effort: Effort = 1) -> Text? {
+  firmware = reader.read_firmware(example.description())
+  report.write(try answer(firmware, effort, priority).proposal)
+}
+
+// Allows the data that --least-data takes and `spare` bytes more.
+fn expect_same_refusals(example: Example, spare: Int) {
+  smallest = answer_report(example.with_limit(1 << 30), :data_first) else panic("the original fits")
+  snug = example.with_limit(example.totals_in(smallest).data_bytes + spare)
+  code_first = answer_report(snug, :code_first)
+  expect (code_first is none) == (answer_report(snug, :data_first) is none)
+  if code_first is some(text) { _ = snug.audit(text) }
+}
+
+test "what fits with --least-data fits without it, and no order changes needlessly" (seed: u32) {
+  expect_same_refusals(model.example(seed, 3, 14).with_holds(), each(0, 4))
+}
+
+test "what fits with --least-data fits without it, even if the data is shared out roughly" {
+  expect_same_refusals(model.close_trades(u32(each(0..6)), 26), each(0, 2))
+}
+
+test "more effort than the default never does worse, and keeps every rule" {
+  example = model.example(u32(each(0..12)), 4, 50).with_holds().with_limit(1 << 30)
+  priority = each(Priority.all)
+  [at_default_effort, at_more_effort] = [default_effort, default_effort + 1].map(effort => {
+    text = answer_report(example, priority, effort) else panic("the original fits")
+    if priority is :code_first { return (0, example.audit(text)) }
+    totals = example.audit_data_first(text)
+    (totals.data_bytes, totals.code)
+  }) else panic("there are two efforts")
+
+  expect at_more_effort <= at_default_effort
+}
