@@ -6,7 +6,7 @@ import ./group { Group }
 import ./moves { Handle, Pull }
 import ./packing
 
-// Swaps are the cheapest moves, and insertions shift many fields. A bold move also aims the
+// Swaps are the cheapest moves, and insertions shift many items. A bold move also aims the
 // pointers afresh. Each kind gets its share of the work.
 table Kind  | percent: Int {
   swap      | 50
@@ -60,7 +60,7 @@ pub fn Annealer.packed(group: Group, take draft: Draft, rng: Rng) -> Annealer {
   annealer
 }
 
-// A nested record's busy fields may go at either end, to be near those of the record around it.
+// A nested record's busy items may go at either end, to be near those of the record around it.
 // With holds they may go anywhere, to join a busy pin or to find room between idle ones.
 fn Annealer.fresh_order(edit self, member: Int) -> List<Int> {
   about = @group.members[member]
@@ -70,7 +70,7 @@ fn Annealer.fresh_order(edit self, member: Int) -> List<Int> {
 
   // A pin, here or in a holder, may leave the record no way to shed its padding.
   if @has_holds and @rng.chance(0.5) {
-    padding = size - @draft.bytes[about.fields.start..about.fields.end].sum()
+    padding = size - @draft.bytes[about.items.start..about.items.end].sum()
   }
 
   var order = packing.busiest_together(@group, member, @draft.bytes, lead, padding)
@@ -78,12 +78,12 @@ fn Annealer.fresh_order(edit self, member: Int) -> List<Int> {
   order
 }
 
-// A used field that can't come to the others is a good place for them to gather.
+// A used item that can't come to the others is a good place for them to gather.
 fn Annealer.gathered_order(edit self, member: Int) -> List<Int> {
   order = @draft.order_of(member)
-  anchors = order.filter(field => {
-    item = @group.fields[field]
-    (item.is_pinned() or item.is_last) and item.passing.size() > 0
+  anchors = order.filter(item => {
+    about = @group.items[item]
+    (about.is_pinned() or about.is_last) and about.passing.size() > 0
   })
 
   center = if @rng.chance(0.7) and @rng.choice(anchors) is some(anchor) {
@@ -103,7 +103,7 @@ pub fn Annealer.shake(edit self, access: Int) -> List<Int> {
   start = hops.start + @rng.below(max(hops.size() - max_shaken, 0) + 1)
   var members = List<Int>()
   for hop in reverse start..min(start + max_shaken, hops.end) {
-    handle = Handle(@group, access, @group.hops[hop].field)
+    handle = Handle(@group, access, @group.hops[hop].item)
     member = handle.member
     members.push(member)
     if @rng.chance(0.6) {
@@ -155,9 +155,9 @@ pub fn Annealer.anneal(edit self, members: [Int], heat: F64, work_per_handle: In
 fn handles_in(group: Group, members: [Int]) -> List<Handle> {
   var handles = List<Handle>()
   for member in members {
-    fields = group.members[member].fields
-    for field in fields.start..fields.end {
-      for access in group.passing_through(field) { handles.push(Handle(group, access, field)) }
+    items = group.members[member].items
+    for item in items.start..items.end {
+      for access in group.passing_through(item) { handles.push(Handle(group, access, item)) }
     }
   }
 
@@ -192,13 +192,12 @@ fn Annealer.try_exchange(edit self, exchange: Exchange) {
 
 fn Annealer.try_bold(edit self, pull: Pull) {
   member = pull.member
-  fields = @group.members[member].fields
-  (from, to) =
-    (@rng.between(fields.start, fields.end - 1), @rng.between(fields.start, fields.end - 1))
+  items = @group.members[member].items
+  (from, to) = (@rng.between(items.start, items.end - 1), @rng.between(items.start, items.end - 1))
   grain = @random_grain(member)
   least_gain = @least_gain()
 
-  // Two fields often have to cross a pin together, in opposite directions.
+  // Two items often have to cross a pin together, in opposite directions.
   has_holds = @group.members[member].has_holds
   if has_holds and @rng.chance(0.25) {
     return @try_afresh(moves.trade(member, pull.from, to) else return, least_gain)
@@ -224,7 +223,7 @@ fn Annealer.try_growing(edit self, exchange: Exchange, growth: Int) {
 
 fn Annealer.try_afresh(edit self, exchange: Exchange, least_gain: Int) {
   Exchange { member, left, right } = exchange
-  first = @group.members[member].fields.start
+  first = @group.members[member].items.start
   var order = copy @draft.order_of(member)
   swap_runs(edit order[left.start - first..right.end - first], left.size(), right.size())
   @try_order(member, order, least_gain)

@@ -6,12 +6,12 @@ import ./fitting
 import ./group { Group }
 import ./packing
 
-const work_per_field = 300
+const work_per_item = 300
 
 pub fn compacted(group: Group, effort: Int) -> Draft {
   var draft = Draft(group), rng = random.stream(3, 0), fitting_work = 0
   members = List.filled_by(group.members.size, member => member)
-  budget = work_per_field * effort * (group.fields.size + 50)
+  budget = work_per_item * effort * (group.items.size + 50)
   while draft.work + fitting_work < budget
       and members.any(member => draft.spare_bytes(member) > 0) {
     for member in members {
@@ -31,7 +31,7 @@ pub fn compacted(group: Group, effort: Int) -> Draft {
   draft
 }
 
-// Shuffles and closes up enough of a member's last fields to shed some bytes of padding. It often
+// Shuffles and closes up enough of a member's last items to shed some bytes of padding. It often
 // leaves the rest alone, since a pin may need the padding that's ahead of it.
 fn shuffled(group: Group, draft: Draft, member: Int, shed: Int, edit rng: Rng) -> List<Int> {
   order = draft.order_of(member)

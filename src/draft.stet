@@ -16,12 +16,12 @@ fn Mark.gain(self, shift: Int) -> Int {
   @worth * Int(u64.wrap(@past_low + shift) <= u64.wrap(@span))
 }
 
-// A member's fields fill the same span of `order` as they do of the group's list.
+// A member's items fill the same span of `order` as they do of the group's list.
 pub type Draft {
   group: read Group,
   pub readonly order: List<Int>,
-  pub readonly offsets: List<Int>,  // by field
-  pub readonly bytes: List<Int>,    // by field
+  pub readonly offsets: List<Int>,  // by item
+  pub readonly bytes: List<Int>,    // by item
   pub readonly sizes: List<Int>,    // by member
   pub readonly aims: List<Int>,     // by member
   marks: List<Mark>,                // by access
@@ -36,9 +36,9 @@ pub type Draft {
 pub fn Draft.new(group: Group) -> Draft {
   var draft = Draft {
     group,
-    order: List.filled_by(group.fields.size, field => field),
-    offsets: List.filled(group.fields.size, 0),
-    bytes: List.filled(group.fields.size, 0),
+    order: List.filled_by(group.items.size, item => item),
+    offsets: List.filled(group.items.size, 0),
+    bytes: List.filled(group.items.size, 0),
     sizes: List.filled(group.members.size, 0),
     aims: List.filled(group.members.size, 0),
     marks: List.filled(group.accesses.size, Mark {}),
@@ -52,8 +52,8 @@ pub fn Draft.new(group: Group) -> Draft {
 pub fn Draft.of(group: Group, candidate: Candidate) -> Draft {
   var draft = Draft(group)
   for member, arrangement in candidate.arrangements {
-    first = group.members[member].fields.start
-    draft.set_order(member, arrangement.order.map(field => first + field))
+    first = group.members[member].items.start
+    draft.set_order(member, arrangement.order.map(item => first + item))
     draft.refresh(member)
   }
 
@@ -62,13 +62,13 @@ pub fn Draft.of(group: Group, candidate: Candidate) -> Draft {
 
 // Gives a member a new order, which counts once it's been refreshed.
 pub fn Draft.set_order(edit self, member: Int, order: [Int]) {
-  fields = @group.members[member].fields
-  @order[fields.start..fields.end].copy_from(order)
+  items = @group.members[member].items
+  @order[items.start..items.end].copy_from(order)
 }
 
 pub fn Draft.order_of(self, member: Int) -> [Int] {
-  fields = @group.members[member].fields
-  @order[fields.start..fields.end]
+  items = @group.members[member].items
+  @order[items.start..items.end]
 }
 
 // Lays out a member and aims its pointer. Those that hold it have to be refreshed afterward.
@@ -81,12 +81,13 @@ pub fn Draft.refresh(edit self, member: Int) {
 pub fn Draft.place(edit self, member: Int) {
   about = @group.members[member]
   var end = 0
-  for slot in about.fields.start..about.fields.end {
-    field = @order[slot]
-    item = @group.fields[field]
-    @bytes[field] = item.count * if item.inner is some(inner) { @sizes[inner] } else { 1 }
-    @offsets[field] = aligned(end, item.alignment)
-    end = @offsets[field] + @bytes[field]
+  for slot in about.items.start..about.items.end {
+    item = @order[slot]
+    about_item = @group.items[item]
+    @bytes[item] = about_item.count
+      * if about_item.inner is some(inner) { @sizes[inner] } else { 1 }
+    @offsets[item] = aligned(end, about_item.alignment)
+    end = @offsets[item] + @bytes[item]
   }
 
   size = aligned(end, about.alignment)
@@ -98,9 +99,9 @@ pub fn Draft.place(edit self, member: Int) {
 pub fn Draft.keeps_holds(self, member: Int) -> Bool {
   about = @group.members[member]
   if not about.has_holds { return true }
-  last = about.fields.end - 1
-  (@order[last] == last or not @group.fields[last].is_last)
-    and @order_of(member).all(field => @group.fields[field].may_start_at(@offsets[field]))
+  last = about.items.end - 1
+  (@order[last] == last or not @group.items[last].is_last)
+    and @order_of(member).all(item => @group.items[item].may_start_at(@offsets[item]))
 }
 
 pub fn aligned(offset: Int, alignment: Int) -> Int { (offset + alignment - 1) & -alignment }
@@ -111,9 +112,8 @@ fn Draft.windows(self, member: Int) -> List<Window> {
   @group.accesses[accesses.start..accesses.end].map(access => {
     var offset = 0
     for hop in @group.hops[access.hops.start..access.hops.end] {
-      item = @group.fields[hop.field]
-      stride = if item.inner is some(inner) { @sizes[inner] } else { 1 }
-      offset += @offsets[hop.field] + hop.index * stride
+      stride = if @group.items[hop.item].inner is some(inner) { @sizes[inner] } else { 1 }
+      offset += @offsets[hop.item] + hop.index * stride
     }
 
     Window {
@@ -149,9 +149,9 @@ fn Draft.set_aim(edit self, member: Int, aim: Int, windows: [Window]) {
 // The least shift of its scalar that would put an access in reach.
 pub fn Draft.shift_to_reach(self, access: Int) -> Int { -@marks[access].past_low }
 
-// Whether no short access goes through a field.
-pub fn Draft.is_idle(self, field: Int) -> Bool {
-  @group.passing_through(field).all(access => @marks[access].gain(0) == 0)
+// Whether no short access goes through an item.
+pub fn Draft.is_idle(self, item: Int) -> Bool {
+  @group.passing_through(item).all(access => @marks[access].gain(0) == 0)
 }
 
 // The most padding that a member could shed, or 0 if it takes up no data.
@@ -160,17 +160,17 @@ pub fn Draft.spare_bytes(self, member: Int) -> Int {
   @sizes[member] - @group.least_size(member, @bytes)
 }
 
-// Where a member's first `count` fields end.
+// Where a member's first `count` items end.
 pub fn Draft.end_of_first(self, member: Int, count: Int) -> Int {
-  if count == 0 { 0 } else { @end_of(@group.members[member].fields.start + count - 1) }
+  if count == 0 { 0 } else { @end_of(@group.members[member].items.start + count - 1) }
 }
 
 pub fn Draft.score(self) -> Score {
   var moved = 0
   for member in 0..@group.members.size {
     var position = 0
-    for field in @order_of(member) {
-      declared = @group.fields[field].declared
+    for item in @order_of(member) {
+      declared = @group.items[item].declared
       if declared.start != position { moved += declared.size() }
       position += declared.size()
     }
@@ -181,8 +181,8 @@ pub fn Draft.score(self) -> Score {
 
 pub fn Draft.candidate(self) -> Candidate {
   arrangements = List.filled_by(@group.members.size, member => {
-    first = @group.members[member].fields.start
-    Arrangement { order: @order_of(member).map(field => Size(field - first)), aim: @aims[member] }
+    first = @group.members[member].items.start
+    Arrangement { order: @order_of(member).map(item => Size(item - first)), aim: @aims[member] }
   })
 
   Candidate { score: @score(), arrangements }

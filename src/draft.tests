@@ -8,8 +8,8 @@ import ./reader
 
 fn random_exchange(edit rng: random.Rng, group: Group) -> Exchange {
   member = rng.below(group.members.size)
-  fields = group.members[member].fields
-  cuts = List.filled_by(4, _ => fields.start + rng.below(fields.size() + 1)).sorted()
+  items = group.members[member].items
+  cuts = List.filled_by(4, _ => items.start + rng.below(items.size() + 1)).sorted()
   left = Span { start: cuts[0], end: cuts[1] }
   Exchange { member, left, right: Span { start: cuts[2], end: cuts[3] } }
 }
@@ -42,8 +42,8 @@ test "the running gain and size agree with the plain count after every move" (se
       expect draft.order == order
     } else {
       before = draft.candidate()
-      fields = group.members[member].fields
-      change = Reorder { member, order: copy order[fields.start..fields.end] }
+      items = group.members[member].items
+      change = Reorder { member, order: copy order[items.start..items.end] }
       draft.try_orders([change], -4, first_size + 8)
       was_kept = draft.gain >= before.score.gain - 4 and draft.data_bytes <= first_size + 8
       expect if draft.order == order { was_kept } else { draft.candidate() == before }

@@ -1,4 +1,4 @@
-// The moves that the search makes on a Draft. Each swaps two runs of fields in one member's order.
+// The moves that the search makes on a Draft. Each swaps two runs of items in one member's order.
 part of draft
 
 // The runs are spans of the order, and `left` ends before `right` starts. If one of them is empty,
@@ -8,23 +8,23 @@ pub data Exchange { member: Int, left: Span, right: Span }
 // What an exchange would do if the aims and the other members stayed as they are.
 pub data Preview { gain: Int, growth: Int }
 
-data Shift { field: Int, by: Int }
+data Shift { item: Int, by: Int }
 
-// Takes time only for the fields whose offsets would change, so swapping runs of the same size is
+// Takes time only for the items whose offsets would change, so swapping runs of the same size is
 // as quick in a large record as in a small one.
 pub fn Draft.preview(edit self, exchange: Exchange) -> Preview {
   Exchange { member, left, right } = exchange
   about = @group.members[member]
   @shifts.clear()
-  var end = if left.start == about.fields.start { 0 } else { @end_of(left.start - 1) }
+  var end = if left.start == about.items.start { 0 } else { @end_of(left.start - 1) }
   end = @slide(right.start, right.end, end)
   end = @slide(left.end, right.start, end)
   end = @slide(left.start, left.end, end)
-  end = @slide(right.end, about.fields.end, end)
+  end = @slide(right.end, about.items.end, end)
 
   var gain = 0
   for shift in @shifts {
-    passing = @group.passing_through(shift.field)
+    passing = @group.passing_through(shift.item)
     for access in passing {
       gain += @marks[access].gain(shift.by) - @marks[access].gain(0)
     }
@@ -35,14 +35,14 @@ pub fn Draft.preview(edit self, exchange: Exchange) -> Preview {
   Preview { gain, growth: aligned(end, about.alignment) - @sizes[member] }
 }
 
-// Notes how a run's fields would shift if it followed the offset `after`, and returns its new end.
+// Notes how a run's items would shift if it followed the offset `after`, and returns its new end.
 inline fn Draft.slide(edit self, start: Int, stop: Int, after: Int) -> Int {
   var end = after
-  for field in @order[start..stop] {
-    offset = aligned(end, @group.fields[field].alignment)
-    if offset == @offsets[field] { return @end_of(stop - 1) }
-    @shifts.push(Shift { field, by: offset - @offsets[field] })
-    end = offset + @bytes[field]
+  for item in @order[start..stop] {
+    offset = aligned(end, @group.items[item].alignment)
+    if offset == @offsets[item] { return @end_of(stop - 1) }
+    @shifts.push(Shift { item, by: offset - @offsets[item] })
+    end = offset + @bytes[item]
   }
 
   end
@@ -52,8 +52,8 @@ inline fn Draft.slide(edit self, start: Int, stop: Int, after: Int) -> Int {
 pub fn Draft.preview_keeps_holds(self, exchange: Exchange) -> Bool {
   about = @group.members[exchange.member]
   if not about.has_holds { return true }
-  (exchange.right.end < about.fields.end or not @group.fields[about.fields.end - 1].is_last)
-    and @shifts.all(shift => (shift.by & @group.fields[shift.field].kept_bits) == 0)
+  (exchange.right.end < about.items.end or not @group.items[about.items.end - 1].is_last)
+    and @shifts.all(shift => (shift.by & @group.items[shift.item].kept_bits) == 0)
 }
 
 pub fn Draft.start_of(self, slot: Int) -> Int { @offsets[@order[slot]] }
@@ -64,8 +64,8 @@ pub fn Draft.commit(edit self, exchange: Exchange, preview: Preview) {
   require preview.growth == 0
 
   for shift in @shifts {
-    @offsets[shift.field] += shift.by
-    for access in @group.passing_through(shift.field) { @marks[access].past_low += shift.by }
+    @offsets[shift.item] += shift.by
+    for access in @group.passing_through(shift.item) { @marks[access].past_low += shift.by }
   }
 
   @gain += preview.gain
@@ -106,7 +106,7 @@ pub fn Draft.try_orders(edit self, changes: [Reorder], least_gain: Int, data_lim
     if not is_placed { break }
     @aim_best(member)
     about = @group.members[member]
-    @work += 100 + 2 * about.fields.size() + 10 * about.accesses.size()
+    @work += 100 + 2 * about.items.size() + 10 * about.accesses.size()
   }
 
   if is_placed and @gain - old_gain >= least_gain and @data_bytes <= data_limit { return }
@@ -130,11 +130,11 @@ fn Draft.place_within_holds(edit self, member: Int, edit old_orders: List<Reorde
   true
 }
 
-// Returns the slot of the member's last field that starts at or before an offset, or else its
+// Returns the slot of the member's last item that starts at or before an offset, or else its
 // first.
 pub fn Draft.slot_at(self, member: Int, offset: Int) -> Int {
-  fields = @group.members[member].fields
-  var slot = fields.start, count = fields.size()
+  items = @group.members[member].items
+  var slot = items.start, count = items.size()
   while count > 1 {
     half = count >> 1
     slot += half * Int(@start_of(slot + half) <= offset)

@@ -1,23 +1,23 @@
-// Tries every order of a small group's fields.
+// Tries every order of a small group's items.
 import ./candidate { Candidate }
 import ./draft { Draft }
 import ./group { Group }
 
-// This allows a record of 8 fields, or two of 5, and takes some tens of milliseconds.
+// This allows a record of 8 items, or two of 5, and takes some tens of milliseconds.
 const max_work = 1_000_000
 
 // README.md promises the exact answer for a record that's within these, however long it takes.
-const lone_fields = 8
+const lone_items = 8
 const lone_accesses = 64
 
 pub fn is_small(group: Group) -> Bool {
-  if group.is_lone() and group.fields.size <= lone_fields and group.accesses.size <= lone_accesses {
+  if group.is_lone() and group.items.size <= lone_items and group.accesses.size <= lone_accesses {
     return true
   }
 
-  var work = group.fields.size + group.hops.size
+  var work = group.items.size + group.hops.size
   for member in group.members {
-    for factor in 1..=member.fields.size() {
+    for factor in 1..=member.items.size() {
       work *= factor
       if work > max_work { return false }
     }

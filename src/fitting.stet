@@ -4,31 +4,31 @@
 // exists.
 import ./group { Form, Group }
 
-const steps_per_field = 4
+const steps_per_item = 4
 const spare_steps = 100
 
 // `work` is the time that was spent, in the units of a Draft's.
 pub data Fit { order: List<Int>?, work: Int }
 
 // Where a partial order stands. Two that agree on this are taken to have the same prospects, though
-// they may have used different fields. That's what lets backtracking get far in few steps.
+// they may have used different items. That's what lets backtracking get far in few steps.
 data State { end: Int = 0, padding: Int = 0 }
 
-// Puts a queue's first field next. `rank` is that field's slot in the wanted order, and `excess` is
+// Puts a queue's first item next. `rank` is that item's slot in the wanted order, and `excess` is
 // the padding so far beyond what the wanted order has by then.
 data Step { queue: Int, rank: Int, excess: Int, state: State }
 
 fn Step.is_tried_before(self, other: Step) -> Bool { (@excess, @rank) < (other.excess, other.rank) }
 
-// The queue of pinned fields. Each of the others has the fields of one form.
+// The queue of pinned items. Each of the others has the items of one form.
 const pins = 0
 
 type Fitter {
   group: read Group,
   wanted: [Int],
-  bytes: [Int],               // by field
+  bytes: [Int],               // by item
   wanted_padding: List<Int>,  // up to each slot
-  queues: List<List<Int>>,    // the ranks of the fields that are left, with the first one last
+  queues: List<List<Int>>,    // the ranks of the items that are left, with the first one last
   steps: List<Step> = [],
   dead_ends: Set<State> = Set(),
   max_padding: Int = Int.max_value(),
@@ -43,10 +43,10 @@ pub fn fit(
   goal: Int = Int.max_value(),
 ) -> Fit {
   alignment = group.members[member].alignment
-  unpadded = wanted.sum(field => bytes[field])
+  unpadded = wanted.sum(item => bytes[item])
   var fitter = Fitter(group, wanted, bytes), found = Fit { order: none, work: 10 * wanted.size }
   var undone: Step? = none
-  for _ in 0..steps_per_field * wanted.size + spare_steps {
+  for _ in 0..steps_per_item * wanted.size + spare_steps {
     found.work += 4 + fitter.queues.size / 2
     if fitter.next_step(undone) is some(step) {
       fitter.advance(step)
@@ -67,24 +67,24 @@ pub fn fit(
 
 fn Fitter.new(group: Group, wanted: [Int], bytes: [Int]) -> Fitter {
   var end = 0, padding = 0
-  wanted_padding = wanted.map(field => {
-    offset = end.round_up(group.fields[field].alignment)
+  wanted_padding = wanted.map(item => {
+    offset = end.round_up(group.items[item].alignment)
     padding += offset - end
-    end = offset + bytes[field]
+    end = offset + bytes[item]
     padding
   })
 
   var pinned = List<Int>(), by_form = Map<Form, List<Int>>()
-  for rank, field in reverse wanted {
-    item = group.fields[field]
-    if item.is_pinned() {
+  for rank, item in reverse wanted {
+    about = group.items[item]
+    if about.is_pinned() {
       pinned.push(rank)
     } else {
-      by_form.get_or_insert(item.form(bytes[field]), []).push(rank)
+      by_form.get_or_insert(about.form(bytes[item]), []).push(rank)
     }
   }
 
-  pinned.sort_by_int(rank => -group.fields[wanted[rank]].original_offset)
+  pinned.sort_by_int(rank => -group.items[wanted[rank]].original_offset)
   Fitter { group, wanted, bytes, wanted_padding, queues: [pinned].list() + by_form.values() }
 }
 
@@ -93,17 +93,17 @@ fn Fitter.state(self) -> State { @steps.last()?.state else State {} }
 // Returns the next step to try from here, after the one that has just been undone.
 fn Fitter.next_step(self, undone: Step?) -> Step? {
   before = @state()
-  next_pin = @queues[pins].last().map(rank => @group.fields[@wanted[rank]].original_offset)
+  next_pin = @queues[pins].last().map(rank => @group.items[@wanted[rank]].original_offset)
   var best: Step? = none
   for queue, ranks in @queues {
     rank = ranks.last() else continue
-    item = @group.fields[@wanted[rank]]
-    offset = before.end.round_up(item.alignment)
+    about = @group.items[@wanted[rank]]
+    offset = before.end.round_up(about.alignment)
     end = offset + @bytes[@wanted[rank]]
     padding = before.padding + offset - before.end
-    if not item.may_start_at(offset) or padding > @max_padding { continue }
+    if not about.may_start_at(offset) or padding > @max_padding { continue }
     if queue != pins and next_pin is some(pin) and end > pin { continue }
-    if item.is_last and @steps.size + 1 < @wanted.size { continue }
+    if about.is_last and @steps.size + 1 < @wanted.size { continue }
 
     excess = max(padding - @wanted_padding[@steps.size], 0)
     step = Step { queue, rank, excess, state: State { end, padding } }

@@ -15,7 +15,7 @@ pub fn Span.size(self) -> Int { @end - @start }
 // A record. `holders` are the members that nest it directly.
 pub data Member {
   record: Size,
-  fields: Span,
+  items: Span,
   accesses: Span,  // those through its own pointer
   holders: List<Int> = [],
   alignment: Int,
@@ -26,8 +26,9 @@ pub data Member {
   has_holds: Bool,
 }
 
-// What the search moves as one, and treats as a field: a field, some runs that overlap, or all of a
-// fixed record. It's `count` copies of the member `inner`, or else `count` plain bytes.
+// What the search moves as one: a field, a run or several that overlap, or all of a fixed record.
+// It's `count` copies of the member `inner`, or else `count` plain bytes. The search's orders are
+// of items, and "field" always means one that a record declares.
 pub data Item {
   member: Int,
   inner: Int? = none,
@@ -60,19 +61,19 @@ pub fn Item.form(self, bytes: Int) -> Form {
 }
 
 // Where a record went in its group: its member, and the item for each of its fields.
-data Place { member: Int, items: List<Int> }
+data Place { member: Int, item_by_field: List<Int> }
 
 // All the uses of one scalar through one pointer, which save `gain` bytes if they're short.
 pub data Access { pointer: Int, hops: Span, low: Int, high: Int, step: Int, gain: Int }
 
 // `index` counts the item's copies of a member, or its bytes.
-pub data Hop { field: Int, index: Int }
+pub data Hop { item: Int, index: Int }
 
 // A member comes after those that it nests. `passing` lists the accesses whose paths go through
-// each field, which are the ones that move when it does.
+// each item, which are the ones that move when it does.
 pub data Group {
   members: List<Member> = [],
-  fields: List<Item> = [],
+  items: List<Item> = [],
   accesses: List<Access> = [],
   hops: List<Hop> = [],
   passing: List<Int> = [],
@@ -80,8 +81,8 @@ pub data Group {
   reach_behind: Int = 0,   // the farthest that any access reaches behind its pointer
 }
 
-pub fn Group.passing_through(self, field: Int) -> [Int] {
-  @passing[@fields[field].passing.start..@fields[field].passing.end]
+pub fn Group.passing_through(self, item: Int) -> [Int] {
+  @passing[@items[item].passing.start..@items[item].passing.end]
 }
 
 // Whether it's one record, which nesting links to no other.
@@ -148,15 +149,15 @@ fn Group.add_member(
   places: [Place],
 ) -> Place {
   (record, offsets, member) = (records[at], layouts[at].offsets, @members.size)
-  first_item = @fields.size
-  var items = List<Int>()
+  first_item = @items.size
+  var item_by_field = List<Int>()
   for position, field in record.fields {
     shape = layout.shape_of(field, layouts)
     if position > 0 and (fixed[at] or field.is_tied) {
-      edit block = @fields[@fields.size - 1]
-      block.declared.end += 1
-      block.count = offsets[position] + shape.size - block.original_offset
-      block.kept_bits |= shape.alignment - 1
+      edit joined = @items[@items.size - 1]
+      joined.declared.end += 1
+      joined.count = offsets[position] + shape.size - joined.original_offset
+      joined.kept_bits |= shape.alignment - 1
     } else {
       var item = Item {
         member,
@@ -173,27 +174,27 @@ fn Group.add_member(
         if @members[inner].holders.last() != member { @members[inner].holders.push(member) }
       }
 
-      @fields.push(item)
+      @items.push(item)
     }
 
-    if field.is_pinned { @fields[@fields.size - 1].kept_bits = every_bit }
-    items.push(@fields.size - 1)
+    if field.is_pinned { @items[@items.size - 1].kept_bits = every_bit }
+    item_by_field.push(@items.size - 1)
   }
 
-  @fields[@fields.size - 1].is_last = has_tail
+  @items[@items.size - 1].is_last = has_tail
   @members.push(Member {
     record: at,
-    fields: Span { start: first_item, end: @fields.size },
+    items: Span { start: first_item, end: @items.size },
     accesses: Span { start: @accesses.size, end: @accesses.size },
     alignment: layouts[at].alignment,
     instances: record.instances,
     copies: record.instances,
     original_aim: record.aim,
     aim_cost: record.aim_cost,
-    has_holds: @fields[first_item..].any(item => item.is_held()),
+    has_holds: @items[first_item..].any(item => item.is_held()),
   })
 
-  Place { member, items }
+  Place { member, item_by_field }
 }
 
 // Follows a path as far as its first item of plain bytes, inside which nothing moves.
@@ -206,14 +207,14 @@ fn Group.add_hops(
 ) -> Span {
   start = @hops.size
   for depth, step in path {
-    field = places[step.record].items[step.field]
-    if @fields[field].inner is none {
+    item = places[step.record].item_by_field[step.field]
+    if @items[item].inner is none {
       offset = paths.offset_of(records, layouts, path[depth..])
-      @hops.push(Hop { field, index: offset - @fields[field].original_offset })
+      @hops.push(Hop { item, index: offset - @items[item].original_offset })
       break
     }
 
-    @hops.push(Hop { field, index: step.index })
+    @hops.push(Hop { item, index: step.index })
   }
 
   Span { start, end: @hops.size }
@@ -231,29 +232,29 @@ fn Group.add_access(edit self, access: Access, hops: Span) {
 // Turns an order of a member's items, counted from its first, into the order of its record's
 // fields.
 pub fn Group.record_order(self, member: Int, order: [Size]) -> List<Size> {
-  first = @members[member].fields.start
+  first = @members[member].items.start
   order.flat_map(at => {
-    declared = @fields[first + at].declared
+    declared = @items[first + at].declared
     List.filled_by(declared.size(), within => Size(declared.start + within))
   })
 }
 
 fn Group.count_copies(edit self) {
-  for field in reverse @fields {
-    if field.inner is some(inner) {
-      @members[inner].copies += field.count * @members[field.member].copies
+  for item in reverse @items {
+    if item.inner is some(inner) {
+      @members[inner].copies += item.count * @members[item.member].copies
     }
   }
 }
 
 fn Group.index_passing(edit self) {
-  var by_field = List.filled(@fields.size, List<Int>())
+  var by_item = List.filled(@items.size, List<Int>())
   for at, access in @accesses {
-    for hop in @hops[access.hops.start..access.hops.end] { by_field[hop.field].push(at) }
+    for hop in @hops[access.hops.start..access.hops.end] { by_item[hop.item].push(at) }
   }
 
-  for field, accesses in by_field {
-    @fields[field].passing = Span { start: @passing.size, end: @passing.size + accesses.size }
+  for item, accesses in by_item {
+    @items[item].passing = Span { start: @passing.size, end: @passing.size + accesses.size }
     @passing.extend(accesses)
   }
 }
@@ -278,23 +279,22 @@ pub fn Group.with_holders(self, members: [Int]) -> List<Int> {
 pub fn Group.least_size(self, member: Int, bytes: [Int]) -> Int {
   about = @members[member]
   var reached = 0
-  for field in about.fields.start..about.fields.end {
-    item = @fields[field]
-    if item.is_pinned() {
-      reached = item.original_offset + bytes[field]
-    } else if item.is_last {
-      reached += bytes[field]
+  for item in about.items.start..about.items.end {
+    if @items[item].is_pinned() {
+      reached = @items[item].original_offset + bytes[item]
+    } else if @items[item].is_last {
+      reached += bytes[item]
     }
   }
 
-  max(bytes[about.fields.start..about.fields.end].sum(), reached).round_up(about.alignment)
+  max(bytes[about.items.start..about.items.end].sum(), reached).round_up(about.alignment)
 }
 
 // No orders take less data than this.
 pub fn Group.data_lower_bound(self) -> Int {
   var bytes = List<Int>(), sizes = List<Int>()
   for member, about in @members {
-    for item in @fields[about.fields.start..about.fields.end] {
+    for item in @items[about.items.start..about.items.end] {
       bytes.push(item.count * if item.inner is some(inner) { sizes[inner] } else { 1 })
     }
 

@@ -27,7 +27,7 @@ test "records are grouped by nesting" {
 test "uses of one path add up, and those that save nothing are dropped" {
   group = groups()[0]
   expect group.accesses.map(access => (access.pointer, access.gain)) == [(0, 3), (1, 18)]
-  passing = group.fields.map(field => copy group.passing[field.passing.start..field.passing.end])
+  passing = group.items.map(item => copy group.passing[item.passing.start..item.passing.end])
   expect passing == [[0, 1], [], [], [1]]
 }
 
@@ -50,8 +50,8 @@ test "runs that overlap are one item, and so is a fixed record, which links noth
     use R.c[1].y 1
     """)
 
-  expect found.map(group => group.fields.map(item => (item.count, item.kept_bits)))
+  expect found.map(group => group.items.map(item => (item.count, item.kept_bits)))
     == [[(4, 1)], [(1, 0), (15, 3), (2, every_bit)]]
-  expect found[1].hops == [Hop { field: 1, index: 7 }]
+  expect found[1].hops == [Hop { item: 1, index: 7 }]
   expect found[1].record_order(0, [1, 0, 2]) == [1, 2, 3, 0, 4, 5]
 }

@@ -1,5 +1,5 @@
 // Makes the exchanges that annealing tries. Most random ones would change nothing or add padding,
-// so these carry a used field toward its pointer, and move runs that keep the rest aligned.
+// so these carry a used item toward its pointer, and move runs that keep the rest aligned.
 import random { Rng }
 import ./draft { Draft, Exchange }
 import ./group { Group, Span }
@@ -7,21 +7,21 @@ import ./group { Group, Span }
 // A run takes in only so many neighbors, since a longer one seldom pays.
 const max_growth = 8
 
-// An access, and one of the fields on its path. `reach` counts the offsets that are short for it.
-pub data Handle { access: Int, field: Int, member: Int, reach: Int }
+// An access, and one of the items on its path. `reach` counts the offsets that are short for it.
+pub data Handle { access: Int, item: Int, member: Int, reach: Int }
 
-pub fn Handle.new(group: Group, access: Int, field: Int) -> Handle {
+pub fn Handle.new(group: Group, access: Int, item: Int) -> Handle {
   reach = group.accesses[access].high - group.accesses[access].low + 1
-  Handle { access, field, member: group.fields[field].member, reach }
+  Handle { access, item, member: group.items[item].member, reach }
 }
 
 // Two slots in a member's order.
 pub data Pull { member: Int, from: Int, to: Int }
 
-// Goes from a field's slot to one that would bring its access to a random spot in reach.
+// Goes from an item's slot to one that would bring its access to a random spot in reach.
 pub inline fn pull(draft: Draft, handle: Handle, edit rng: Rng) -> Pull {
   member = handle.member
-  offset = draft.offsets[handle.field]
+  offset = draft.offsets[handle.item]
   target = offset + draft.shift_to_reach(handle.access) + rng.below(handle.reach)
   Pull { member, from: draft.slot_at(member, offset), to: draft.slot_at(member, target) }
 }
@@ -29,7 +29,7 @@ pub inline fn pull(draft: Draft, handle: Handle, edit rng: Rng) -> Pull {
 // Grows a run around each slot until the two can trade places without moving anything else.
 pub fn even_swap(group: Group, draft: Draft, pull: Pull) -> Exchange? {
   if pull.from == pull.to { return none }
-  fields = group.members[pull.member].fields
+  items = group.members[pull.member].items
   var left = run_at(min(pull.from, pull.to)), right = run_at(max(pull.from, pull.to))
   var mask = mask_at(group, draft, pull.from) | mask_at(group, draft, pull.to)
   for _ in 0..max_growth {
@@ -55,19 +55,19 @@ pub fn even_swap(group: Group, draft: Draft, pull: Pull) -> Exchange? {
       return Exchange { member: pull.member, left, right }
     }
 
-    if left.end > right.start or right.end > fields.end { return none }
+    if left.end > right.start or right.end > items.end { return none }
     mask |= mask_at(group, draft, added)
   }
 
   none
 }
 
-// Moves a field past the other slot, and shifts all that's between. It takes along enough
+// Moves an item past the other slot, and shifts all that's between. It takes along enough
 // neighbors to start and end on a multiple of `grain`.
 pub fn insertion(group: Group, draft: Draft, pull: Pull, grain: Int) -> Exchange? {
-  fields = group.members[pull.member].fields
-  run = block_around(draft, fields, pull.from, grain)
-  spot = block_around(draft, fields, pull.to, grain)
+  items = group.members[pull.member].items
+  run = block_around(draft, items, pull.from, grain)
+  spot = block_around(draft, items, pull.to, grain)
   if spot.end <= run.start {
     Exchange { member: pull.member, left: Span { ..spot, end: spot.start }, right: run }
   } else if run.end <= spot.start {
@@ -77,20 +77,20 @@ pub fn insertion(group: Group, draft: Draft, pull: Pull, grain: Int) -> Exchange
   }
 }
 
-// Swaps two fields whatever their sizes. The order may then have to be fitted to the holds.
+// Swaps two items whatever their sizes. The order may then have to be fitted to the holds.
 pub fn trade(member: Int, a: Int, b: Int) -> Exchange? {
   if a == b { return none }
   Exchange { member, left: run_at(min(a, b)), right: run_at(max(a, b)) }
 }
 
-// Cuts the order near a slot and swaps the two parts, which can bring busy fields to an end.
+// Cuts the order near a slot and swaps the two parts, which can bring busy items to an end.
 pub fn rotation(group: Group, draft: Draft, member: Int, slot: Int, grain: Int) -> Exchange {
-  fields = group.members[member].fields
-  cut = block_around(draft, fields, slot, grain).start
-  Exchange { member, left: Span { ..fields, end: cut }, right: Span { ..fields, start: cut } }
+  items = group.members[member].items
+  cut = block_around(draft, items, slot, grain).start
+  Exchange { member, left: Span { ..items, end: cut }, right: Span { ..items, start: cut } }
 }
 
-fn block_around(draft: Draft, fields: Span, slot: Int, grain: Int) -> Span {
+fn block_around(draft: Draft, items: Span, slot: Int, grain: Int) -> Span {
   var run = run_at(slot)
   for _ in 0..max_growth {
     if (draft.start_of(run.start) & (grain - 1)) == 0 { break }
@@ -98,7 +98,7 @@ fn block_around(draft: Draft, fields: Span, slot: Int, grain: Int) -> Span {
   }
 
   for _ in 0..max_growth {
-    if run.end == fields.end or (draft.start_of(run.end) & (grain - 1)) == 0 { break }
+    if run.end == items.end or (draft.start_of(run.end) & (grain - 1)) == 0 { break }
     run.end += 1
   }
 
@@ -107,7 +107,7 @@ fn block_around(draft: Draft, fields: Span, slot: Int, grain: Int) -> Span {
 
 fn run_at(slot: Int) -> Span { Span { start: slot, end: slot + 1 } }
 
-// The bits that can't change in the offset of the field in a slot.
+// The bits that can't change in the offset of the item in a slot.
 fn mask_at(group: Group, draft: Draft, slot: Int) -> Int {
-  group.fields[draft.order[slot]].kept_bits
+  group.items[draft.order[slot]].kept_bits
 }

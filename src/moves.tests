@@ -37,8 +37,8 @@ test "a byte is pulled into reach along with the rest of its word" {
 test "an even swap never makes a record larger" (seed: u32) {
   group = first_group_in(model.example(seed, 1, 12).description())
   var draft = Draft(group)
-  for from in 0..group.fields.size {
-    for to in 0..group.fields.size {
+  for from in 0..group.items.size {
+    for to in 0..group.items.size {
       exchange = even_swap(group, draft, Pull { member: 0, from, to }) else continue
       expect draft.preview(exchange).growth <= 0
     }

@@ -1,4 +1,4 @@
-// Takes padding out of a lone record by moving one field at a time, where that costs no code. The
+// Takes padding out of a lone record by moving one item at a time, where that costs no code. The
 // other searches may miss such a move, but this one tries them all.
 import ./candidate { Candidate }
 import ./draft { Draft, Reorder, aligned }
@@ -10,23 +10,23 @@ pub fn nudged(group: Group, candidate: Candidate) -> Candidate {
     return candidate
   }
 
-  // One move can make way for another, so this goes round until every field has been stuck.
-  var draft = Draft.of(group, candidate), field = 0, stuck = 0
-  while stuck < group.fields.size and draft.spare_bytes(0) > 0 {
-    stuck = if try_moving(group, edit draft, field) { 0 } else { stuck + 1 }
-    field = (field + 1) % group.fields.size
+  // One move can make way for another, so this goes round until every item has been stuck.
+  var draft = Draft.of(group, candidate), item = 0, stuck = 0
+  while stuck < group.items.size and draft.spare_bytes(0) > 0 {
+    stuck = if try_moving(group, edit draft, item) { 0 } else { stuck + 1 }
+    item = (item + 1) % group.items.size
   }
 
   if draft.data_bytes < candidate.score.data_bytes { draft.candidate() } else { candidate }
 }
 
-// Returns false if there's no place for a field that saves data and loses no gain.
-fn try_moving(group: Group, edit draft: Draft, field: Int) -> Bool {
-  rest = draft.order.filter(other => other != field)
+// Returns false if there's no place for an item that saves data and loses no gain.
+fn try_moving(group: Group, edit draft: Draft, item: Int) -> Bool {
+  rest = draft.order.filter(other => other != item)
   before = draft.data_bytes
-  for slot in shrinking_slots(group, draft, field, rest) {
+  for slot in shrinking_slots(group, draft, item, rest) {
     var order = copy rest
-    order.insert(slot, field)
+    order.insert(slot, item)
     draft.try_orders([Reorder { member: 0, order }], 0, before)
     if draft.data_bytes < before { return true }
   }
@@ -34,25 +34,25 @@ fn try_moving(group: Group, edit draft: Draft, field: Int) -> Bool {
   false
 }
 
-// The slots among the `rest` where a field would keep the holds and make the record smaller. Laying
+// The slots among the `rest` where an item would keep the holds and make the record smaller. Laying
 // out each of those orders would take too long for a large record. So this works out where the
-// fields before each slot end, and where they'd have to end for the sake of those after it.
-fn shrinking_slots(group: Group, draft: Draft, field: Int, rest: [Int]) -> List<Int> {
-  if group.fields[field].is_last { return [] }
+// items before each slot end, and where they'd have to end for the sake of those after it.
+fn shrinking_slots(group: Group, draft: Draft, item: Int, rest: [Int]) -> List<Int> {
+  if group.items[item].is_last { return [] }
   var ends: List<Int> = [0]
   for other in rest {
-    if group.fields[other].is_last { break }
-    ends.push(end_after(group.fields[other], draft.bytes[other], ends[ends.size - 1]) else break)
+    if group.items[other].is_last { break }
+    ends.push(end_after(group.items[other], draft.bytes[other], ends[ends.size - 1]) else break)
   }
 
   var slots = List<Int>(), goal = Ends { low: 0, high: draft.sizes[0] - group.members[0].alignment }
   for slot in reverse 0..=rest.size {
     if slot < rest.size {
-      goal = goal.before(group.fields[rest[slot]], draft.bytes[rest[slot]])
+      goal = goal.before(group.items[rest[slot]], draft.bytes[rest[slot]])
     }
 
     start = ends.get(slot) else continue
-    end = end_after(group.fields[field], draft.bytes[field], start) else continue
+    end = end_after(group.items[item], draft.bytes[item], start) else continue
     if goal.has(end) { slots.push(slot) }
   }
 

@@ -13,14 +13,14 @@ test "the slots that shrink a record are just those that laying out each order f
   group = first_group_in(example.description())
   var draft = Draft(group), rng = random.new(seed)
   for _ in 0..40 {
-    field = rng.below(group.fields.size)
-    rest = draft.order.filter(other => other != field)
+    item = rng.below(group.items.size)
+    rest = draft.order.filter(other => other != item)
     moved = List.filled_by(rest.size + 1, slot => {
-      with_order(draft, rest[..slot].list() + [field] + rest[slot..].list())
+      with_order(draft, rest[..slot].list() + [item] + rest[slot..].list())
     })
 
     allowed = List.filled_by(moved.size, slot => slot).filter(slot => moved[slot].keeps_holds(0))
-    expect shrinking_slots(group, draft, field, rest).sorted()
+    expect shrinking_slots(group, draft, item, rest).sorted()
       == allowed.filter(slot => moved[slot].sizes[0] < draft.sizes[0])
 
     draft = moved[rng.choice(allowed) else panic("it can stay where it is")]

@@ -31,7 +31,7 @@ test "no order is smaller than the one that puts the busiest fields together" (
   firmware = reader.read_firmware(model.example(seed, 1, 12).description())
   record = firmware.records[0]
   bytes = record.fields.map(field => layout.shape_of(field, []).size)
-  order = busiest_together(group.split(firmware)[0], 0, bytes, lead).map(field => Size(field))
+  order = busiest_together(group.split(firmware)[0], 0, bytes, lead).map(item => Size(item))
   packed = layout.lay_out([record], [Arrangement { order, aim: 0 }])[0]
   expect packed.size == bytes.sum().round_up(packed.alignment)
 }

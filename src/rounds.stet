@@ -84,7 +84,7 @@ fn shaken(group: Group, take draft: Draft, work_per_hop: Int, room: Int? = none)
       Trial {
         changes: members.map(member => annealer.draft.reorder_of(member)),
         gain: annealer.draft.gain - draft.gain,
-        work: annealer.work() - draft.work + group.fields.size + group.accesses.size,
+        work: annealer.work() - draft.work + group.items.size + group.accesses.size,
       }
     })
 

@@ -37,7 +37,7 @@ pub fn smallest(
     best = chosen
   }
 
-  // Moving a field or giving a record its order back can save data or code as well, which may
+  // Moving an item or giving a record its order back can save data or code as well, which may
   // change the choice.
   loop {
     best = parallel.filled_by(groups.size, at => nudging.nudged(groups[at], best[at]))

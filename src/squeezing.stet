@@ -5,8 +5,8 @@ import ./draft { Draft, Reorder }
 import ./group { Group }
 import ./packing
 
-// This bounds the memory that the offers take. Only a group of thousands of fields has to skip any.
-const max_offered_fields = 1 << 22
+// This bounds the memory that the offers take. Only a group of thousands of items has to skip any.
+const max_offered_items = 1 << 22
 
 // A new order that makes a member smaller, with the gain that's lost and the data that's freed.
 data Squeeze { change: Reorder, loss: Int, bytes: Int }
@@ -22,7 +22,7 @@ pub fn offers(
   is_thorough: Bool = false,
 ) -> List<Candidate> {
   members = List.filled_by(group.members.size, member => member)
-  spacing = (draft.gain - tight.gain) * group.fields.size / max_offered_fields
+  spacing = (draft.gain - tight.gain) * group.items.size / max_offered_items
   var found: List<Candidate> = [draft.candidate()], next_offer = Int.max_value()
 
   // A record that shrinks can leave padding in those that hold it, so this goes round again.
@@ -59,7 +59,7 @@ fn best_squeeze(
 
   // Closing up the order that it has keeps most of its tuning, and all of it if no short use moves.
   order = draft.order_of(member)
-  last_busy = order.find_last_where(field => not draft.is_idle(field)) else -1
+  last_busy = order.find_last_where(item => not draft.is_idle(item)) else -1
   var changes: List<Reorder> = [
     closed_up(group, draft, member, 0),
     closed_up(group, draft, member, last_busy + 1),
@@ -71,7 +71,7 @@ fn best_squeeze(
   squeezes.min_by(squeeze => squeeze.loss)
 }
 
-// Keeps a member's first fields where they are, and takes the padding out of the rest.
+// Keeps a member's first items where they are, and takes the padding out of the rest.
 fn closed_up(group: Group, draft: Draft, member: Int, kept: Int) -> Reorder {
   order = draft.order_of(member)
   start = draft.end_of_first(member, kept)
@@ -83,13 +83,13 @@ fn closed_up(group: Group, draft: Draft, member: Int, kept: Int) -> Reorder {
 // to the end and are closed up, wherever they were, and the rest keep their layouts.
 fn idle_closed_up(group: Group, draft: Draft, member: Int) -> Reorder {
   about = group.members[member]
-  var kept = List<Int>(), moved = List<Int>(), start = about.fields.start
-  for stop in about.fields.start + 1..=about.fields.end {
-    end = if stop < about.fields.end { draft.start_of(stop) } else { draft.sizes[member] }
+  var kept = List<Int>(), moved = List<Int>(), start = about.items.start
+  for stop in about.items.start + 1..=about.items.end {
+    end = if stop < about.items.end { draft.start_of(stop) } else { draft.sizes[member] }
     if end % about.alignment != 0 { continue }
     piece = draft.order[start..stop]
-    is_padded = piece.sum(field => draft.bytes[field]) < end - draft.start_of(start)
-    if is_padded and piece.all(field => draft.is_idle(field)) {
+    is_padded = piece.sum(item => draft.bytes[item]) < end - draft.start_of(start)
+    if is_padded and piece.all(item => draft.is_idle(item)) {
       moved.extend(piece)
     } else {
       kept.extend(piece)

@@ -21,7 +21,7 @@ test "the padding that buys least for each byte goes first, and each size is off
 
   var tight = Draft(group)
   for member in 0..4 {
-    first = group.members[member].fields.start
+    first = group.members[member].items.start
     tight.try_orders([Reorder { member, order: [first, first + 2, first + 1] }], -100, 100)
   }
 

@@ -1,4 +1,4 @@
-// Annealing shuffles fields that it has no reason to move. This undoes as much of that as is free,
+// Annealing shuffles items that it has no reason to move. This undoes as much of that as is free,
 // so that a proposal is easier to read and to apply.
 import ./candidate { Candidate }
 import ./draft { Draft, Reorder }
@@ -7,7 +7,7 @@ import ./group { Group }
 // Never loses any gain, or takes more data.
 pub fn tidied(group: Group, take draft: Draft) -> Draft {
   data_limit = draft.data_bytes
-  changes = List.filled_by(group.members.size, member => idle_fields_sorted(group, draft, member))
+  changes = List.filled_by(group.members.size, member => idle_items_sorted(group, draft, member))
   draft.try_orders(changes, 0, data_limit)
   restore_orders(group, edit draft, 0, data_limit)
   draft
@@ -18,7 +18,7 @@ pub fn tidied(group: Group, take draft: Draft) -> Draft {
 pub fn restore_orders(group: Group, edit draft: Draft, least_gain: Int, data_limit: Int) {
   has_holds = group.has_holds()
   for member, about in group.members {
-    declared = List.filled_by(about.fields.size(), at => about.fields.start + at)
+    declared = List.filled_by(about.items.size(), at => about.items.start + at)
     if draft.order_of(member) == declared { continue }
     change = Reorder { member, order: declared }
     if has_holds {
@@ -70,15 +70,15 @@ fn bettered(group: Group, offer: [Candidate], current: Candidate, room: Int) -> 
   if draft.score().beats(current.score) { draft.candidate() } else { none }
 }
 
-// Fields with no short use can trade places with others of their form, so they go back into the
+// Items with no short use can trade places with others of their form, so they go back into the
 // order in which they were declared.
-fn idle_fields_sorted(group: Group, draft: Draft, member: Int) -> Reorder {
+fn idle_items_sorted(group: Group, draft: Draft, member: Int) -> Reorder {
   var order = copy draft.order_of(member)
   idle_slots = List.filled_by(order.size, slot => slot).filter(slot => draft.is_idle(order[slot]))
-  by_form = idle_slots.group_by(slot => group.fields[order[slot]].form(draft.bytes[order[slot]]))
+  by_form = idle_slots.group_by(slot => group.items[order[slot]].form(draft.bytes[order[slot]]))
   for _, slots in by_form {
-    fields = slots.map(slot => order[slot]).sorted()
-    for at, slot in slots { order[slot] = fields[at] }
+    items = slots.map(slot => order[slot]).sorted()
+    for at, slot in slots { order[slot] = items[at] }
   }
 
   Reorder { member, order }

@@ -34,7 +34,7 @@ fn settled_orders(text: Str, orders: [List<Int>], data_limit: Int) -> List<List<
   offers = groups.map(group => {
     var draft = Draft(group)
     for member, about in group.members {
-      draft.set_order(member, orders[about.record].map(field => about.fields.start + field))
+      draft.set_order(member, orders[about.record].map(at => about.items.start + at))
       draft.refresh(member)
     }
 
