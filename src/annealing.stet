@@ -1,7 +1,7 @@
 // Improves a draft by simulated annealing: it tries many moves, and takes some that lose a little,
-// fewer and fewer as it cools. It counts work and not time, so every run gives the same result.
+// fewer and fewer as it cools. It counts work and not time, so the result is always the same.
 import random { Rng }
-import ./draft { Draft, Exchange, Reorder, swap_runs }
+import ./draft { Draft, Exchange, Reorder, swap_spans }
 import ./group { Group }
 import ./moves { Handle, Pull }
 import ./packing
@@ -225,7 +225,7 @@ fn Annealer.try_afresh(edit self, exchange: Exchange, least_gain: Int) {
   Exchange { member, left, right } = exchange
   first = @group.members[member].items.start
   var order = copy @draft.order_of(member)
-  swap_runs(edit order[left.start - first..right.end - first], left.size(), right.size())
+  swap_spans(edit order[left.start - first..right.end - first], left.size(), right.size())
   @try_order(member, order, least_gain)
 }
 

@@ -7,13 +7,13 @@ import ./firmware { Arrangement }
 import ./fitting
 import ./group { Group, Span }
 
-// Where an access stands. It saves `worth` bytes if `past_low` is from 0 to `span`. An offset is
+// Where an access stands. It saves `worth` bytes if `past_low` is from 0 to `limit`. An offset is
 // always a multiple of its width, so whether a scaled instruction fits depends only on the aim, and
 // `worth` is 0 if it doesn't.
-data Mark { past_low: Int = 0, span: Int = 0, worth: Int = 0 }
+data Mark { past_low: Int = 0, limit: Int = 0, worth: Int = 0 }
 
 fn Mark.gain(self, shift: Int) -> Int {
-  @worth * Int(u64.wrap(@past_low + shift) <= u64.wrap(@span))
+  @worth * Int(u64.wrap(@past_low + shift) <= u64.wrap(@limit))
 }
 
 // A member's items fill the same span of `order` as they do of the group's list.
@@ -140,7 +140,7 @@ fn Draft.set_aim(edit self, member: Int, aim: Int, windows: [Window]) {
   for at, window in windows {
     edit mark = @marks[about.accesses.start + at]
     worth = if (aim & (window.step - 1)) == 0 { window.gain } else { 0 }
-    fresh = Mark { past_low: window.last - aim, span: window.last - window.first, worth }
+    fresh = Mark { past_low: window.last - aim, limit: window.last - window.first, worth }
     @gain += fresh.gain(0) - mark.gain(0)
     mark = fresh
   }

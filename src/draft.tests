@@ -35,7 +35,7 @@ test "the running gain and size agree with the plain count after every move" (se
     exchange = random_exchange(edit rng, group)
     Exchange { member, left, right } = exchange
     var order = copy draft.order
-    swap_runs(edit order[left.start..right.end], left.size(), right.size())
+    swap_spans(edit order[left.start..right.end], left.size(), right.size())
     preview = draft.preview(exchange)
     if preview.growth == 0 {
       draft.commit(exchange, preview)
@@ -54,8 +54,8 @@ test "the running gain and size agree with the plain count after every move" (se
   }
 }
 
-test "runs of different sizes swap around what's between them" {
+test "spans of different sizes swap around what's between them" {
   var items = [1, 2, 3, 4, 5, 6, 7]
-  swap_runs(edit items, 2, 3)
+  swap_spans(edit items, 2, 3)
   expect items == [5, 6, 7, 3, 4, 1, 2]
 }

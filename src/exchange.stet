@@ -1,8 +1,8 @@
-// The moves that the search makes on a Draft. Each swaps two runs of items in one member's order.
+// The moves that the search makes on a Draft. Each swaps two spans of items in one member's order.
 part of draft
 
-// The runs are spans of the order, and `left` ends before `right` starts. If one of them is empty,
-// the other just moves there.
+// The spans are of slots in the order, and `left` ends before `right` starts. If one of them is
+// empty, the other just moves there.
 pub data Exchange { member: Int, left: Span, right: Span }
 
 // What an exchange would do if the aims and the other members stayed as they are.
@@ -10,7 +10,7 @@ pub data Preview { gain: Int, growth: Int }
 
 data Shift { item: Int, by: Int }
 
-// Takes time only for the items whose offsets would change, so swapping runs of the same size is
+// Takes time only for the items whose offsets would change, so swapping spans of the same size is
 // as quick in a large record as in a small one.
 pub fn Draft.preview(edit self, exchange: Exchange) -> Preview {
   Exchange { member, left, right } = exchange
@@ -35,7 +35,7 @@ pub fn Draft.preview(edit self, exchange: Exchange) -> Preview {
   Preview { gain, growth: aligned(end, about.alignment) - @sizes[member] }
 }
 
-// Notes how a run's items would shift if it followed the offset `after`, and returns its new end.
+// Notes how a span's items would shift if it followed the offset `after`, and returns its new end.
 inline fn Draft.slide(edit self, start: Int, stop: Int, after: Int) -> Int {
   var end = after
   for item in @order[start..stop] {
@@ -73,13 +73,13 @@ pub fn Draft.commit(edit self, exchange: Exchange, preview: Preview) {
   if left.size() == right.size() {
     for at in 0..left.size() { @order.swap(left.start + at, right.start + at) }
   } else {
-    swap_runs(edit @order[left.start..right.end], left.size(), right.size())
+    swap_spans(edit @order[left.start..right.end], left.size(), right.size())
     @work += (right.end - left.start) / 16
   }
 }
 
 // Swaps the first `left` items with the last `right`.
-pub fn swap_runs(edit items: [Int], left: Int, right: Int) {
+pub fn swap_spans(edit items: [Int], left: Int, right: Int) {
   items.reverse()
   items[..right].reverse()
   items[right..items.size - left].reverse()

@@ -1,10 +1,10 @@
 // Makes the exchanges that annealing tries. Most random ones would change nothing or add padding,
-// so these carry a used item toward its pointer, and move runs that keep the rest aligned.
+// so these carry a used item toward its pointer, and move spans that keep the rest aligned.
 import random { Rng }
 import ./draft { Draft, Exchange }
 import ./group { Group, Span }
 
-// A run takes in only so many neighbors, since a longer one seldom pays.
+// A span takes in only so many neighbors, since a longer one seldom pays.
 const max_growth = 8
 
 // An access, and one of the items on its path. `reach` counts the offsets that are short for it.
@@ -26,18 +26,18 @@ pub inline fn pull(draft: Draft, handle: Handle, edit rng: Rng) -> Pull {
   Pull { member, from: draft.slot_at(member, offset), to: draft.slot_at(member, target) }
 }
 
-// Grows a run around each slot until the two can trade places without moving anything else.
+// Grows a span around each slot until the two can trade places without moving anything else.
 pub fn even_swap(group: Group, draft: Draft, pull: Pull) -> Exchange? {
   if pull.from == pull.to { return none }
   items = group.members[pull.member].items
-  var left = run_at(min(pull.from, pull.to)), right = run_at(max(pull.from, pull.to))
+  var left = span_at(min(pull.from, pull.to)), right = span_at(max(pull.from, pull.to))
   var mask = mask_at(group, draft, pull.from) | mask_at(group, draft, pull.to)
   for _ in 0..max_growth {
     (left_start, right_start) = (draft.start_of(left.start), draft.start_of(right.start))
     left_bytes = draft.end_of(left.end - 1) - left_start
     right_bytes = draft.end_of(right.end - 1) - right_start
 
-    // First the runs have to be aligned alike, and then they have to be the same size.
+    // First the spans have to be aligned alike, and then they have to be the same size.
     var added = 0
     if (left_start & mask) > (right_start & mask) {
       left.start -= 1
@@ -66,12 +66,12 @@ pub fn even_swap(group: Group, draft: Draft, pull: Pull) -> Exchange? {
 // neighbors to start and end on a multiple of `grain`.
 pub fn insertion(group: Group, draft: Draft, pull: Pull, grain: Int) -> Exchange? {
   items = group.members[pull.member].items
-  run = block_around(draft, items, pull.from, grain)
-  spot = block_around(draft, items, pull.to, grain)
-  if spot.end <= run.start {
-    Exchange { member: pull.member, left: Span { ..spot, end: spot.start }, right: run }
-  } else if run.end <= spot.start {
-    Exchange { member: pull.member, left: run, right: Span { ..spot, start: spot.end } }
+  moved = span_around(draft, items, pull.from, grain)
+  spot = span_around(draft, items, pull.to, grain)
+  if spot.end <= moved.start {
+    Exchange { member: pull.member, left: Span { ..spot, end: spot.start }, right: moved }
+  } else if moved.end <= spot.start {
+    Exchange { member: pull.member, left: moved, right: Span { ..spot, start: spot.end } }
   } else {
     none
   }
@@ -80,32 +80,32 @@ pub fn insertion(group: Group, draft: Draft, pull: Pull, grain: Int) -> Exchange
 // Swaps two items whatever their sizes. The order may then have to be fitted to the holds.
 pub fn trade(member: Int, a: Int, b: Int) -> Exchange? {
   if a == b { return none }
-  Exchange { member, left: run_at(min(a, b)), right: run_at(max(a, b)) }
+  Exchange { member, left: span_at(min(a, b)), right: span_at(max(a, b)) }
 }
 
 // Cuts the order near a slot and swaps the two parts, which can bring busy items to an end.
 pub fn rotation(group: Group, draft: Draft, member: Int, slot: Int, grain: Int) -> Exchange {
   items = group.members[member].items
-  cut = block_around(draft, items, slot, grain).start
+  cut = span_around(draft, items, slot, grain).start
   Exchange { member, left: Span { ..items, end: cut }, right: Span { ..items, start: cut } }
 }
 
-fn block_around(draft: Draft, items: Span, slot: Int, grain: Int) -> Span {
-  var run = run_at(slot)
+fn span_around(draft: Draft, items: Span, slot: Int, grain: Int) -> Span {
+  var span = span_at(slot)
   for _ in 0..max_growth {
-    if (draft.start_of(run.start) & (grain - 1)) == 0 { break }
-    run.start -= 1
+    if (draft.start_of(span.start) & (grain - 1)) == 0 { break }
+    span.start -= 1
   }
 
   for _ in 0..max_growth {
-    if run.end == items.end or (draft.start_of(run.end) & (grain - 1)) == 0 { break }
-    run.end += 1
+    if span.end == items.end or (draft.start_of(span.end) & (grain - 1)) == 0 { break }
+    span.end += 1
   }
 
-  run
+  span
 }
 
-fn run_at(slot: Int) -> Span { Span { start: slot, end: slot + 1 } }
+fn span_at(slot: Int) -> Span { Span { start: slot, end: slot + 1 } }
 
 // The bits that can't change in the offset of the item in a slot.
 fn mask_at(group: Group, draft: Draft, slot: Int) -> Int {

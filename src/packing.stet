@@ -75,7 +75,7 @@ fn with_padding(
 }
 
 // From the offset `start`, takes the first of the ranked items that needs no padding, again and
-// again. So there's padding only once the narrower items have run out, which no order could avoid.
+// again. So there's padding only once the narrower items are used up, which no order could avoid.
 pub fn without_padding(group: Group, ranked: [Int], bytes: [Int], start: Int) -> List<Int> {
   // For each alignment, the ranks of the items that are left, with the first one last.
   var waiting = List.filled(4, List<Int>())

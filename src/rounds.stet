@@ -46,7 +46,7 @@ pub fn search(group: Group, effort: Int) -> List<Candidate> {
     if end.gain > original.gain { roomy = tidied(group, end) }
   }
 
-  // The original may have been tuned already, by hand or by an earlier run, or some of it may have.
+  // The original may have been tuned already, in whole or in part, by hand or by this command.
   var loose = polished(group, if roomy.gain > tight.gain { roomy } else { tight }, any_size, effort)
   tidying.restore_orders(group, edit loose, 1, any_size)
 
