@@ -179,12 +179,12 @@ inline fn Annealer.try_move(edit self, kind: Kind, handle: Handle) {
 
 fn Annealer.try_exchange(edit self, exchange: Exchange) {
   preview = @draft.preview(exchange)
-  least_gain = @least_gain()
-  if preview.gain < least_gain or not @draft.preview_keeps_holds(exchange) { return }
+  min_gain_change = @random_min_gain_change()
+  if preview.gain < min_gain_change or not @draft.preview_keeps_holds(exchange) { return }
   if preview.growth == 0 {
     @draft.commit(exchange, preview)
   } else if preview.growth < 0 {
-    @try_afresh(exchange, least_gain)
+    @try_afresh(exchange, min_gain_change)
   } else if preview.gain > 0 {
     @try_growing(exchange, preview.growth)
   }
@@ -195,16 +195,16 @@ fn Annealer.try_bold(edit self, pull: Pull) {
   items = @group.members[member].items
   (from, to) = (@rng.between(items.start, items.end - 1), @rng.between(items.start, items.end - 1))
   grain = @random_grain(member)
-  least_gain = @least_gain()
+  min_gain_change = @random_min_gain_change()
 
   // Two items often have to cross a pin together, in opposite directions.
   has_holds = @group.members[member].has_holds
   if has_holds and @rng.chance(0.25) {
-    return @try_afresh(moves.trade(member, pull.from, to) else return, least_gain)
+    return @try_afresh(moves.trade(member, pull.from, to) else return, min_gain_change)
   }
 
   exchange = match @rng.below(8) {
-    0 => return @try_order(member, @draft.order_of(member).reversed(), least_gain)
+    0 => return @try_order(member, @draft.order_of(member).reversed(), min_gain_change)
     1 => moves.rotation(@group, @draft, member, from, grain)
     2..=4 => moves.insertion(@group, @draft, Pull { member, from, to }, grain) else return
     else => moves.insertion(@group, @draft, pull, grain) else return
@@ -212,7 +212,7 @@ fn Annealer.try_bold(edit self, pull: Pull) {
 
   // Fitting may take away padding that the preview shows, and a run may need some in order to move.
   growth = if has_holds { 0 } else { @draft.preview(exchange).growth }
-  if growth > 0 { @try_growing(exchange, growth) } else { @try_afresh(exchange, least_gain) }
+  if growth > 0 { @try_growing(exchange, growth) } else { @try_afresh(exchange, min_gain_change) }
 }
 
 // Padding is only added if it saves code at once.
@@ -221,24 +221,24 @@ fn Annealer.try_growing(edit self, exchange: Exchange, growth: Int) {
   if @draft.data_bytes + more_data <= @data_limit { @try_afresh(exchange, 1) }
 }
 
-fn Annealer.try_afresh(edit self, exchange: Exchange, least_gain: Int) {
+fn Annealer.try_afresh(edit self, exchange: Exchange, min_gain_change: Int) {
   Exchange { member, left, right } = exchange
   first = @group.members[member].items.start
   var order = copy @draft.order_of(member)
   swap_spans(edit order[left.start - first..right.end - first], left.size(), right.size())
-  @try_order(member, order, least_gain)
+  @try_order(member, order, min_gain_change)
 }
 
-fn Annealer.try_order(edit self, member: Int, take order: List<Int>, least_gain: Int) {
-  @draft.try_orders([Reorder { member, order }], least_gain, @data_limit)
+fn Annealer.try_order(edit self, member: Int, take order: List<Int>, min_gain_change: Int) {
+  @draft.try_orders([Reorder { member, order }], min_gain_change, @data_limit)
 }
 
 fn Annealer.random_grain(edit self, member: Int) -> Int {
   min(@group.members[member].alignment, [1, 2, 4, 4, 8, 8, 8, 8][@rng.below(8)])
 }
 
-// The least that the next move has to gain, which is 0 or less.
-fn Annealer.least_gain(edit self) -> Int {
+// The least that the next move may change the gain by, which is 0 or less.
+fn Annealer.random_min_gain_change(edit self) -> Int {
   loss = @temperature * tolerances[@rng.below(tolerances.size)]
   -(loss.to_int() else panic("a temperature is a part of a gain"))
 }

@@ -46,17 +46,17 @@ pub fn choose(offers: [List<Candidate>], data_limit: Int) -> List<Int>? {
   choices_of(rounds, rounds[offers.size].size - 1)
 }
 
-// Chooses the least data that gains at least `least_gain` in all, and then the best score. The
-// groups' best candidates have to gain that much.
-pub fn choose_smallest(offers: [List<Candidate>], least_gain: Int) -> List<Int> {
-  guide = greedy_sizes(offers, least_gain)
+// Chooses the least data that gains at least `min_total_gain`, and then the best score. The groups'
+// best candidates have to gain that much.
+pub fn choose_smallest(offers: [List<Candidate>], min_total_gain: Int) -> List<Int> {
+  guide = greedy_sizes(offers, min_total_gain)
   var guide_bytes = 0
   rounds = chained(offers, guide.sum(), (group, chains, count) => {
     guide_bytes += guide[group]
     around(chains, guide_bytes, count)
   })
 
-  smallest = rounds[offers.size].find_where(chain => chain.score.gain >= least_gain)
+  smallest = rounds[offers.size].find_where(chain => chain.score.gain >= min_total_gain)
   choices_of(rounds, smallest else panic("a chain that's as good as the guide is always kept"))
 }
 
@@ -72,7 +72,7 @@ fn Upgrade.price(self) -> F64 { F64(@bytes) / F64(@gain) }
 
 // Starts from the smallest candidates, and buys the gain that takes least data until it has enough.
 // Returns each group's size. Only the last upgrade can waste any data.
-fn greedy_sizes(offers: [List<Candidate>], least_gain: Int) -> List<Int> {
+fn greedy_sizes(offers: [List<Candidate>], min_total_gain: Int) -> List<Int> {
   var sizes = List<Int>(), gain = 0, upgrades = List<Upgrade>()
   for group, offer in offers {
     scores = offer.map(candidate => candidate.score)
@@ -93,7 +93,7 @@ fn greedy_sizes(offers: [List<Candidate>], least_gain: Int) -> List<Int> {
 
   // A group's upgrades never get cheaper, so they stay in their order.
   for upgrade in upgrades.sorted_by(each => each.price()) {
-    if gain >= least_gain { break }
+    if gain >= min_total_gain { break }
     sizes[upgrade.group] = upgrade.to.data_bytes
     gain += upgrade.gain
   }

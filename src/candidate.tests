@@ -40,10 +40,10 @@ test "the smallest choice agrees with trying every one" (a: Offer, b: Offer, c: 
   }
 
   most_gain = totals.map(total => -total.1).max() else panic("each group offers something")
-  least_gain = most_gain - each(0, 1, 3, 6, 15)
-  choices = choose_smallest([offer_of(a), offer_of(b), offer_of(c)], least_gain)
+  min_total_gain = most_gain - each(0, 1, 3, 6, 15)
+  choices = choose_smallest([offer_of(a), offer_of(b), offer_of(c)], min_total_gain)
   (x, y, z) = (a[choices[0]], b[choices[1]], c[choices[2]])
-  expect totals.filter(total => -total.1 >= least_gain).min()
+  expect totals.filter(total => -total.1 >= min_total_gain).min()
     == (x.2 + y.2 + z.2, -(x.0 + y.0 + z.0), x.1 + y.1 + z.1)
 }
 
@@ -59,10 +59,10 @@ test "among thousands of groups, only the data that gains most is kept" {
   })
 
   padded = each(0, 1, 1500, 4999, 5000)
-  least_gain = gains.sorted().last_items(padded).sum()
-  choices = choose_smallest(offers, least_gain)
+  min_total_gain = gains.sorted().last_items(padded).sum()
+  choices = choose_smallest(offers, min_total_gain)
   expect choices.sum() == padded
-  expect List.filled_by(gains.size, at => choices[at] * gains[at]).sum() == least_gain
+  expect List.filled_by(gains.size, at => choices[at] * gains[at]).sum() == min_total_gain
 }
 
 test "thinning keeps the smallest and the best" {

@@ -93,9 +93,9 @@ pub fn Draft.reorder_of(self, member: Int) -> Reorder {
 }
 
 // Gives members any new orders, lays out all that holds them again, and aims their pointers afresh.
-// An order that would then break a hold is fitted to it. This is undone unless that succeeds, it
-// gains at least `least_gain` and the data fits.
-pub fn Draft.try_orders(edit self, changes: [Reorder], least_gain: Int, data_limit: Int) {
+// An order that would then break a hold is fitted to it. This is undone unless that succeeds, the
+// gain changes by at least `min_gain_change` and the data fits.
+pub fn Draft.try_orders(edit self, changes: [Reorder], min_gain_change: Int, data_limit: Int) {
   affected = @group.with_holders(changes.map(change => change.member))
   var old_orders = changes.map(change => @reorder_of(change.member)), is_placed = true
   old_aims = affected.map(member => @aims[member])
@@ -109,7 +109,7 @@ pub fn Draft.try_orders(edit self, changes: [Reorder], least_gain: Int, data_lim
     @work += 100 + 2 * about.items.size() + 10 * about.accesses.size()
   }
 
-  if is_placed and @gain - old_gain >= least_gain and @data_bytes <= data_limit { return }
+  if is_placed and @gain - old_gain >= min_gain_change and @data_bytes <= data_limit { return }
   for change in reverse old_orders { @set_order(change.member, change.order) }
   for at, member in affected {
     @place(member)

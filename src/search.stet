@@ -50,8 +50,10 @@ pub fn suggest(firmware: Firmware, effort: Effort) -> Suggestion uses nothing {
 // Goes on from what `suggest` gave to the least data that costs no more code than the original, and
 // then to the least code. That may still be over the allowed data size.
 pub fn suggest_smallest(firmware: Firmware, code_first: Suggestion) -> Suggestion uses nothing {
-  least_gain = longest_code(firmware) - cost.code_bytes(firmware, layout.original(firmware.records))
-  chosen = shrinking.smallest(code_first.groups, code_first.offers, code_first.chosen, least_gain)
+  original_gain =
+    longest_code(firmware) - cost.code_bytes(firmware, layout.original(firmware.records))
+  chosen =
+    shrinking.smallest(code_first.groups, code_first.offers, code_first.chosen, original_gain)
   Suggestion { ..code_first, chosen }
 }
 

@@ -9,13 +9,13 @@ import ./nudging
 import ./squeezing
 import ./tidying
 
-// Returns a candidate for each group. They gain at least `least_gain` with as little data as it
-// can find. `code_first` is the choice that put code first, if any fitted.
+// Returns a candidate for each group. They gain at least `min_total_gain` with as little data as
+// it can find. `code_first` is the choice that put code first, if any fitted.
 pub fn smallest(
   groups: [Group],
   take offers: List<List<Candidate>>,
   code_first: List<Candidate>?,
-  least_gain: Int,
+  min_total_gain: Int,
 ) -> List<Candidate> {
   if code_first is some(chosen) { _ = add_new(edit offers, chosen) }
   originals = groups.map(group => Draft(group).candidate())
@@ -29,10 +29,10 @@ pub fn smallest(
 
   // Among many groups the pick is only approximate. If one of these were smaller, it would be
   // proposed with its padding still in.
-  var best = picked(groups, offers, least_gain)
+  var best = picked(groups, offers, min_total_gain)
   if rank(originals) < rank(best) { best = originals }
   if code_first is some(chosen)
-      and candidate.total(chosen).gain >= least_gain
+      and candidate.total(chosen).gain >= min_total_gain
       and rank(chosen) < rank(best) {
     best = chosen
   }
@@ -42,7 +42,7 @@ pub fn smallest(
   loop {
     best = parallel.filled_by(groups.size, at => nudging.nudged(groups[at], best[at]))
     if not add_new(edit offers, best) { return best }
-    next = picked(groups, offers, least_gain)
+    next = picked(groups, offers, min_total_gain)
     if rank(next) >= rank(best) { return best }
     best = next
   }
@@ -64,8 +64,8 @@ fn squeezed(group: Group, offer: [Candidate]) -> List<Candidate> {
   squeezing.offers(group, Draft.of(group, loose), Draft.of(group, tight), is_thorough: true)
 }
 
-fn picked(groups: [Group], offers: [List<Candidate>], least_gain: Int) -> List<Candidate> {
-  chosen = candidate.taken(offers, candidate.choose_smallest(offers, least_gain))
+fn picked(groups: [Group], offers: [List<Candidate>], min_total_gain: Int) -> List<Candidate> {
+  chosen = candidate.taken(offers, candidate.choose_smallest(offers, min_total_gain))
 
   // No data is spare, so a record gets its order back only if that's free.
   tidying.settled(groups, offers, chosen, candidate.total(chosen).data_bytes)

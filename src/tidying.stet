@@ -13,9 +13,9 @@ pub fn tidied(group: Group, take draft: Draft) -> Draft {
   draft
 }
 
-// Gives each record in turn its declared order back, if that gains at least `least_gain` and the
-// data fits.
-pub fn restore_orders(group: Group, edit draft: Draft, least_gain: Int, data_limit: Int) {
+// Gives each record in turn its declared order back, if that changes the gain by at least
+// `min_gain_change` and the data fits.
+pub fn restore_orders(group: Group, edit draft: Draft, min_gain_change: Int, data_limit: Int) {
   has_holds = group.has_holds()
   for member, about in group.members {
     declared = List.filled_by(about.items.size(), at => about.items.start + at)
@@ -24,10 +24,10 @@ pub fn restore_orders(group: Group, edit draft: Draft, least_gain: Int, data_lim
     if has_holds {
       // Orders may have to be fitted to the new sizes, which could move more than it puts back.
       var trial = copy draft
-      trial.try_orders([change], least_gain, data_limit)
+      trial.try_orders([change], min_gain_change, data_limit)
       if trial.score().beats(draft.score()) { draft = trial }
     } else {
-      draft.try_orders([change], least_gain, data_limit)
+      draft.try_orders([change], min_gain_change, data_limit)
     }
   }
 }
