@@ -83,7 +83,7 @@ fn Annealer.gathered_order(edit self, member: Int) -> List<Int> {
   order = @draft.order_of(member)
   anchors = order.filter(item => {
     about = @group.items[item]
-    (about.is_pinned() or about.is_last) and about.passing.size() > 0
+    (about.is_pinned() or about.is_tail) and about.passing.size() > 0
   })
 
   center = if @rng.chance(0.7) and @rng.choice(anchors) is some(anchor) {

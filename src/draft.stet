@@ -100,7 +100,7 @@ pub fn Draft.keeps_holds(self, member: Int) -> Bool {
   about = @group.members[member]
   if not about.has_holds { return true }
   last = about.items.end - 1
-  (@order[last] == last or not @group.items[last].is_last)
+  (@order[last] == last or not @group.items[last].is_tail)
     and @order_of(member).all(item => @group.items[item].may_start_at(@offsets[item]))
 }
 

@@ -52,7 +52,7 @@ inline fn Draft.slide(edit self, start: Int, stop: Int, after: Int) -> Int {
 pub fn Draft.preview_keeps_holds(self, exchange: Exchange) -> Bool {
   about = @group.members[exchange.member]
   if not about.has_holds { return true }
-  (exchange.right.end < about.items.end or not @group.items[about.items.end - 1].is_last)
+  (exchange.right.end < about.items.end or not @group.items[about.items.end - 1].is_tail)
     and @shifts.all(shift => (shift.by & @group.items[shift.item].kept_bits) == 0)
 }
 

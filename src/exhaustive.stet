@@ -65,12 +65,12 @@ fn advance(edit draft: Draft, member_count: Int) -> Int? {
 
 // After the last permutation, this goes back to the first and returns false.
 fn next_permutation(edit order: [Int]) -> Bool {
-  var tail = order.size - 1
-  while tail > 0 and order[tail - 1] > order[tail] { tail -= 1 }
-  order[tail..].reverse()
-  if tail == 0 { return false }
-  var larger = tail
-  while order[larger] < order[tail - 1] { larger += 1 }
-  order.swap(tail - 1, larger)
+  var suffix = order.size - 1
+  while suffix > 0 and order[suffix - 1] > order[suffix] { suffix -= 1 }
+  order[suffix..].reverse()
+  if suffix == 0 { return false }
+  var larger = suffix
+  while order[larger] < order[suffix - 1] { larger += 1 }
+  order.swap(suffix - 1, larger)
   true
 }

@@ -25,11 +25,13 @@ pub data Record {
   aim: Size = 0,  // the offset that the base pointer aims at today
   aim_cost: Size = 0,  // the code bytes that it takes to aim anywhere but at offset 0
   is_declared_fixed: Bool = false,  // Nesting can fix it too, which holds.fixed_records finds.
-  keeps_last: Bool = false,  // whether its last field is marked `last` (see holds.tailed_records)
+  // A tail is a field that the hold `last` keeps at its record's end. Nesting can give a record one
+  // too, which holds.records_with_tails finds.
+  has_declared_tail: Bool = false,
 }
 
 pub fn Record.has_holds(self) -> Bool {
-  @is_declared_fixed or @keeps_last or @fields.any(field => field.is_pinned or field.is_tied)
+  @is_declared_fixed or @has_declared_tail or @fields.any(field => field.is_pinned or field.is_tied)
 }
 
 pub fn Record.is_in_run(self, field: Size) -> Bool {

@@ -103,7 +103,7 @@ fn Fitter.next_step(self, undone: Step?) -> Step? {
     padding = before.padding + offset - before.end
     if not about.may_start_at(offset) or padding > @max_padding { continue }
     if queue != pins and next_pin is some(pin) and end > pin { continue }
-    if about.is_last and @steps.size + 1 < @wanted.size { continue }
+    if about.is_tail and @steps.size + 1 < @wanted.size { continue }
 
     excess = max(padding - @wanted_padding[@steps.size], 0)
     step = Step { queue, rank, excess, state: State { end, padding } }

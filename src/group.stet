@@ -39,25 +39,25 @@ pub data Item {
   // by a multiple of its widest alignment, and a pin can't move at all.
   kept_bits: Int,
   original_offset: Int,
-  is_last: Bool = false,
+  is_tail: Bool = false,
   declared: Span,  // the record's fields that it stands for
 }
 
 const every_bit = -1
 
 pub fn Item.is_pinned(self) -> Bool { @kept_bits == every_bit }
-pub fn Item.is_held(self) -> Bool { @is_pinned() or @is_last or @declared.size() > 1 }
+pub fn Item.is_held(self) -> Bool { @is_pinned() or @is_tail or @declared.size() > 1 }
 
 pub fn Item.may_start_at(self, offset: Int) -> Bool {
   ((offset - @original_offset) & @kept_bits) == 0
 }
 
 // Items of one form can trade places without moving anything else, or breaking a hold.
-pub data Form { bytes: Int, alignment: Int, kept_bits: Int, kept: Int, is_last: Bool }
+pub data Form { bytes: Int, alignment: Int, kept_bits: Int, kept: Int, is_tail: Bool }
 
 pub fn Item.form(self, bytes: Int) -> Form {
   kept = @original_offset & @kept_bits
-  Form { bytes, alignment: @alignment, kept_bits: @kept_bits, kept, is_last: @is_last }
+  Form { bytes, alignment: @alignment, kept_bits: @kept_bits, kept, is_tail: @is_tail }
 }
 
 // Where a record went in its group: its member, and the item for each of its fields.
@@ -92,7 +92,7 @@ pub fn Group.has_holds(self) -> Bool { @members.any(member => member.has_holds) 
 
 pub fn split(firmware: Firmware) -> List<Group> {
   fixed = holds.fixed_records(firmware.records)
-  tailed = holds.tailed_records(firmware.records)
+  with_tail = holds.records_with_tails(firmware.records)
   var links = graph.UnionFind.new()
   for at, record in firmware.records {
     for field in record.fields {
@@ -121,7 +121,7 @@ pub fn split(firmware: Firmware) -> List<Group> {
   var groups = Map<Int, Group>(), places = List<Place>()
   for at, by_path in uses_by_pointer {
     edit group = groups.get_or_insert(links.find(at), Group {})
-    place = group.add_member(firmware.records, at, layouts, fixed, tailed[at], places)
+    place = group.add_member(firmware.records, at, layouts, fixed, with_tail[at], places)
     places.push(place)
     for path, access in by_path {
       hops = group.add_hops(firmware.records, layouts, places, path)
@@ -181,7 +181,7 @@ fn Group.add_member(
     item_by_field.push(@items.size - 1)
   }
 
-  @items[@items.size - 1].is_last = has_tail
+  @items[@items.size - 1].is_tail = has_tail
   @members.push(Member {
     record: at,
     items: Span { start: first_item, end: @items.size },
@@ -282,7 +282,7 @@ pub fn Group.least_size(self, member: Int, bytes: [Int]) -> Int {
   for item in about.items.start..about.items.end {
     if @items[item].is_pinned() {
       reached = @items[item].original_offset + bytes[item]
-    } else if @items[item].is_last {
+    } else if @items[item].is_tail {
       reached += bytes[item]
     }
   }

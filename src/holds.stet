@@ -24,13 +24,13 @@ pub spec fn is_fixed(records: [Record], at: Int) -> Bool {
   }
 }
 
-// A record's last field has to stay last if it's marked so, or if it's a record, or an array of
-// them, whose own last field has to.
+// A record's last field is a tail, which has to stay last, if it's marked `last` or if it's a
+// record, or an array of them, that has a tail.
 spec fn has_tail(records: [Record], at: Int) -> Bool {
   decreases at
 
   record = records.get(at) else return false
-  record.keeps_last
+  record.has_declared_tail
     or (record.fields.last()?.element is some(:record(inner))
       and inner < at
       and has_tail(records, inner))
@@ -102,29 +102,29 @@ pub fn fixed_records(records: [Record]) -> List<Bool> {
   fixed
 }
 
-// Says of each record whether its last field has to stay last, by its mark or by nesting.
-pub fn tailed_records(records: [Record]) -> List<Bool> {
+// Says of each record whether it has a tail, by its declaration or by nesting.
+pub fn records_with_tails(records: [Record]) -> List<Bool> {
   claim result.size == records.size
   claim every at in 0..records.size { result[at] == has_tail(records, at) }
 
-  var tailed = List<Bool>()
+  var with_tail = List<Bool>()
   for record in records {
-    ends_with_tail = record.fields.last()?.element is some(:record(inner)) and tailed[inner]
-    tailed.push(record.keeps_last or ends_with_tail)
+    ends_with_tail = record.fields.last()?.element is some(:record(inner)) and with_tail[inner]
+    with_tail.push(record.has_declared_tail or ends_with_tail)
   }
 
-  tailed
+  with_tail
 }
 
 pub fn are_kept_by(records: [Record], layouts: [Layout], today: [Layout]) -> Bool {
   require layouts.size == records.size, today.size == records.size
   claim result == are_kept(records, layouts, today)
 
-  (fixed, tailed) = (fixed_records(records), tailed_records(records))
+  (fixed, with_tail) = (fixed_records(records), records_with_tails(records))
   for at, record in records {
     (layout, was) = (layouts[at], today[at])
     if fixed[at] and (layout.size != was.size or layout.offsets != was.offsets) { return false }
-    if tailed[at] and layout.order.last() != record.fields.size - 1 { return false }
+    if with_tail[at] and layout.order.last() != record.fields.size - 1 { return false }
     if not are_own_kept_by(record, layout, was) { return false }
   }
 
@@ -220,7 +220,7 @@ spec fn is_tail(records: [Record], from: Size, path: [Step]) -> Bool {
     and step.field == record.fields.size - 1
     and step.index == field.count - 1
     and if path.size == 1 {
-      record.keeps_last
+      record.has_declared_tail
     } else {
       field.element is :record(inner) and is_tail(records, inner, path[1..])
     }

@@ -6,7 +6,13 @@ import ./trader
 data Form { low: Int, high: Int, is_scaled: Bool, short: Int, long: Int }
 
 // A part is a scalar of `width` bytes unless it has an `inner` record.
-data Part { width: Int, inner: Int?, count: Int, is_pinned: Bool = false, is_last: Bool = false }
+data Part {
+  width: Int,
+  inner: Int?,
+  count: Int,
+  is_pinned: Bool = false,
+  is_declared_tail: Bool = false,
+}
 
 data Struct {
   parts: List<Part>,
@@ -155,7 +161,7 @@ pub fn eight_blocks(seed: u32) -> Example {
     }
   }
 
-  parts[parts.size - 1].is_last = rng.chance(0.2)
+  parts[parts.size - 1].is_declared_tail = rng.chance(0.2)
   parts[rng.below(parts.size)].is_pinned = rng.chance(0.2)
   struct = Struct { parts, instances: 1, aim_cost: 2, runs }
   var made = Example { forms: Map(), structs: [struct], sites: [], wording: seed }
@@ -206,7 +212,7 @@ pub fn Example.with_holds(take self) -> Example {
   for edit struct in @structs {
     count = struct.parts.size
     struct.is_fixed = rng.chance(0.1)
-    struct.parts[count - 1].is_last = rng.chance(0.3)
+    struct.parts[count - 1].is_declared_tail = rng.chance(0.3)
     for _ in 0..rng.below(2 + min(count / 4, 2)) { struct.parts[rng.below(count)].is_pinned = true }
     for _ in 0..rng.below(2 + min(count / 4, 2)) {
       first = rng.below(count)
@@ -223,7 +229,7 @@ pub fn Example.with_tails(take self) -> Example {
   var rng = random.stream(@wording, 4)
   spare = @limit - @original().data_bytes
   for id, edit struct in @structs {
-    struct.parts[struct.parts.size - 1].is_last = id == 0
+    struct.parts[struct.parts.size - 1].is_declared_tail = id == 0
     if id > 0 and rng.chance(0.8) {
       struct.parts.push(Part { width: 1, inner: rng.below(id), count: 1 + rng.below(2) })
     }
@@ -236,7 +242,7 @@ pub fn Example.has_holds(self) -> Bool {
   @structs.any(struct => {
     struct.is_fixed
       or struct.runs.size > 0
-      or struct.parts.any(part => part.is_pinned or part.is_last)
+      or struct.parts.any(part => part.is_pinned or part.is_declared_tail)
   })
 }
 
@@ -254,12 +260,12 @@ fn Example.is_fixed(self, id: Int) -> Bool {
   @structs[id].is_fixed
 }
 
-// Whether a part is marked `last`, or ends its record with one that ends in such a part.
-fn Example.counts_as_last(self, id: Int, at: Int) -> Bool {
+// A tail is a part that's marked `last`, or else a last part whose own record has a tail.
+fn Example.is_tail(self, id: Int, at: Int) -> Bool {
   parts = @structs[id].parts
-  if parts[at].is_last { return true }
+  if parts[at].is_declared_tail { return true }
   inner = parts[at].inner else return false
-  at == parts.size - 1 and @counts_as_last(inner, @structs[inner].parts.size - 1)
+  at == parts.size - 1 and @is_tail(inner, @structs[inner].parts.size - 1)
 }
 
 fn Example.keeps_holds(self, orders: [List<Int>]) -> Bool {
@@ -269,7 +275,7 @@ fn Example.keeps_holds(self, orders: [List<Int>]) -> Bool {
     if @is_fixed(id) and all[id] != were[id] { return false }
     for at, part in struct.parts {
       if part.is_pinned and offsets[at] != was[at] { return false }
-      if @counts_as_last(id, at) and offsets[at] != offsets.max() { return false }
+      if @is_tail(id, at) and offsets[at] != offsets.max() { return false }
       for (first, last) in struct.runs {
         if first <= at <= last {
           if offsets[at] - offsets[first] != was[at] - was[first] { return false }
@@ -316,7 +322,7 @@ pub fn Example.description(self) -> Text {
       brackets = if part.count == 1 and rng.chance(0.7) { "" } else { "[{part.count}]" }
       var marks = List<Text>()
       if part.is_pinned { marks.push(" pinned") }
-      if part.is_last { marks.insert(rng.below(marks.size + 1), " last") }
+      if part.is_declared_tail { marks.insert(rng.below(marks.size + 1), " last") }
       text.add("f{at}: {element}{brackets}{marks.join("")}\n")
     }
 
@@ -410,7 +416,7 @@ pub fn Example.least_code_by_size(self) -> Map<Int, Int> {
       for start, code in codes {
         for bit, (first, last) in blocks {
           part = struct.parts[last]
-          if (start.blocks & (1 << bit)) != 0 or (part.is_last and placed < blocks.size) {
+          if (start.blocks & (1 << bit)) != 0 or (part.is_declared_tail and placed < blocks.size) {
             continue
           }
 
@@ -575,7 +581,7 @@ fn Example.report_lines(self, advice: Advice) -> List<Text> {
       if part.count > 1 { line.add("[{part.count}]") }
       if part.inner is some(inner) { line.add(" (R{inner})") }
       if part.is_pinned { line.add(" pinned") }
-      if part.is_last { line.add(" last") }
+      if part.is_declared_tail { line.add(" last") }
       if struct.is_in_run(at) { line.add(" together") }
       lines.push(line)
     }

@@ -38,10 +38,10 @@ fn try_moving(group: Group, edit draft: Draft, item: Int) -> Bool {
 // out each of those orders would take too long for a large record. So this works out where the
 // items before each slot end, and where they'd have to end for the sake of those after it.
 fn shrinking_slots(group: Group, draft: Draft, item: Int, rest: [Int]) -> List<Int> {
-  if group.items[item].is_last { return [] }
+  if group.items[item].is_tail { return [] }
   var ends: List<Int> = [0]
   for other in rest {
-    if group.items[other].is_last { break }
+    if group.items[other].is_tail { break }
     ends.push(end_after(group.items[other], draft.bytes[other], ends[ends.size - 1]) else break)
   }
 

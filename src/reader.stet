@@ -168,7 +168,7 @@ fn Reader.add_field(edit self, line: Int, name: Str, words: [Str]) {
   @records[at].fields.push(Field { name, element, count, is_pinned: marks.has("pinned") })
   if marks.has("last") {
     declared.last_line = line
-    @records[at].keeps_last = true
+    @records[at].has_declared_tail = true
   }
 }
 

@@ -125,7 +125,9 @@ test "reads holds" {
     together R e f
     """).records[0]
 
-  expect record.is_declared_fixed and record.keeps_last and (record.aim, record.aim_cost) == (1, 2)
+  expect record.is_declared_fixed
+    and record.has_declared_tail
+    and (record.aim, record.aim_cost) == (1, 2)
   expect record.fields.map(field => field.is_pinned) == [true, false, false, false, false, true]
   expect record.fields.map(field => field.is_tied) == [false, true, true, true, false, true]
 }
@@ -141,7 +143,7 @@ test "the words for holds are still names" {
       {word}: {word}
     """).records
 
-  expect records.all(record => not record.is_declared_fixed and not record.keeps_last)
+  expect records.all(record => not record.is_declared_fixed and not record.has_declared_tail)
   expect records[1].fields == [Field { name: word, element: :record(0) }]
   expect records[0].fields[1].is_tied
 }

@@ -82,7 +82,7 @@ fn label(records: [Record], record: Record, at: Size) -> Text {
   if field.count > 1 { text.add("[{field.count}]") }
   if field.element is :record(inner) { text.add(" ({records[inner].name})") }
   if field.is_pinned { text.add(" pinned") }
-  if record.keeps_last and at == record.fields.size - 1 { text.add(" last") }
+  if record.has_declared_tail and at == record.fields.size - 1 { text.add(" last") }
   if record.is_in_run(at) { text.add(" together") }
   text
 }

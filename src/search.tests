@@ -170,7 +170,7 @@ test "a tuned firmware gets a proposal if reordering its new fields is enough to
 
   // These two would hold the new fields as well.
   outermost.is_declared_fixed = false
-  outermost.keeps_last = false
+  outermost.has_declared_tail = false
   tuned = applied(untuned, suggest(untuned, default_effort).arrangements(untuned))
 
   var rng = random.new(seed)
