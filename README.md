@@ -190,11 +190,11 @@ that's spare is spent on giving records their old orders back, where that costs 
 
 `--least-data` starts from that same search, and closes up large groups' padding in one more way.
 Of all the offers, it takes the smallest that together cost no more code than the original
-(src/shrinking.stet). That takes up to about twice as long. A run without the option does the same
+(src/data_first.stet). That takes up to about twice as long. A run without the option does the same
 before it refuses, and if that fits, spends the spare data on code and on old orders.
 
 In a record that's linked to no other and still has padding, that search also tries each field in
-every other place (src/nudging.stet). That time grows with the square of the fields, and can be a
+every other place (src/single_moves.stet). That time grows with the square of the fields, and can be a
 second for 5,000 or 15 for 20,000.
 
 The search (src/search.stet) only suggests orders and aims. src/layout.stet works out the offsets,

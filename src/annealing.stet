@@ -4,7 +4,7 @@ import random { Rng }
 import ./draft { Draft, Exchange, Reorder, swap_spans }
 import ./group { Group }
 import ./moves { Handle, Pull }
-import ./packing
+import ./ordering
 
 // Swaps are the cheapest moves, and insertions shift many items. A bold move also aims the
 // pointers afresh. Each kind gets its share of the work.
@@ -42,7 +42,7 @@ pub fn Annealer.new(group: Group, take draft: Draft, rng: Rng, data_limit: Int) 
 
 // Starts from orders with the least padding, and doesn't let the data grow. A member keeps the
 // draft's order if the holds don't allow a fresh one that's as small.
-pub fn Annealer.packed(group: Group, take draft: Draft, rng: Rng) -> Annealer {
+pub fn Annealer.with_fresh_orders(group: Group, take draft: Draft, rng: Rng) -> Annealer {
   var annealer = Annealer(group, draft, rng, 0)
   for member in 0..group.members.size {
     annealer.draft.refresh(member)  // What it nests may have shrunk.
@@ -73,7 +73,7 @@ fn Annealer.fresh_order(edit self, member: Int) -> List<Int> {
     padding = size - @draft.bytes[about.items.start..about.items.end].sum()
   }
 
-  var order = packing.busiest_together(@group, member, @draft.bytes, lead, padding)
+  var order = ordering.busiest_together(@group, member, @draft.bytes, lead, padding)
   if (about.has_holds or not about.holders.is_empty()) and @rng.chance(0.5) { order.reverse() }
   order
 }
@@ -92,7 +92,7 @@ fn Annealer.gathered_order(edit self, member: Int) -> List<Int> {
     @rng.below(@draft.sizes[member])
   }
 
-  packing.busiest_near(@group, order, @draft.offsets, @draft.bytes, center)
+  ordering.busiest_near(@group, order, @draft.offsets, @draft.bytes, center)
 }
 
 // Which nested records lie near a pointer, and which way round, is too large a change for annealing

@@ -1,7 +1,6 @@
 // Turns an order that breaks a record's holds into a similar one that keeps them. The space before
-// a pin has to be filled exactly, and a run has to start at the right remainder, so this is a
-// packing problem. It backtracks for a few passes' worth of steps, and may miss an order that
-// exists.
+// a pin has to be filled exactly, and a run has to start at the right remainder, so this has to
+// backtrack. It does that for a few passes' worth of steps, and may miss an order that exists.
 import ./group { Form, Group }
 
 const steps_per_item = 4

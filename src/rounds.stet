@@ -3,7 +3,7 @@ import parallel
 import random
 import ./annealing { Annealer }
 import ./candidate { Candidate }
-import ./compacting
+import ./held_start
 import ./draft { Draft, Reorder }
 import ./group { Group }
 import ./squeezing
@@ -28,9 +28,9 @@ pub fn search(group: Group, effort: Int) -> List<Candidate> {
   original = Draft(group)
   members = List.filled_by(group.members.size, member => member)
   has_holds = group.has_holds()
-  compact = if has_holds { compacting.compacted(group, effort) } else { copy original }
+  compact = if has_holds { held_start.smallest_draft(group, effort) } else { copy original }
   starts = parallel.filled_by(lanes, lane => {
-    var annealer = Annealer.packed(group, compact, random.stream(0, lane))
+    var annealer = Annealer.with_fresh_orders(group, compact, random.stream(0, lane))
     annealer.anneal(members, starting_heat, 100 * effort)
     annealer.draft
   })

@@ -1,5 +1,26 @@
 // Looks for the arrangement with the least code, or with the least data. What it returns is only a
-// suggestion.
+// suggestion, which proposal.stet judges. answering.stet decides which of these steps are taken.
+//
+// `suggest` always comes first:
+//   1. group.stet splits the firmware into groups that can be searched apart.
+//   2. Each group makes an offer, which is a list of candidates of different data sizes. A small
+//      group gets it from exhaustive.stet, and a large one from rounds.stet, which calls in turn:
+//      - held_start.stet, only with holds, for the smallest orders to start from
+//      - annealing.stet, to find orders that save code
+//      - tidying.stet, to put back what moved for no gain
+//      - squeezing.stet, to take padding out bit by bit, for the sizes below the best order's
+//   3. candidate.stet takes a candidate from each offer, so that the data goes where it saves most.
+//   4. tidying.stet spends any data that's left on giving records their orders back.
+//
+// `suggest_smallest` follows if data comes first, or if nothing fitted. It's in data_first.stet:
+//   5. squeezing.stet goes over each large group again, more thoroughly.
+//   6. candidate.stet takes the smallest candidates that the code can pay for.
+//   7. single_moves.stet tries each item of a lone record in every place. If that or tidying finds
+//      a new candidate, step 6 is taken again.
+//
+// `relax` comes last, and only if nothing had fitted before step 5. It takes step 4 again.
+//
+// These steps work on a Draft (draft.stet), and build orders with ordering.stet and fitting.stet.
 import parallel
 import ./candidate { Candidate, Score }
 import ./cost
@@ -8,7 +29,7 @@ import ./firmware { Arrangement, Firmware }
 import ./group { Group }
 import ./layout
 import ./rounds
-import ./shrinking
+import ./data_first
 import ./tidying
 
 // The time that a large group gets grows in step with this.
@@ -52,8 +73,7 @@ pub fn suggest(firmware: Firmware, effort: Effort) -> Suggestion uses nothing {
 pub fn suggest_smallest(firmware: Firmware, code_first: Suggestion) -> Suggestion uses nothing {
   original_gain =
     longest_code(firmware) - cost.code_bytes(firmware, layout.original(firmware.records))
-  chosen =
-    shrinking.smallest(code_first.groups, code_first.offers, code_first.chosen, original_gain)
+  chosen = data_first.choose(code_first.groups, code_first.offers, code_first.chosen, original_gain)
   Suggestion { ..code_first, chosen }
 }
 

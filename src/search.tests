@@ -22,7 +22,7 @@ fn search_report(example: Example) -> Text? {
 fn audited_code(example: Example) -> Int? { example.audit(try search_report(example)) }
 
 // Allows the least data that's possible, and some quarters of the padding that the original adds.
-fn squeezed(example: Example, quarters: Int) -> Example {
+fn with_tight_limit(example: Example, quarters: Int) -> Example {
   least = example.least_data()
   example.with_limit(least + (example.original().data_bytes - least) * quarters / 4)
 }
@@ -82,17 +82,17 @@ test "nothing goes behind a nested tail, and the other fields are as free as eve
 }
 
 test "a record is only reordered for data if it has to be" (seed: u32) {
-  example = squeezed(model.example(seed, each(4, 8), each(6, 14)), each(0, 1, 2, 3))
+  example = with_tight_limit(model.example(seed, each(4, 8), each(6, 14)), each(0, 1, 2, 3))
   if search_report(example) is some(text) { _ = example.audit(text) }
 }
 
 test "no set of a small firmware's reordered records could keep their orders together" (seed: u32) {
-  example = squeezed(model.example(seed, 3, 3), each(0, 2, 4))
+  example = with_tight_limit(model.example(seed, 3, 3), each(0, 2, 4))
   if search_report(example) is some(text) { example.audit_joint_changes(text) }
 }
 
 test "a record that can't change, and has room of its own, changes nothing else" (seed: u32) {
-  example = squeezed(model.example(seed, 4, 14), each(1, 2, 4))
+  example = with_tight_limit(model.example(seed, 4, 14), each(1, 2, 4))
   alone = reader.read_firmware(example.description())
   log = Record { name: "Log", fields: [Field { name: "text", element: :scalar(1), count: 100 }] }
   beside = Firmware {

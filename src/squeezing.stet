@@ -3,7 +3,7 @@
 import ./candidate { Candidate }
 import ./draft { Draft, Reorder }
 import ./group { Group }
-import ./packing
+import ./ordering
 
 // This bounds the memory that the offers take. Only a group of thousands of items has to skip any.
 const max_offered_items = 1 << 22
@@ -75,7 +75,7 @@ fn best_squeeze(
 fn closed_up(group: Group, draft: Draft, member: Int, kept: Int) -> Reorder {
   order = draft.order_of(member)
   start = draft.end_of_first(member, kept)
-  rest = packing.without_padding(group, order[kept..], draft.bytes, start)
+  rest = ordering.without_padding(group, order[kept..], draft.bytes, start)
   Reorder { member, order: order[..kept].list() + rest }
 }
 
@@ -99,7 +99,7 @@ fn idle_closed_up(group: Group, draft: Draft, member: Int) -> Reorder {
   }
 
   kept_end = if kept.last() is some(last) { draft.offsets[last] + draft.bytes[last] } else { 0 }
-  Reorder { member, order: kept + packing.without_padding(group, moved, draft.bytes, kept_end) }
+  Reorder { member, order: kept + ordering.without_padding(group, moved, draft.bytes, kept_end) }
 }
 
 fn squeeze_by(group: Group, draft: Draft, take change: Reorder) -> Squeeze? {

@@ -50,10 +50,10 @@ const snug = "a: u8\nb: u8\nc: u16"
 
 test "spare data goes to as many records as it's enough for" {
   text = "record A\n{padded}\nrecord B\n{padded}"
-  packed: List<List<Int>> = [[0, 2, 1], [0, 2, 1]]
-  expect settled_orders(text, packed, 9) == [[0, 2, 1], [0, 2, 1]]
-  expect settled_orders(text, packed, 11) == [[0, 1, 2], [0, 2, 1]]
-  expect settled_orders(text, packed, 12) == [[0, 1, 2], [0, 1, 2]]
+  unpadded: List<List<Int>> = [[0, 2, 1], [0, 2, 1]]
+  expect settled_orders(text, unpadded, 9) == [[0, 2, 1], [0, 2, 1]]
+  expect settled_orders(text, unpadded, 11) == [[0, 1, 2], [0, 2, 1]]
+  expect settled_orders(text, unpadded, 12) == [[0, 1, 2], [0, 1, 2]]
 }
 
 test "data that a later record gives up goes to an earlier one" {
@@ -69,7 +69,7 @@ test "a better offer is taken if the spare data is enough for it" {
 
 test "a record gets its order back even if its holder then has to make room before a pin" {
   text = "record Inner\n{padded}\nrecord Outer\ninner: Inner\npin: u16 pinned\nx: u16\ny: u16"
-  packed: List<List<Int>> = [[0, 2, 1], [0, 2, 1, 3]]
-  expect settled_orders(text, packed, 10) == [[0, 2, 1], [0, 2, 1, 3]]
-  expect settled_orders(text, packed, 12) == [[0, 1, 2], [0, 1, 2, 3]]
+  unpadded: List<List<Int>> = [[0, 2, 1], [0, 2, 1, 3]]
+  expect settled_orders(text, unpadded, 10) == [[0, 2, 1], [0, 2, 1, 3]]
+  expect settled_orders(text, unpadded, 12) == [[0, 1, 2], [0, 1, 2, 3]]
 }

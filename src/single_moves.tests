@@ -8,7 +8,7 @@ fn with_order(take draft: Draft, order: [Int]) -> Draft {
   draft
 }
 
-test "the slots that shrink a record are just those that laying out each order finds" (seed: u32) {
+test "the slots that save data are just those that laying out each order finds" (seed: u32) {
   example = model.example(seed, 1, each(6, 24)).with_holds()
   group = first_group_in(example.description())
   var draft = Draft(group), rng = random.new(seed)
@@ -20,7 +20,7 @@ test "the slots that shrink a record are just those that laying out each order f
     })
 
     allowed = List.filled_by(moved.size, slot => slot).filter(slot => moved[slot].keeps_holds(0))
-    expect shrinking_slots(group, draft, item, rest).sorted()
+    expect slots_that_save_data(group, draft, item, rest).sorted()
       == allowed.filter(slot => moved[slot].sizes[0] < draft.sizes[0])
 
     draft = moved[rng.choice(allowed) else panic("it can stay where it is")]
@@ -41,7 +41,7 @@ test "only the padding that buys no code goes, however many moves that takes" {
     """)
 
   original = Draft(group).candidate()
-  score = nudged(group, original).score
+  score = with_less_padding(group, original).score
   expect original.score.data_bytes == 56
   expect score.data_bytes == 48 and score.gain == original.score.gain
 }

@@ -32,8 +32,8 @@ test "no order is smaller than the one that puts the busiest fields together" (
   record = firmware.records[0]
   bytes = record.fields.map(field => layout.shape_of(field, []).size)
   order = busiest_together(group.split(firmware)[0], 0, bytes, lead).map(item => Size(item))
-  packed = layout.lay_out([record], [Arrangement { order, aim: 0 }])[0]
-  expect packed.size == bytes.sum().round_up(packed.alignment)
+  laid_out = layout.lay_out([record], [Arrangement { order, aim: 0 }])[0]
+  expect laid_out.size == bytes.sum().round_up(laid_out.alignment)
 }
 
 test "busy fields gather near an offset, in the places of others of their form" {

@@ -5,13 +5,13 @@ import ./candidate { Candidate, Score }
 import ./draft { Draft }
 import ./exhaustive
 import ./group { Group }
-import ./nudging
+import ./single_moves
 import ./squeezing
 import ./tidying
 
 // Returns a candidate for each group. They gain at least `min_total_gain` with as little data as
 // it can find. `code_first` is the choice that put code first, if any fitted.
-pub fn smallest(
+pub fn choose(
   groups: [Group],
   take offers: List<List<Candidate>>,
   code_first: List<Candidate>?,
@@ -21,9 +21,9 @@ pub fn smallest(
   originals = groups.map(group => Draft(group).candidate())
   for at, group in groups {
     if exhaustive.is_small(group) { continue }
-    offers[at].append(squeezed(group, offers[at]))
+    offers[at].append(squeezed_offers(group, offers[at]))
     if not is_outdone(group, offers[at], originals[at]) {
-      offers[at].push(nudging.nudged(group, originals[at]))
+      offers[at].push(single_moves.with_less_padding(group, originals[at]))
     }
   }
 
@@ -40,7 +40,8 @@ pub fn smallest(
   // Moving an item or giving a record its order back can save data or code as well, which may
   // change the choice.
   loop {
-    best = parallel.filled_by(groups.size, at => nudging.nudged(groups[at], best[at]))
+    best =
+      parallel.filled_by(groups.size, at => single_moves.with_less_padding(groups[at], best[at]))
     if not add_new(edit offers, best) { return best }
     next = picked(groups, offers, min_total_gain)
     if rank(next) >= rank(best) { return best }
@@ -55,7 +56,7 @@ fn is_outdone(group: Group, offer: [Candidate], other: Candidate) -> Bool {
 }
 
 // If the code can't pay for a large group's least data, what matters is the sizes just above that.
-fn squeezed(group: Group, offer: [Candidate]) -> List<Candidate> {
+fn squeezed_offers(group: Group, offer: [Candidate]) -> List<Candidate> {
   tight = offer.min_by(each => (each.score.data_bytes, -each.score.gain))
     else panic("a group offers nothing")
   loose = offer.min_by(each => (-each.score.gain, each.score.data_bytes))

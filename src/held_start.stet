@@ -1,14 +1,14 @@
-// Looks for a group's smallest orders. Without holds any order can be closed up, but with them only
-// some can be fitted, so this tries many.
+// Looks for the smallest orders of a group with holds, for annealing to start from. Without holds
+// any order can be closed up, but with them only some can be fitted, so this tries many.
 import random { Rng }
 import ./draft { Draft, Reorder }
 import ./fitting
 import ./group { Group }
-import ./packing
+import ./ordering
 
 const work_per_item = 300
 
-pub fn compacted(group: Group, effort: Int) -> Draft {
+pub fn smallest_draft(group: Group, effort: Int) -> Draft {
   var draft = Draft(group), rng = random.stream(3, 0), fitting_work = 0
   members = List.filled_by(group.members.size, member => member)
   budget = work_per_item * effort * (group.items.size + 50)
@@ -45,5 +45,5 @@ fn shuffled(group: Group, draft: Draft, member: Int, shed: Int, edit rng: Rng) -
   var rest = order[kept..].list()
   rng.shuffle(edit rest)
   order[..kept].list()
-    + packing.without_padding(group, rest, draft.bytes, draft.end_of_first(member, kept))
+    + ordering.without_padding(group, rest, draft.bytes, draft.end_of_first(member, kept))
 }

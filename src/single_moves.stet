@@ -5,7 +5,7 @@ import ./draft { Draft, Reorder, aligned }
 import ./group { Group, Item }
 
 // If the group is a lone record, no one move makes the result smaller without losing some gain.
-pub fn nudged(group: Group, candidate: Candidate) -> Candidate {
+pub fn with_less_padding(group: Group, candidate: Candidate) -> Candidate {
   if not group.is_lone() or candidate.score.data_bytes == group.data_lower_bound() {
     return candidate
   }
@@ -24,7 +24,7 @@ pub fn nudged(group: Group, candidate: Candidate) -> Candidate {
 fn try_moving(group: Group, edit draft: Draft, item: Int) -> Bool {
   rest = draft.order.filter(other => other != item)
   before = draft.data_bytes
-  for slot in shrinking_slots(group, draft, item, rest) {
+  for slot in slots_that_save_data(group, draft, item, rest) {
     var order = copy rest
     order.insert(slot, item)
     draft.try_orders([Reorder { member: 0, order }], 0, before)
@@ -37,7 +37,7 @@ fn try_moving(group: Group, edit draft: Draft, item: Int) -> Bool {
 // The slots among the `rest` where an item would keep the holds and make the record smaller. Laying
 // out each of those orders would take too long for a large record. So this works out where the
 // items before each slot end, and where they'd have to end for the sake of those after it.
-fn shrinking_slots(group: Group, draft: Draft, item: Int, rest: [Int]) -> List<Int> {
+fn slots_that_save_data(group: Group, draft: Draft, item: Int, rest: [Int]) -> List<Int> {
   if group.items[item].is_tail { return [] }
   var ends: List<Int> = [0]
   for other in rest {

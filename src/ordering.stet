@@ -1,4 +1,4 @@
-// Makes a first order for a record, with its busiest items together and the least padding.
+// Builds an order for one member, with its busiest items together or with the least padding.
 import ./group { Group }
 
 // Returns an order whose busiest items come about `lead` bytes from the start, with quieter ones
@@ -19,12 +19,12 @@ pub fn busiest_together(
   quiet = with_padding(group, ranked, bytes, padding, about.alignment)
   set_aside = Set.of(quiet)
   busy = ranked.filter(item => not set_aside.has(item))
-  packed = without_padding(group, busy, bytes, 0) + quiet
+  ordered = without_padding(group, busy, bytes, 0) + quiet
 
   // A block that's a multiple of the record's alignment can go on either side with no padding.
   var before = List<Int>(), after = List<Int>(), before_bytes = 0, after_bytes = 0
   var block = List<Int>(), block_bytes = 0
-  for item in packed {
+  for item in ordered {
     block.push(item)
     block_bytes = block_bytes.round_up(group.items[item].alignment) + bytes[item]
     if block_bytes % about.alignment != 0 { continue }
