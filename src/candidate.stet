@@ -33,10 +33,22 @@ data Chain { score: Score, previous: Int, choice: Int }
 // choice is only approximate if the data can add up to more totals than that.
 const max_chains = 1 << 21
 
+// The candidate with the least data, and of those the one that gains most.
+pub fn smallest(offer: [Candidate]) -> read Candidate {
+  lowest(offer, score => (score.data_bytes, -score.gain))
+}
+
+// The candidate that gains most, and of those the one with the least data.
+pub fn most_gainful(offer: [Candidate]) -> read Candidate {
+  lowest(offer, score => (-score.gain, score.data_bytes))
+}
+
+fn lowest(offer: [Candidate], key: fn(Score) -> (Int, Int)) -> read Candidate {
+  offer.min_by(candidate => key(candidate.score)) else panic("a group offers nothing")
+}
+
 pub fn smallest_sizes(offers: [List<Candidate>]) -> List<Int> {
-  offers.map(offer => {
-    offer.map(candidate => candidate.score.data_bytes).min() else panic("a group offers nothing")
-  })
+  offers.map(offer => smallest(offer).score.data_bytes)
 }
 
 // Returns the position of a candidate for each group, or none if the smallest ones don't fit.
@@ -56,8 +68,8 @@ pub fn choose_smallest(offers: [List<Candidate>], min_total_gain: Int) -> List<I
     around(chains, guide_bytes, count)
   })
 
-  smallest = rounds[offers.size].find_where(chain => chain.score.gain >= min_total_gain)
-  choices_of(rounds, smallest else panic("a chain that's as good as the guide is always kept"))
+  enough = rounds[offers.size].find_where(chain => chain.score.gain >= min_total_gain)
+  choices_of(rounds, enough else panic("a chain that's as good as the guide is always kept"))
 }
 
 // Turns a position in each group's offer into the candidate that's there.
@@ -76,8 +88,7 @@ fn greedy_sizes(offers: [List<Candidate>], min_total_gain: Int) -> List<Int> {
   var sizes = List<Int>(), gain = 0, upgrades = List<Upgrade>()
   for group, offer in offers {
     scores = offer.map(candidate => candidate.score)
-    var from =
-      scores.min_by(score => (score.data_bytes, -score.gain)) else panic("a group offers nothing")
+    var from = smallest(offer).score
     sizes.push(from.data_bytes)
     gain += from.gain
     loop {
@@ -117,13 +128,13 @@ fn chained(
   data_limit: Int,
   trim: fn(Int, take List<Chain>, Int) -> List<Chain>,
 ) -> List<List<Chain>> {
-  smallest = smallest_sizes(offers)
+  least_sizes = smallest_sizes(offers)
 
   // Each round leaves room for the smallest candidates of the groups after it.
-  var room = data_limit - smallest.sum()
+  var room = data_limit - least_sizes.sum()
   var rounds: List<List<Chain>> = [[Chain { score: Score {}, previous: 0, choice: 0 }]]
   for group, offer in offers {
-    room += smallest[group]
+    room += least_sizes[group]
     var chains = List<Chain>()
     for choice, candidate in offer {
       for previous, chain in rounds[group] {

@@ -57,12 +57,10 @@ fn is_outdone(group: Group, offer: [Candidate], other: Candidate) -> Bool {
 
 // If the code can't pay for a large group's least data, what matters is the sizes just above that.
 fn squeezed_offers(group: Group, offer: [Candidate]) -> List<Candidate> {
-  tight = offer.min_by(each => (each.score.data_bytes, -each.score.gain))
-    else panic("a group offers nothing")
-  loose = offer.min_by(each => (-each.score.gain, each.score.data_bytes))
-    else panic("a group offers nothing")
-  if loose.score.gain == tight.score.gain { return [] }
-  squeezing.offers(group, Draft.of(group, loose), Draft.of(group, tight), is_thorough: true)
+  smallest = candidate.smallest(offer)
+  best = candidate.most_gainful(offer)
+  if best.score.gain == smallest.score.gain { return [] }
+  squeezing.offers(group, Draft.of(group, best), Draft.of(group, smallest), is_thorough: true)
 }
 
 fn picked(groups: [Group], offers: [List<Candidate>], min_total_gain: Int) -> List<Candidate> {

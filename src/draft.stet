@@ -83,10 +83,8 @@ pub fn Draft.place(edit self, member: Int) {
   var end = 0
   for slot in about.items.start..about.items.end {
     item = @order[slot]
-    about_item = @group.items[item]
-    @bytes[item] = about_item.count
-      * if about_item.inner is some(inner) { @sizes[inner] } else { 1 }
-    @offsets[item] = aligned(end, about_item.alignment)
+    @bytes[item] = @group.items[item].count * @group.items[item].stride(@sizes)
+    @offsets[item] = aligned(end, @group.items[item].alignment)
     end = @offsets[item] + @bytes[item]
   }
 
@@ -112,8 +110,7 @@ fn Draft.windows(self, member: Int) -> List<Window> {
   @group.accesses[accesses.start..accesses.end].map(access => {
     var offset = 0
     for hop in @group.hops[access.hops.start..access.hops.end] {
-      stride = if @group.items[hop.item].inner is some(inner) { @sizes[inner] } else { 1 }
-      offset += @offsets[hop.item] + hop.index * stride
+      offset += @offsets[hop.item] + hop.index * @group.items[hop.item].stride(@sizes)
     }
 
     Window {

@@ -28,7 +28,7 @@ pub fn is_small(group: Group) -> Bool {
 
 // Returns the best arrangement for each data size that the group can have with its holds kept.
 pub fn search(group: Group) -> List<Candidate> {
-  members = List.filled_by(group.members.size, member => member)
+  members = group.all_members()
   var draft = Draft(group), best = Map<Int, Candidate>(), first_unaimed = members.size
   loop {
     // Aiming takes most of the time, and runs and pins rule out most orders.

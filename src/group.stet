@@ -48,6 +48,11 @@ const every_bit = -1
 pub fn Item.is_pinned(self) -> Bool { @kept_bits == every_bit }
 pub fn Item.is_held(self) -> Bool { @is_pinned() or @is_tail or @declared.size() > 1 }
 
+// The bytes in each of the `count` things that it's made of, if `sizes` has each member's size.
+pub fn Item.stride(self, sizes: [Int]) -> Int {
+  if @inner is some(inner) { sizes[inner] } else { 1 }
+}
+
 pub fn Item.may_start_at(self, offset: Int) -> Bool {
   ((offset - @original_offset) & @kept_bits) == 0
 }
@@ -84,6 +89,8 @@ pub data Group {
 pub fn Group.passing_through(self, item: Int) -> [Int] {
   @passing[@items[item].passing.start..@items[item].passing.end]
 }
+
+pub fn Group.all_members(self) -> List<Int> { List.filled_by(@members.size, member => member) }
 
 // Whether it's one record, which nesting links to no other.
 pub fn Group.is_lone(self) -> Bool { @members.size == 1 }
@@ -295,7 +302,7 @@ pub fn Group.data_lower_bound(self) -> Int {
   var bytes = List<Int>(), sizes = List<Int>()
   for member, about in @members {
     for item in @items[about.items.start..about.items.end] {
-      bytes.push(item.count * if item.inner is some(inner) { sizes[inner] } else { 1 })
+      bytes.push(item.count * item.stride(sizes))
     }
 
     sizes.push(@least_size(member, bytes))

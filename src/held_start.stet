@@ -10,7 +10,7 @@ const work_per_item = 300
 
 pub fn smallest_draft(group: Group, effort: Int) -> Draft {
   var draft = Draft(group), rng = random.stream(3, 0), fitting_work = 0
-  members = List.filled_by(group.members.size, member => member)
+  members = group.all_members()
   budget = work_per_item * effort * (group.items.size + 50)
   while draft.work + fitting_work < budget
       and members.any(member => draft.spare_bytes(member) > 0) {

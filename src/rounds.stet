@@ -26,7 +26,7 @@ data Trial { changes: List<Reorder>, gain: Int, work: Int }
 // and the sizes in between. It isn't told the data limit, since that's shared with other groups.
 pub fn search(group: Group, effort: Int) -> List<Candidate> {
   original = Draft(group)
-  members = List.filled_by(group.members.size, member => member)
+  members = group.all_members()
   has_holds = group.has_holds()
   compact = if has_holds { held_start.smallest_draft(group, effort) } else { copy original }
   starts = parallel.filled_by(lanes, lane => {
@@ -113,7 +113,7 @@ fn running_weights(group: Group) -> List<Int> {
 
 // Anneals the whole group gently. The result is never worse than the start.
 fn polished(group: Group, start: Draft, data_limit: Int, effort: Int) -> Draft {
-  members = List.filled_by(group.members.size, member => member)
+  members = group.all_members()
   ends = parallel.filled_by(lanes, lane => {
     var annealer = Annealer(group, start, random.stream(1, lane), data_limit)
     annealer.anneal(members, polishing_heat, 200 * effort)

@@ -21,7 +21,7 @@ pub fn offers(
   tight: Draft,
   is_thorough: Bool = false,
 ) -> List<Candidate> {
-  members = List.filled_by(group.members.size, member => member)
+  members = group.all_members()
   spacing = (draft.gain - tight.gain) * group.items.size / max_offered_items
   var found: List<Candidate> = [draft.candidate()], next_offer = Int.max_value()
 
