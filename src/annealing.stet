@@ -1,7 +1,7 @@
 // Improves a draft by simulated annealing: it tries many moves, and takes some that lose a little,
 // fewer and fewer as it cools. It counts work and not time, so the result is always the same.
 import random { Rng }
-import ./draft { Draft, Exchange, Reorder, swap_spans }
+import ./draft { Draft, Exchange, Reorder, budget, swap_spans }
 import ./group { Group }
 import ./moves { Handle, Pull }
 import ./ordering
@@ -140,9 +140,9 @@ pub fn Annealer.anneal(edit self, members: [Int], heat: F64, work_per_handle: In
   for step in 1..=cooling_steps {
     if @draft.gain == @group.possible_gain { return }
     @temperature = hot * (cold / hot).pow(F64(step) / F64(cooling_steps))
-    budget = work_per_handle * (handles.size + 50) * step / cooling_steps
+    work_limit = budget(work_per_handle, handles.size) * step / cooling_steps
     for kind in Kind.all {
-      while spent[Int(kind)] < budget * kind.percent / 100 {
+      while spent[Int(kind)] < work_limit * kind.percent / 100 {
         before = @work()
         @try_move(kind, handles[next])
         spent[Int(kind)] += @work() - before

@@ -32,6 +32,12 @@ pub type Draft {
   pub readonly work: Int = 0,
 }
 
+// A budget allows for this many more things than there are, or a few would hardly be searched.
+const budget_margin = 50
+
+// The work that a search may spend on `count` items, hops or the like.
+pub fn budget(work_for_each: Int, count: Int) -> Int { work_for_each * (count + budget_margin) }
+
 // Starts from the original orders, with the best aims for them.
 pub fn Draft.new(group: Group) -> Draft {
   var draft = Draft {

@@ -1,18 +1,19 @@
 // Looks for the smallest orders of a group with holds, for annealing to start from. Without holds
 // any order can be closed up, but with them only some can be fitted, so this tries many.
 import random { Rng }
-import ./draft { Draft, Reorder }
+import ./draft { Draft, Reorder, budget }
 import ./fitting
 import ./group { Group }
 import ./ordering
+import ./streams { Stream }
 
 const work_per_item = 300
 
 pub fn smallest_draft(group: Group, effort: Int) -> Draft {
-  var draft = Draft(group), rng = random.stream(3, 0), fitting_work = 0
+  var draft = Draft(group), rng = Stream.held_start.rng(), fitting_work = 0
   members = group.all_members()
-  budget = work_per_item * effort * (group.items.size + 50)
-  while draft.work + fitting_work < budget
+  work_limit = budget(work_per_item * effort, group.items.size)
+  while draft.work + fitting_work < work_limit
       and members.any(member => draft.spare_bytes(member) > 0) {
     for member in members {
       spare = draft.spare_bytes(member)

@@ -1,18 +1,28 @@
 // Searches a group that's too large to try in every order, with several annealers side by side.
 import parallel
-import random
 import ./annealing { Annealer }
 import ./candidate { Candidate }
-import ./held_start
-import ./draft { Draft, Reorder }
+import ./draft { Draft, Reorder, budget }
 import ./group { Group }
+import ./held_start
 import ./squeezing
+import ./streams { Stream }
 import ./tidying { tidied }
 
 // This doesn't follow the number of cores, or the result would depend on the machine.
 const lanes = 4
 const shakes_per_round = 8
+
+// These budgets are in a Draft's units of work, for each hop of an access, at an effort of 1.
+// Shaking gets by far the most, since only it can bring another nested record near a pointer. A
+// start has only to be worth shaking. Polishing gets more than that, since its result is offered.
+const starting_work = 100
 const shaking_work = 4000
+const polishing_work = 200
+
+// This is for each hop through the few members that one shake disturbed, which have to recover
+// before the shake is judged. More effort buys more shakes, and doesn't make them longer.
+const work_after_shake = 700
 
 const starting_heat = 1.0
 const shaking_heat = 0.25
@@ -30,8 +40,8 @@ pub fn search(group: Group, effort: Int) -> List<Candidate> {
   has_holds = group.has_holds()
   compact = if has_holds { held_start.smallest_draft(group, effort) } else { copy original }
   starts = parallel.filled_by(lanes, lane => {
-    var annealer = Annealer.with_fresh_orders(group, compact, random.stream(0, lane))
-    annealer.anneal(members, starting_heat, 100 * effort)
+    var annealer = Annealer.with_fresh_orders(group, compact, Stream.starting.rng(lane))
+    annealer.anneal(members, starting_heat, starting_work * effort)
     annealer.draft
   })
 
@@ -73,14 +83,14 @@ pub fn search(group: Group, effort: Int) -> List<Candidate> {
 // it's given `room`.
 fn shaken(group: Group, take draft: Draft, work_per_hop: Int, room: Int? = none) -> Draft {
   weights = running_weights(group)
-  var work_left = work_per_hop * (group.hops.size + 50), round = 0
+  var work_left = budget(work_per_hop, group.hops.size), round = 0
   while work_left > 0 and draft.gain < group.possible_gain {
     trials = parallel.filled_by(shakes_per_round, lane => {
-      var rng = random.stream(2, round * shakes_per_round + lane)
+      var rng = Stream.shaking.rng(round * shakes_per_round + lane)
       ticket = rng.below(weights[weights.size - 1])
       var annealer = Annealer(group, draft, rng, room else draft.data_bytes)
       members = annealer.shake(weights.partition_point(weight => weight <= ticket))
-      annealer.anneal(members, shaking_heat, 700)
+      annealer.anneal(members, shaking_heat, work_after_shake)
       Trial {
         changes: members.map(member => annealer.draft.reorder_of(member)),
         gain: annealer.draft.gain - draft.gain,
@@ -115,8 +125,8 @@ fn running_weights(group: Group) -> List<Int> {
 fn polished(group: Group, start: Draft, data_limit: Int, effort: Int) -> Draft {
   members = group.all_members()
   ends = parallel.filled_by(lanes, lane => {
-    var annealer = Annealer(group, start, random.stream(1, lane), data_limit)
-    annealer.anneal(members, polishing_heat, 200 * effort)
+    var annealer = Annealer(group, start, Stream.polishing.rng(lane), data_limit)
+    annealer.anneal(members, polishing_heat, polishing_work * effort)
     annealer.draft
   })
 

@@ -1,3 +1,4 @@
+import random
 import ./exhaustive
 import ./helpers { first_group_in, groups_in }
 import ./model

@@ -24,12 +24,12 @@
 import parallel
 import ./candidate { Candidate, Score }
 import ./cost
+import ./data_first
 import ./exhaustive
 import ./firmware { Arrangement, Firmware }
 import ./group { Group }
 import ./layout
 import ./rounds
-import ./data_first
 import ./tidying
 
 // The time that a large group gets grows in step with this.
