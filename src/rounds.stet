@@ -30,53 +30,83 @@ const polishing_heat = 0.15
 
 const any_size = Int.max_value()
 
-data Trial { changes: List<Reorder>, gain: Int, work: Int }
+// The drafts that are found before the data is allowed to grow. The original is among them, since
+// it may have been tuned already, in whole or in part, by hand or by this command.
+data Leads {
+  with_least_data: Draft,
+  from_original: List<Draft>,  // the original, and then any that gains more with no more data
+}
+
+fn Leads.best(self) -> read Draft {
+  if @from_original.last() is some(draft) and draft.gain > @with_least_data.gain { return draft }
+  @with_least_data
+}
 
 // Offers the original orders, the best that it finds with the least data, the best with any amount,
 // and the sizes in between. It isn't told the data limit, since that's shared with other groups.
 pub fn search(group: Group, effort: Int) -> List<Candidate> {
   original = Draft(group)
-  members = group.all_members()
-  has_holds = group.has_holds()
-  compact = if has_holds { held_start.smallest_draft(group, effort) } else { copy original }
-  starts = parallel.filled_by(lanes, lane => {
-    var annealer = Annealer.with_fresh_orders(group, compact, Stream.starting.rng(lane))
-    annealer.anneal(members, starting_heat, starting_work * effort)
-    annealer.draft
-  })
-
-  // Holds can leave so few of the smallest orders that none is good. So half of the shaking then
-  // starts from the original, and may use all the data that it does.
-  work = shaking_work * effort / if has_holds { 2 } else { 1 }
-  start = shaken(group, best_of(starts), work)
-  tight = polished(group, start, start.data_bytes, effort)
-  var roomy = copy original
-  if has_holds {
-    end = shaken(group, original, work, original.data_bytes)
-    if end.gain > original.gain { roomy = tidied(group, end) }
+  leads = if group.has_holds() {
+    leads_with_holds(group, original, effort)
+  } else {
+    leads_without_holds(group, original, effort)
   }
 
-  // The original may have been tuned already, in whole or in part, by hand or by this command.
-  var loose = polished(group, if roomy.gain > tight.gain { roomy } else { tight }, any_size, effort)
-  tidying.restore_orders(group, edit loose, 1, any_size)
-
-  smallest = tidied(group, tight)
+  best = best_with_any_data(group, leads.best(), effort)
+  smallest = tidied(group, leads.with_least_data)
   var offers: List<Candidate> = [original.candidate(), smallest.candidate()]
-  if loose.gain > smallest.gain {
-    offers.append(squeezing.offers(group, tidied(group, loose), smallest))
-  }
+  if best.gain <= smallest.gain { return offers }
 
   // What polishing added to a tuned original may need more data, so that's squeezed as it was too.
-  if loose.gain > original.gain > smallest.gain {
-    offers.append(squeezing.offers(group, original, smallest))
-  }
-
-  if loose.gain > roomy.gain > max(original.gain, smallest.gain) {
-    offers.append(squeezing.offers(group, roomy, smallest))
+  unpolished = leads.from_original.filter(draft => smallest.gain < draft.gain < best.gain)
+  for draft in [tidied(group, best)].list() + unpolished {
+    offers.append(squeezing.offers(group, draft, smallest))
   }
 
   offers
 }
+
+fn leads_without_holds(group: Group, original: Draft, effort: Int) -> Leads {
+  with_least_data = best_with_least_data(group, original, shaking_work * effort, effort)
+  Leads { with_least_data, from_original: [original] }
+}
+
+// Holds can leave so few of the smallest orders that none is good. So half of the shaking starts
+// from the original, and may use all the data that it does.
+fn leads_with_holds(group: Group, original: Draft, effort: Int) -> Leads {
+  half_work = shaking_work * effort / 2
+  start = held_start.smallest_draft(group, effort)
+  with_least_data = best_with_least_data(group, start, half_work, effort)
+
+  var from_original: List<Draft> = [original]
+  shaken_original = shaken(group, original, half_work, room: original.data_bytes)
+  if shaken_original.gain > original.gain { from_original.push(tidied(group, shaken_original)) }
+  Leads { with_least_data, from_original }
+}
+
+// Anneals fresh orders with the least padding in each lane, and then shakes and polishes the best.
+fn best_with_least_data(group: Group, take start: Draft, work_per_hop: Int, effort: Int) -> Draft {
+  members = group.all_members()
+  annealed = parallel.filled_by(lanes, lane => {
+    var annealer = Annealer.with_fresh_orders(group, start, Stream.starting.rng(lane))
+    annealer.anneal(members, starting_heat, starting_work * effort)
+    annealer.draft
+  })
+
+  draft = shaken(group, best_of(annealed), work_per_hop)
+  data_limit = draft.data_bytes
+  polished(group, draft, data_limit, effort)
+}
+
+// A record also gets its declared order back here, if that gains more.
+fn best_with_any_data(group: Group, start: Draft, effort: Int) -> Draft {
+  var draft = polished(group, start, any_size, effort)
+  tidying.restore_orders(group, edit draft, min_gain_change: 1, data_limit: any_size)
+  draft
+}
+
+// What came of one shake.
+data Trial { changes: List<Reorder>, gain: Int, work: Int }
 
 // In each round, several copies of the draft are shaken in different places and annealed there. The
 // changes that pay are then kept, as far as they go together. The data can only shrink, unless
@@ -122,7 +152,7 @@ fn running_weights(group: Group) -> List<Int> {
 }
 
 // Anneals the whole group gently. The result is never worse than the start.
-fn polished(group: Group, start: Draft, data_limit: Int, effort: Int) -> Draft {
+fn polished(group: Group, take start: Draft, data_limit: Int, effort: Int) -> Draft {
   members = group.all_members()
   ends = parallel.filled_by(lanes, lane => {
     var annealer = Annealer(group, start, Stream.polishing.rng(lane), data_limit)

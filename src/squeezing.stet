@@ -13,32 +13,33 @@ data Squeeze { change: Reorder, loss: Int, bytes: Int }
 
 fn Squeeze.price(self) -> F64 { F64(@loss) / F64(@bytes) }
 
-// The padding that buys least goes first. It stops once `tight`, which has the least data, would
-// save as much. If it's thorough, it also goes for the padding ahead of a record's short uses.
+// The padding that buys least goes first. It stops once the `smallest` draft would save as much.
+// If it's thorough, it also goes for the padding ahead of a record's short uses.
 pub fn offers(
   group: Group,
   take draft: Draft,
-  tight: Draft,
+  smallest: Draft,
   is_thorough: Bool = false,
 ) -> List<Candidate> {
   members = group.all_members()
-  spacing = (draft.gain - tight.gain) * group.items.size / max_offered_items
+  spacing = (draft.gain - smallest.gain) * group.items.size / max_offered_items
   var found: List<Candidate> = [draft.candidate()], next_offer = Int.max_value()
 
   // A record that shrinks can leave padding in those that hold it, so this goes round again.
   loop {
-    plan = members.filter_map(member => best_squeeze(group, draft, tight, member, is_thorough))
+    plan = members.filter_map(member => best_squeeze(group, draft, smallest, member, is_thorough))
     if plan.is_empty() { break }
     for planned in plan.sorted_by(each => each.price()) {
       // If those before it have made it dearer, it waits for the next round.
-      squeeze = best_squeeze(group, draft, tight, planned.change.member, is_thorough) else continue
+      member = planned.change.member
+      squeeze = best_squeeze(group, draft, smallest, member, is_thorough) else continue
       if squeeze.loss > max(planned.loss, 0) { continue }
       if squeeze.loss > 0 and draft.gain <= next_offer {
         found.push(draft.candidate())
         next_offer = draft.gain - spacing
       }
 
-      if draft.gain - squeeze.loss <= tight.gain { return found }
+      if draft.gain - squeeze.loss <= smallest.gain { return found }
       draft.try_orders([squeeze.change], Int.min_value(), draft.data_bytes)
     }
   }
@@ -51,7 +52,7 @@ pub fn offers(
 fn best_squeeze(
   group: Group,
   draft: Draft,
-  tight: Draft,
+  smallest: Draft,
   member: Int,
   is_thorough: Bool,
 ) -> Squeeze? {
@@ -63,7 +64,7 @@ fn best_squeeze(
   var changes: List<Reorder> = [
     closed_up(group, draft, member, 0),
     closed_up(group, draft, member, last_busy + 1),
-    tight.reorder_of(member),
+    smallest.reorder_of(member),
   ]
 
   if is_thorough { changes.push(idle_closed_up(group, draft, member)) }

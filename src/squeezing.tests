@@ -19,14 +19,15 @@ test "the padding that buys least for each byte goes first, and each size is off
       d: D
     """)
 
-  var tight = Draft(group)
+  var smallest = Draft(group)
   for member in 0..4 {
     first = group.members[member].items.start
-    tight.try_orders([Reorder { member, order: [first, first + 2, first + 1] }], -100, 100)
+    smallest.try_orders([Reorder { member, order: [first, first + 2, first + 1] }], -100, 100)
   }
 
-  // B's goes for nothing, then C's from three copies, and then D's. Without A's it would be tight.
-  scores = offers(group, Draft(group), tight).map(offer => offer.score)
-  expect scores.map(score => (score.data_bytes, score.gain - tight.gain))
+  // B's goes for nothing, then C's from three copies, and then D's. A's would leave no gain to
+  // offer.
+  scores = offers(group, Draft(group), smallest).map(offer => offer.score)
+  expect scores.map(score => (score.data_bytes, score.gain - smallest.gain))
     == [(48, 42), (46, 42), (40, 24), (38, 14)]
 }
