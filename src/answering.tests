@@ -1,4 +1,6 @@
 import ./model { Example }
+import ./model/advice
+import ./model/audit
 import ./reader
 import ./report
 
@@ -10,10 +12,10 @@ fn answer_report(example: Example, priority: Priority, effort: Effort = 1) -> Te
 // Allows the data that --least-data takes and `spare` bytes more.
 fn expect_same_refusals(example: Example, spare: Int) {
   smallest = answer_report(example.with_limit(1 << 30), :data_first) else panic("the original fits")
-  snug = example.with_limit(example.totals_in(smallest).data_bytes + spare)
+  snug = example.with_limit(advice.totals_in(example, smallest).data_bytes + spare)
   code_first = answer_report(snug, :code_first)
   expect (code_first is none) == (answer_report(snug, :data_first) is none)
-  if code_first is some(text) { _ = snug.audit(text) }
+  if code_first is some(text) { _ = audit.expect_no_needless_change(snug, text) }
 }
 
 test "what fits with --least-data fits without it, and no order changes needlessly" (seed: u32) {
@@ -29,8 +31,8 @@ test "more effort than the default never does worse, and keeps every rule" {
   priority = each(Priority.all)
   [at_default_effort, at_more_effort] = [default_effort, default_effort + 1].map(effort => {
     text = answer_report(example, priority, effort) else panic("the original fits")
-    if priority is :code_first { return (0, example.audit(text)) }
-    totals = example.audit_data_first(text)
+    if priority is :code_first { return (0, audit.expect_no_needless_change(example, text)) }
+    totals = audit.expect_no_needless_padding(example, text)
     (totals.data_bytes, totals.code)
   }) else panic("there are two efforts")
 

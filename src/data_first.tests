@@ -1,5 +1,7 @@
 import ./helpers { report_on_suggestion }
 import ./model { Example }
+import ./model/advice
+import ./model/audit
 import ./reader
 import ./search
 
@@ -18,7 +20,7 @@ fn reports_for(example: Example) -> (Text?, Text?) {
 // The firmware once its usual proposal has been applied, so that it has little code to spare.
 fn tuned(example: Example) -> Example {
   roomy = example.with_limit(1 << 30)
-  roomy.applied(reports_for(roomy).0 else panic("it fits"))
+  advice.applied(roomy, reports_for(roomy).0 else panic("it fits"))
 }
 
 test "with data first, a small firmware gets the least data, and then the least code" (seed: u32) {
@@ -26,8 +28,8 @@ test "with data first, a small firmware gets the least data, and then the least 
   example = each(copy plain, plain.with_holds(), tuned(plain))
   if example.least_data_then_code() is some(least) {
     text = reports_for(example).1 else panic("there's a way")
-    expect example.audit_data_first(text) == least
-    example.with_limit(least.data_bytes).audit_joint_changes(text)
+    expect audit.expect_no_needless_padding(example, text) == least
+    audit.expect_no_needless_joint_change(example.with_limit(least.data_bytes), text)
   } else {
     expect reports_for(example).1 is none
   }
@@ -37,9 +39,9 @@ test "with data first, a larger firmware keeps every rule and takes no more data
   plain = model.example(seed, 4, each(8, 20))
   example = each(copy plain, plain.with_holds(), tuned(plain))
   (usual, lean) = reports_for(example)
-  after = lean.map(text => example.audit_data_first(text))
+  after = lean.map(text => audit.expect_no_needless_padding(example, text))
   if usual is some(text) {
-    before = example.totals_in(text)
+    before = advice.totals_in(example, text)
     expect after is some(totals)
       and (totals.data_bytes, totals.code) <= (before.data_bytes, before.code)
   }
@@ -47,13 +49,13 @@ test "with data first, a larger firmware keeps every rule and takes no more data
 
 test "a lone record with no code to spare keeps no padding that one free move takes out" {
   example = model.example(u32(each(0..600)), 1, 50).with_holds().all_short().with_limit(1 << 30)
-  _ = example.audit_data_first(reports_for(example).1 else panic("it fits"))
+  _ = audit.expect_no_needless_padding(example, reports_for(example).1 else panic("it fits"))
 }
 
 test "with no uses and no holds, all the padding that can go does" (seed: u32) {
   example = model.example(seed, 4, 20).unused().with_limit(1 << 30)
   text = reports_for(example).1 else panic("it fits")
-  expect example.audit_data_first(text).data_bytes == example.least_data()
+  expect audit.expect_no_needless_padding(example, text).data_bytes == example.least_data()
 }
 
 // Both uses are short only with 3 bytes of padding between them, which no other field can fill.
@@ -86,7 +88,7 @@ test "a record of 8 fields, runs or arrays gets the exact answer, with data firs
   possible = example.least_code_by_size()
     .filter((size, code) => size <= original.data_bytes and code <= original.code)
   (some(usual), some(lean)) = reports_for(example) else panic("the original fits")
-  expect example.audit(usual) == possible.values().min()
-  totals = example.audit_data_first(lean)
+  expect audit.expect_no_needless_change(example, usual) == possible.values().min()
+  totals = audit.expect_no_needless_padding(example, lean)
   expect (totals.data_bytes, totals.code) == possible.map((size, code) => (size, code)).min()
 }

@@ -3,10 +3,10 @@
 import random
 import ./trader
 
-data Form { low: Int, high: Int, is_scaled: Bool, short: Int, long: Int }
+pub data Form { low: Int, high: Int, is_scaled: Bool, short: Int, long: Int }
 
 // A part is a scalar of `width` bytes unless it has an `inner` record.
-data Part {
+pub data Part {
   width: Int,
   inner: Int?,
   count: Int,
@@ -14,7 +14,7 @@ data Part {
   is_declared_tail: Bool = false,
 }
 
-data Struct {
+pub data Struct {
   parts: List<Part>,
   instances: Int,
   aim: Int = 0,
@@ -23,9 +23,9 @@ data Struct {
   runs: List<(Int, Int)> = [],  // the first and last part of each
 }
 
-data Site { pointer: Int, path: Text, count: Int }
+pub data Site { pointer: Int, path: Text, count: Int }
 
-pub type Example {
+pub data Example {
   forms: Map<Int, Form>,
   structs: List<Struct>,
   sites: List<Site>,
@@ -34,11 +34,11 @@ pub type Example {
 }
 
 // A record as a compiler would build it, with the offset and width of each scalar by its path.
-data Built { offsets: List<Int>, size: Int, alignment: Int, scalars: Map<Text, (Int, Int)> }
+pub data Built { offsets: List<Int>, size: Int, alignment: Int, scalars: Map<Text, (Int, Int)> }
 
 pub data Totals { code: Int, data_bytes: Int }
 
-fn build(struct: Struct, order: [Int], earlier: [Built]) -> Built {
+pub fn build(struct: Struct, order: [Int], earlier: [Built]) -> Built {
   var built = Built { offsets: order.map(_ => 0), size: 0, alignment: 1, scalars: Map() }
   for at in order {
     part = struct.parts[at]
@@ -63,13 +63,13 @@ fn scalar(width: Int) -> Built {
   Built { offsets: [], size: width, alignment: width, scalars: Map.of_pairs([("", (0, width))]) }
 }
 
-fn Example.build_all(self, orders: [List<Int>]) -> List<Built> {
+pub fn Example.build_all(self, orders: [List<Int>]) -> List<Built> {
   var all = List<Built>()
   for at, struct in @structs { all.push(build(struct, orders[at], all)) }
   all
 }
 
-fn Example.declared_orders(self) -> List<List<Int>> {
+pub fn Example.declared_orders(self) -> List<List<Int>> {
   @structs.map(struct => List.filled_by(struct.parts.size, at => at))
 }
 
@@ -78,14 +78,14 @@ fn Example.form_of(self, site: Site, built: Built) -> Form {
   @forms.get(width) else panic("every width has a form")
 }
 
-fn Example.is_short(self, site: Site, built: Built, aim: Int) -> Bool {
+pub fn Example.is_short(self, site: Site, built: Built, aim: Int) -> Bool {
   (offset, width) = built.scalars.get(site.path) else panic("a site names a scalar")
   form = @form_of(site, built)
   is_near = aim + form.low <= offset <= aim + form.high
   is_near and (not form.is_scaled or (offset - aim).abs() % width == 0)
 }
 
-fn Example.code_through(self, pointer: Int, built: Built, aim: Int) -> Int {
+pub fn Example.code_through(self, pointer: Int, built: Built, aim: Int) -> Int {
   var code = if aim == 0 { 0 } else { @structs[pointer].aim_cost }
   for site in @sites {
     if site.pointer != pointer { continue }
@@ -96,7 +96,7 @@ fn Example.code_through(self, pointer: Int, built: Built, aim: Int) -> Int {
   code
 }
 
-fn Example.totals(self, all: [Built], aims: [Int]) -> Totals {
+pub fn Example.totals(self, all: [Built], aims: [Int]) -> Totals {
   var totals = Totals { code: 0, data_bytes: 0 }
   for at, built in all {
     totals.code += @code_through(at, built, aims[at])
@@ -246,9 +246,9 @@ pub fn Example.has_holds(self) -> Bool {
   })
 }
 
-fn Struct.is_in_run(self, at: Int) -> Bool { @runs.any(((first, last)) => first <= at <= last) }
+pub fn Struct.is_in_run(self, at: Int) -> Bool { @runs.any(((first, last)) => first <= at <= last) }
 
-fn Example.is_fixed(self, id: Int) -> Bool {
+pub fn Example.is_fixed(self, id: Int) -> Bool {
   for outer, struct in @structs {
     for at, part in struct.parts {
       if part.inner == id and (part.is_pinned or struct.is_in_run(at) or @is_fixed(outer)) {
@@ -268,7 +268,7 @@ fn Example.is_tail(self, id: Int, at: Int) -> Bool {
   at == parts.size - 1 and @is_tail(inner, @structs[inner].parts.size - 1)
 }
 
-fn Example.keeps_holds(self, orders: [List<Int>]) -> Bool {
+pub fn Example.keeps_holds(self, orders: [List<Int>]) -> Bool {
   (were, all) = (@build_all(@declared_orders()), @build_all(orders))
   for id, struct in @structs {
     (was, offsets) = (were[id].offsets, all[id].offsets)
@@ -294,7 +294,7 @@ fn option(edit rng: random.Rng, name: Str, value: Int, default: Int) -> Text {
   if value == default and rng.chance(0.7) { "" } else { " {name} {value}" }
 }
 
-fn Example.is_nested(self, id: Int) -> Bool {
+pub fn Example.is_nested(self, id: Int) -> Bool {
   @structs.any(struct => struct.parts.any(part => part.inner == id))
 }
 
@@ -341,7 +341,7 @@ fn permutations(count: Int) -> List<List<Int>> {
 }
 
 // The totals for some orders, with each pointer aimed at the best of its record's bytes.
-fn Example.aimed_best(self, orders: [List<Int>]) -> Totals {
+pub fn Example.aimed_best(self, orders: [List<Int>]) -> Totals {
   all = @build_all(orders)
   aims = List.filled_by(all.size, at => {
     codes = List.filled_by(all[at].size, aim => @code_through(at, all[at], aim))
@@ -387,7 +387,7 @@ pub fn Example.least_data_then_code(self) -> Totals? {
 data Start { blocks: Int, end: Int }
 
 // Where a run or a lone part goes after the offset `end`, unless that would break a hold.
-fn Struct.offset_after(self, was: Built, block: (Int, Int), end: Int) -> Int? {
+pub fn Struct.offset_after(self, was: Built, block: (Int, Int), end: Int) -> Int? {
   (first, last) = block
   offset = end.round_up(@parts[first].width)
   shift = offset - was.offsets[first]
@@ -515,193 +515,4 @@ pub fn Example.least_data(self) -> Int {
   @totals(@build_all(orders), orders.map(_ => 0)).data_bytes
 }
 
-fn number(word: Str) -> Int { word.to_int() else panic("{word} isn't a number") }
-
-// What a report tells its reader to do.
-data Advice { orders: List<List<Int>> = [], aims: List<Int> = [] }
-
-fn advice_in(report: Str) -> Advice {
-  var advice = Advice {}
-  for line in report.lines() {
-    match line.words().list() {
-      ["record", _, "size", _, _, _, "aim", aim, ..] => {
-        advice.aims.push(number(aim))
-        advice.orders.push([])
-      }
-      [offset, _, _, _, _, _, name, ..] if name.starts_with("f") and offset != "offset" => {
-        advice.orders[advice.orders.size - 1].push(number(name[1..].cut('[').0))
-      }
-      else => {}
-    }
-  }
-
-  advice
-}
-
-// The firmware once a report's orders and aims are in its source. It mustn't have holds.
-pub fn Example.applied(take self, report: Str) -> Example {
-  advice = advice_in(report)
-  for edit site in @sites {
-    var id = site.pointer, path = ""
-    for step in site.path[1..].split('.') {
-      (name, some(index)) = step.cut('[') else panic("each step has an index")
-      at = number(name[1..])
-      path.add(".f{advice.orders[id].find(at) else panic("it's in the order")}[{index}")
-      id = @structs[id].parts[at].inner else break
-    }
-
-    site.path = path
-  }
-
-  for id, edit struct in @structs {
-    struct.parts = advice.orders[id].map(at => struct.parts[at])
-    struct.aim = advice.aims[id]
-  }
-
-  self
-}
-
-// The whole report that goes with some advice, with single spaces between its columns.
-fn Example.report_lines(self, advice: Advice) -> List<Text> {
-  (were, all) = (@build_all(@declared_orders()), @build_all(advice.orders))
-  var lines = List<Text>()
-  for id, struct in @structs {
-    (was, built, aim) = (were[id], all[id], advice.aims[id])
-    heading = "record R{id}: size {built.size} (was {was.size}), aim {aim} (was {struct.aim})"
-    lines.push(if @is_fixed(id) { "{heading}, fixed" } else { heading })
-    lines.push("offset was from aim size uses short field")
-    for at in advice.orders[id] {
-      part = struct.parts[at]
-      offset = built.offsets[at]
-      size = part.count * if part.inner is some(inner) { all[inner].size } else { part.width }
-      sites = @sites.filter(site => site.pointer == id and site.path.starts_with(".f{at}["))
-      uses = sites.sum(site => site.count)
-      short = sites.filter(site => @is_short(site, built, aim)).sum(site => site.count)
-      var line = "{offset} {was.offsets[at]} {offset - aim} {size} {uses} {short} f{at}"
-      if part.count > 1 { line.add("[{part.count}]") }
-      if part.inner is some(inner) { line.add(" (R{inner})") }
-      if part.is_pinned { line.add(" pinned") }
-      if part.is_declared_tail { line.add(" last") }
-      if struct.is_in_run(at) { line.add(" together") }
-      lines.push(line)
-    }
-
-    lines.push("")
-  }
-
-  (before, after) = (@original(), @totals(all, advice.aims))
-  lines.push("data bytes: {after.data_bytes} (was {before.data_bytes}, allowed {@limit})")
-  lines.push("code bytes: {after.code} (was {before.code})")
-  lines.push("code bytes saved: {before.code - after.code}")
-  lines
-}
-
-// Expects that each change to a record is needed, given the rest of the advice.
-fn Example.audit_changes(self, advice: Advice) {
-  all = @build_all(advice.orders)
-  code = @totals(all, advice.aims).code
-  for id, declared in @declared_orders() {
-    if advice.orders[id] != declared { expect not @can_keep_orders(advice, [id], code) }
-    old_aim = @structs[id].aim
-    if advice.aims[id] != old_aim and old_aim < all[id].size {
-      expect @code_through(id, all[id], advice.aims[id]) < @code_through(id, all[id], old_aim)
-    }
-  }
-}
-
-// Whether these records could go back to their declared orders, and still fit with no more code.
-fn Example.can_keep_orders(self, advice: Advice, ids: [Int], code: Int) -> Bool {
-  var orders = copy advice.orders
-  for id in ids { orders[id].sort() }
-  totals = @aimed_best(orders)
-  totals.code <= code and totals.data_bytes <= @limit and @keeps_holds(orders)
-}
-
-// Expects that not even several records together could keep their orders.
-pub fn Example.audit_joint_changes(self, report: Str) {
-  advice = advice_in(report)
-  code = @totals(@build_all(advice.orders), advice.aims).code
-  var sets: List<List<Int>> = [[]]
-  for id, order in advice.orders {
-    if not order.is_sorted() { sets = sets.flat_map(set => [copy set, set + [id]]) }
-  }
-
-  for ids in sets[1..] { expect not @can_keep_orders(advice, ids, code) }
-}
-
-// Applies a report as its reader would, and expects that it's true and safe.
-pub fn Example.audit_rules(self, report: Str) {
-  advice = advice_in(report)
-  expect advice.orders.map(order => order.sorted()) == @declared_orders()
-  expect report.lines().map(line => line.words().list().join(" ")) == @report_lines(advice)
-
-  all = @build_all(advice.orders)
-  for at, built in all {
-    expect 0 <= advice.aims[at] < built.size
-    var is_taken = List.filled(built.size, false)
-    for _, (offset, width) in built.scalars {
-      expect offset % width == 0 and not is_taken[offset..offset + width].has(true)
-      is_taken[offset..offset + width].fill(true)
-    }
-  }
-
-  after = @totals(all, advice.aims)
-  expect after.code <= @original().code and after.data_bytes <= @limit
-  expect @keeps_holds(advice.orders)
-}
-
-// Also expects that the aims are the best and each change is needed. Returns the code that it
-// takes.
-pub fn Example.audit(self, report: Str) -> Int {
-  @audit_rules(report)
-  advice = advice_in(report)
-  after = @totals(@build_all(advice.orders), advice.aims)
-  expect after.code == @aimed_best(advice.orders).code
-  @audit_changes(advice)
-  after.code
-}
-
-// The totals that a report's orders and aims really come to.
-pub fn Example.totals_in(self, report: Str) -> Totals {
-  advice = advice_in(report)
-  @totals(@build_all(advice.orders), advice.aims)
-}
-
-// Whether nesting links a record to no other. A fixed one links nothing.
-fn Example.is_lone(self, id: Int) -> Bool {
-  not @is_nested(id) and @structs[id].parts.all(part => if part.inner is some(inner) {
-    @is_fixed(inner)
-  } else {
-    true
-  })
-}
-
-// Expects that no lone record would take less data, and no more code, with one part or run moved.
-fn Example.audit_single_moves(self, advice: Advice, after: Totals) {
-  all = @build_all(advice.orders)
-  for id, order in advice.orders {
-    struct = @structs[id]
-    if not @is_lone(id) or struct.instances == 0 { continue }
-    for (first, last) in List.filled_by(order.size, at => (at, at)) + struct.runs {
-      (moved, rest) =
-        (order.filter(at => first <= at <= last), order.filter(at => not (first <= at <= last)))
-      for slot in 0..=rest.size {
-        var orders = copy advice.orders
-        orders[id] = rest[..slot].list() + moved + rest[slot..].list()
-        if build(struct, orders[id], all).size < all[id].size and @keeps_holds(orders) {
-          expect @aimed_best(orders).code > after.code
-        }
-      }
-    }
-  }
-}
-
-// With data first, a change is needed if undoing it would take more code, or any more data.
-pub fn Example.audit_data_first(self, report: Str) -> Totals {
-  @audit_rules(report)
-  (advice, after) = (advice_in(report), @totals_in(report))
-  expect after.code == @aimed_best(advice.orders).code
-  @with_limit(after.data_bytes).audit_changes(advice)
-  @audit_single_moves(advice, after)
-  after
-}
+pub fn number(word: Str) -> Int { word.to_int() else panic("{word} isn't a number") }

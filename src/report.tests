@@ -1,5 +1,6 @@
 import random
 import ./model
+import ./model/audit
 import ./proposal
 import ./reader
 
@@ -11,6 +12,9 @@ test "whatever is suggested, the report keeps the holds and marks them" (seed: u
     var suggestion = firmware.records.map(record => record.original())
     edit order = suggestion[rng.below(suggestion.size)].order
     order.swap(rng.below(order.size), rng.below(order.size))
-    example.audit_rules(write(proposal.judge(firmware, suggestion) else panic("the original fits")))
+    audit.expect_true_and_safe(
+      example,
+      write(proposal.judge(firmware, suggestion) else panic("the original fits")),
+    )
   }
 }

@@ -2,6 +2,7 @@ import random
 import ./firmware { Field, Record }
 import ./helpers { report_on_suggestion }
 import ./model { Example }
+import ./model/audit
 import ./proposal
 import ./reader
 import ./trader { Trader }
@@ -19,7 +20,9 @@ fn search_report(example: Example) -> Text? {
 }
 
 // Returns the code that the printed proposal needs, once the model has audited it.
-fn audited_code(example: Example) -> Int? { example.audit(try search_report(example)) }
+fn audited_code(example: Example) -> Int? {
+  audit.expect_no_needless_change(example, try search_report(example))
+}
 
 // Allows the least data that's possible, and some quarters of the padding that the original adds.
 fn with_tight_limit(example: Example, quarters: Int) -> Example {
@@ -48,8 +51,8 @@ test "a small firmware gets the least code that its holds allow" (seed: u32) {
   example = each(model.example(seed, 1, 6), model.example(seed, 3, 3)).with_holds()
   if example.least_code() is some(least) and least <= example.original().code {
     text = search_report(example) else panic("there's a way")
-    expect example.audit(text) == least
-    example.audit_joint_changes(text)
+    expect audit.expect_no_needless_change(example, text) == least
+    audit.expect_no_needless_joint_change(example, text)
   } else {
     expect audited_code(example) is none
   }
@@ -83,12 +86,12 @@ test "nothing goes behind a nested tail, and the other fields are as free as eve
 
 test "a record is only reordered for data if it has to be" (seed: u32) {
   example = with_tight_limit(model.example(seed, each(4, 8), each(6, 14)), each(0, 1, 2, 3))
-  if search_report(example) is some(text) { _ = example.audit(text) }
+  if search_report(example) is some(text) { _ = audit.expect_no_needless_change(example, text) }
 }
 
 test "no set of a small firmware's reordered records could keep their orders together" (seed: u32) {
   example = with_tight_limit(model.example(seed, 3, 3), each(0, 2, 4))
-  if search_report(example) is some(text) { example.audit_joint_changes(text) }
+  if search_report(example) is some(text) { audit.expect_no_needless_joint_change(example, text) }
 }
 
 test "a record that can't change, and has room of its own, changes nothing else" (seed: u32) {
