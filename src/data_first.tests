@@ -2,6 +2,8 @@ import ./helpers { report_on_suggestion }
 import ./model { Example }
 import ./model/advice
 import ./model/audit
+import ./model/eight_blocks
+import ./model/solve
 import ./reader
 import ./search
 
@@ -26,7 +28,7 @@ fn tuned(example: Example) -> Example {
 test "with data first, a small firmware gets the least data, and then the least code" (seed: u32) {
   plain = each(model.example(seed, 1, 5), model.example(seed, 3, 3))
   example = each(copy plain, plain.with_holds(), tuned(plain))
-  if example.least_data_then_code() is some(least) {
+  if solve.least_data_then_code(example) is some(least) {
     text = reports_for(example).1 else panic("there's a way")
     expect audit.expect_no_needless_padding(example, text) == least
     audit.expect_no_needless_joint_change(example.with_limit(least.data_bytes), text)
@@ -55,7 +57,8 @@ test "a lone record with no code to spare keeps no padding that one free move ta
 test "with no uses and no holds, all the padding that can go does" (seed: u32) {
   example = model.example(seed, 4, 20).unused().with_limit(1 << 30)
   text = reports_for(example).1 else panic("it fits")
-  expect audit.expect_no_needless_padding(example, text).data_bytes == example.least_data()
+  expect audit.expect_no_needless_padding(example, text).data_bytes
+    == solve.least_data_ignoring_holds(example)
 }
 
 // Both uses are short only with 3 bytes of padding between them, which no other field can fill.
@@ -83,9 +86,9 @@ test "with data first, a large record keeps only the padding that its code needs
 
 // Each takes a second or so, and so the seeds are few.
 test "a record of 8 fields, runs or arrays gets the exact answer, with data first or not" {
-  example = model.eight_blocks(u32(each(0..12)))
+  example = eight_blocks.draw(u32(each(0..12)))
   original = example.original()
-  possible = example.least_code_by_size()
+  possible = eight_blocks.least_code_by_size(example)
     .filter((size, code) => size <= original.data_bytes and code <= original.code)
   (some(usual), some(lean)) = reports_for(example) else panic("the original fits")
   expect audit.expect_no_needless_change(example, usual) == possible.values().min()

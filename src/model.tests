@@ -73,7 +73,7 @@ pub fn Example.declared_orders(self) -> List<List<Int>> {
   @structs.map(struct => List.filled_by(struct.parts.size, at => at))
 }
 
-fn Example.form_of(self, site: Site, built: Built) -> Form {
+pub fn Example.form_of(self, site: Site, built: Built) -> Form {
   (_, width) = built.scalars.get(site.path) else panic("a site names a scalar")
   @forms.get(width) else panic("every width has a form")
 }
@@ -147,41 +147,6 @@ pub fn example(seed: u32, records: Int, fields: Int) -> Example {
 
   made.limit = max(0, made.original().data_bytes + [0, 0, 0, -4, -16, 8, 1000][rng.below(7)])
   made
-}
-
-// One record of 8 fields if a run or an array counts as one, with up to 64 used scalars.
-pub fn eight_blocks(seed: u32) -> Example {
-  var rng = random.stream(seed, 5), parts = List<Part>(), runs = List<(Int, Int)>()
-  for _ in 0..8 {
-    length = if rng.chance(0.3) { 2 + rng.below(3) } else { 1 }
-    if length > 1 { runs.push((parts.size, parts.size + length - 1)) }
-    for _ in 0..length {
-      count = if rng.chance(0.5) { 2 + rng.below(12) } else { 1 }
-      parts.push(Part { width: 1 << rng.below(3), inner: none, count })
-    }
-  }
-
-  parts[parts.size - 1].is_declared_tail = rng.chance(0.2)
-  parts[rng.below(parts.size)].is_pinned = rng.chance(0.2)
-  struct = Struct { parts, instances: 1, aim_cost: 2, runs }
-  var made = Example { forms: Map(), structs: [struct], sites: [], wording: seed }
-  for width in [1, 2, 4] {
-    made.forms[width] = Form {
-      low: -8 * width,
-      high: 7 * width,
-      is_scaled: true,
-      short: 2,
-      long: 4,
-    }
-  }
-
-  var paths = made.build_all(made.declared_orders())[0].scalars.keys()
-  rng.shuffle(edit paths)
-  for path in paths.first_items(if rng.chance(0.5) { 64 } else { 17 + rng.below(47) }) {
-    made.sites.push(Site { pointer: 0, path, count: 1 + rng.below(9) })
-  }
-
-  made.with_limit(made.original().data_bytes)
 }
 
 // Traders whose 2 bytes of padding buy code at nearly the same price, with so many instances that
@@ -333,130 +298,6 @@ pub fn Example.description(self) -> Text {
   text
 }
 
-fn permutations(count: Int) -> List<List<Int>> {
-  if count == 0 { return [[]] }
-  permutations(count - 1).flat_map(rest => {
-    List.filled_by(count, at => rest[..at].list() + [count - 1] + rest[at..].list())
-  })
-}
-
-// The totals for some orders, with each pointer aimed at the best of its record's bytes.
-pub fn Example.aimed_best(self, orders: [List<Int>]) -> Totals {
-  all = @build_all(orders)
-  aims = List.filled_by(all.size, at => {
-    codes = List.filled_by(all[at].size, aim => @code_through(at, all[at], aim))
-    codes.find_min_by(code => code) else panic("a record has a byte")
-  })
-
-  @totals(all, aims)
-}
-
-// The least code without reordering anything.
-pub fn Example.code_by_aiming(self) -> Int { @aimed_best(@declared_orders()).code }
-
-fn Example.orders_that_keep_holds(self) -> List<List<List<Int>>> {
-  var choices: List<List<List<Int>>> = [[]]
-  for struct in @structs {
-    choices = choices.flat_map(start => permutations(struct.parts.size).map(last => start + [last]))
-  }
-
-  choices.filter(orders => @keeps_holds(orders))
-}
-
-// The least code of any orders and aims whose data fits.
-pub fn Example.least_code(self) -> Int? {
-  @orders_that_keep_holds()
-    .filter_map(orders => {
-      totals = @aimed_best(orders)
-      if totals.data_bytes <= @limit { totals.code } else { none }
-    })
-    .min()
-}
-
-// With data first: the least data that fits and costs no more code than the original, and the least
-// code that goes with it.
-pub fn Example.least_data_then_code(self) -> Totals? {
-  original_code = @original().code
-  allowed = @orders_that_keep_holds()
-    .map(orders => @aimed_best(orders))
-    .filter(totals => totals.data_bytes <= @limit and totals.code <= original_code)
-  allowed.min_by(totals => (totals.data_bytes, totals.code))
-}
-
-// Some of a record's blocks, as a set of bits, and where they end when they come first.
-data Start { blocks: Int, end: Int }
-
-// Where a run or a lone part goes after the offset `end`, unless that would break a hold.
-pub fn Struct.offset_after(self, was: Built, block: (Int, Int), end: Int) -> Int? {
-  (first, last) = block
-  offset = end.round_up(@parts[first].width)
-  shift = offset - was.offsets[first]
-  is_held_back = @parts[first..last + 1].any(part => {
-    shift % part.width != 0 or (part.is_pinned and shift != 0)
-  })
-
-  if is_held_back { none } else { offset }
-}
-
-// The least code for each size that a record from `eight_blocks` can have. It has too many orders
-// to build, so for each aim this keeps the least code of each way to start.
-pub fn Example.least_code_by_size(self) -> Map<Int, Int> {
-  (struct, was) = (@structs[0], @build_all(@declared_orders())[0])
-  blocks = List
-      .filled_by(struct.parts.size, at => (at, at))
-      .filter(((at, _)) => not struct.is_in_run(at))
-    + struct.runs
-  var least = Map<Int, Int>()
-  for aim in 0..was.size + blocks.size * was.alignment {
-    var codes =
-      Map.of_pairs([(Start { blocks: 0, end: 0 }, if aim == 0 { 0 } else { struct.aim_cost })])
-    var known = Map<(Int, Int), Int>()
-    for placed in 1..=blocks.size {
-      var next = Map<Start, Int>()
-      for start, code in codes {
-        for bit, (first, last) in blocks {
-          part = struct.parts[last]
-          if (start.blocks & (1 << bit)) != 0 or (part.is_declared_tail and placed < blocks.size) {
-            continue
-          }
-
-          offset = struct.offset_after(was, (first, last), start.end) else continue
-          shift = offset - was.offsets[first]
-          total = code
-            + known.get_or_insert_by((bit, shift), () => @code_into(was, first, last, aim - shift))
-          end = was.offsets[last] + shift + part.count * part.width
-          edit best = next.get_or_insert(Start { blocks: start.blocks | (1 << bit), end }, total)
-          best = min(best, total)
-        }
-      }
-
-      codes = next
-    }
-
-    for start, code in codes {
-      size = start.end.round_up(was.alignment)
-      if aim < size { least[size] = min(code, least.get(size) else code) }
-    }
-  }
-
-  least
-}
-
-// The code that reaches some of the first record's parts, if they're where they are today.
-fn Example.code_into(self, was: Built, first: Int, last: Int, aim: Int) -> Int {
-  @sites.filter(site => first <= number(site.path[2..].cut('[').0) <= last).sum(site => {
-    form = @form_of(site, was)
-    site.count * if @is_short(site, was, aim) { form.short } else { form.long }
-  })
-}
-
-// Tries every order, so it's only for small firmwares.
-pub fn Example.least_held_data(self) -> Int {
-  no_aims = @structs.map(_ => 0)
-  sizes = @orders_that_keep_holds().map(orders => @totals(@build_all(orders), no_aims).data_bytes)
-  sizes.min() else panic("the original keeps its holds")
-}
-
 // Takes away the uses and aims.
 pub fn Example.unused(take self) -> Example {
   @sites.clear()
@@ -499,20 +340,6 @@ pub fn Example.unused_and_shrunk(take self) -> Example {
   }
 
   self
-}
-
-// This ignores holds. With the most aligned fields first, the only padding is at a record's end.
-pub fn Example.least_data(self) -> Int {
-  declared = @build_all(@declared_orders())
-  var orders = @declared_orders()
-  for at, edit order in orders {
-    order.sort_by(field => {
-      part = @structs[at].parts[field]
-      -(if part.inner is some(inner) { declared[inner].alignment } else { part.width })
-    })
-  }
-
-  @totals(@build_all(orders), orders.map(_ => 0)).data_bytes
 }
 
 pub fn number(word: Str) -> Int { word.to_int() else panic("{word} isn't a number") }

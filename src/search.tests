@@ -3,6 +3,7 @@ import ./firmware { Field, Record }
 import ./helpers { report_on_suggestion }
 import ./model { Example }
 import ./model/audit
+import ./model/solve
 import ./proposal
 import ./reader
 import ./trader { Trader }
@@ -12,7 +13,7 @@ fn search_report(example: Example) -> Text? {
   firmware = reader.read_firmware(example.description())
   suggested = suggest(firmware, 1).arrangements(firmware)
   layouts = layout.lay_out(firmware.records, suggested)
-  if not example.has_holds() and example.least_data() <= example.allowed() {
+  if not example.has_holds() and solve.least_data_ignoring_holds(example) <= example.allowed() {
     expect cost.data_bytes(firmware, layouts) <= example.allowed()
   }
 
@@ -26,13 +27,13 @@ fn audited_code(example: Example) -> Int? {
 
 // Allows the least data that's possible, and some quarters of the padding that the original adds.
 fn with_tight_limit(example: Example, quarters: Int) -> Example {
-  least = example.least_data()
+  least = solve.least_data_ignoring_holds(example)
   example.with_limit(least + (example.original().data_bytes - least) * quarters / 4)
 }
 
 test "a small firmware gets the least code that's possible" (seed: u32) {
   example = each(model.example(seed, 1, 5), model.example(seed, 3, 3))
-  if example.least_code() is some(least) and least <= example.original().code {
+  if solve.least_code(example) is some(least) and least <= example.original().code {
     expect audited_code(example) == least
   } else {
     expect audited_code(example) is none
@@ -43,13 +44,13 @@ test "a larger firmware's proposal keeps every rule" (seed: u32) {
   example = model.example(seed, 4, 14)
   code = audited_code(example)
   if example.original().data_bytes <= example.allowed() {
-    expect code is some(bytes) and bytes <= example.code_by_aiming()
+    expect code is some(bytes) and bytes <= solve.code_by_aiming(example)
   }
 }
 
 test "a small firmware gets the least code that its holds allow" (seed: u32) {
   example = each(model.example(seed, 1, 6), model.example(seed, 3, 3)).with_holds()
-  if example.least_code() is some(least) and least <= example.original().code {
+  if solve.least_code(example) is some(least) and least <= example.original().code {
     text = search_report(example) else panic("there's a way")
     expect audit.expect_no_needless_change(example, text) == least
     audit.expect_no_needless_joint_change(example, text)
@@ -61,25 +62,27 @@ test "a small firmware gets the least code that its holds allow" (seed: u32) {
 test "the least data that's reported with holds is true" (seed: u32) {
   example = each(model.example(seed, 1, 6), model.example(seed, 3, 3)).with_holds()
   firmware = reader.read_firmware(example.description())
-  least = example.least_held_data()
+  least = solve.least_data_keeping_holds(example)
   expect suggest(firmware, 1).data_lower_bound == least
 
   // This is what would be reported if the groups were large.
-  expect example.least_data() <= group.split(firmware).sum(each => each.data_lower_bound()) <= least
+  expect solve.least_data_ignoring_holds(example)
+    <= group.split(firmware).sum(each => each.data_lower_bound())
+    <= least
 }
 
 test "a larger firmware's proposal keeps its holds, and every other rule" (seed: u32) {
   example = model.example(seed, 4, each(8, 20)).with_holds()
   code = audited_code(example)
   if example.original().data_bytes <= example.allowed() {
-    expect code is some(bytes) and bytes <= example.code_by_aiming()
+    expect code is some(bytes) and bytes <= solve.code_by_aiming(example)
   }
 }
 
 test "nothing goes behind a nested tail, and the other fields are as free as ever" (seed: u32) {
   small = model.example(seed, 3, 2).with_tails()
   expect audited_code(small)
-    == if small.least_data_then_code() is none { none } else { small.least_code() }
+    == if solve.least_data_then_code(small) is none { none } else { solve.least_code(small) }
   larger = model.example(seed, 4, 10)
   _ = audited_code(each(copy larger, larger.with_holds()).with_tails())
 }
@@ -190,7 +193,7 @@ test "reordering larger firmwares saves much more than aiming alone" {
   for seed in 0..30 {
     example = model.example(u32(seed), 4, 14)
     proposed += audited_code(example) else continue
-    aimed += example.code_by_aiming()
+    aimed += solve.code_by_aiming(example)
     original += example.original().code
   }
 
@@ -209,7 +212,7 @@ test "a score that's off by one byte is noticed" {
 test "the least data that's reported is what sorting by alignment takes" (seed: u32) {
   example = model.example(seed, 4, each(4, 14))
   expect suggest(reader.read_firmware(example.description()), 1).data_lower_bound
-    == example.least_data()
+    == solve.least_data_ignoring_holds(example)
 }
 
 test "records of a hundred fields or more keep every rule" {

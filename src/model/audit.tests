@@ -1,6 +1,7 @@
 // Checks a printed report against the model, byte by byte.
 import ../model { Example, Totals, build }
 import ./advice { Advice, advice_in, totals_in }
+import ./solve
 
 // Applies a report as its reader would, and expects that it's true and safe.
 pub fn expect_true_and_safe(example: Example, report: Str) {
@@ -29,7 +30,7 @@ pub fn expect_no_needless_change(example: Example, report: Str) -> Int {
   expect_true_and_safe(example, report)
   advice = advice_in(report)
   after = example.totals(example.build_all(advice.orders), advice.aims)
-  expect after.code == example.aimed_best(advice.orders).code
+  expect after.code == solve.aimed_best(example, advice.orders).code
   expect_each_change_needed(example, advice)
   after.code
 }
@@ -39,7 +40,7 @@ pub fn expect_no_needless_change(example: Example, report: Str) -> Int {
 pub fn expect_no_needless_padding(example: Example, report: Str) -> Totals {
   expect_true_and_safe(example, report)
   (advice, after) = (advice_in(report), totals_in(example, report))
-  expect after.code == example.aimed_best(advice.orders).code
+  expect after.code == solve.aimed_best(example, advice.orders).code
   expect_each_change_needed(example.with_limit(after.data_bytes), advice)
   expect_no_free_single_move(example, advice, after)
   after
@@ -110,7 +111,7 @@ fn expect_each_change_needed(example: Example, advice: Advice) {
 fn can_keep_orders(example: Example, advice: Advice, ids: [Int], code: Int) -> Bool {
   var orders = copy advice.orders
   for id in ids { orders[id].sort() }
-  totals = example.aimed_best(orders)
+  totals = solve.aimed_best(example, orders)
   totals.code <= code and totals.data_bytes <= example.limit and example.keeps_holds(orders)
 }
 
@@ -127,7 +128,7 @@ fn expect_no_free_single_move(example: Example, advice: Advice, after: Totals) {
         var orders = copy advice.orders
         orders[id] = rest[..slot].list() + moved + rest[slot..].list()
         if build(struct, orders[id], all).size < all[id].size and example.keeps_holds(orders) {
-          expect example.aimed_best(orders).code > after.code
+          expect solve.aimed_best(example, orders).code > after.code
         }
       }
     }
