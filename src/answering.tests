@@ -1,6 +1,7 @@
 import ./model { Example }
 import ./model/advice
 import ./model/audit
+import ./model/draw
 import ./reader
 import ./report
 
@@ -19,15 +20,15 @@ fn expect_same_refusals(example: Example, spare: Int) {
 }
 
 test "what fits with --least-data fits without it, and no order changes needlessly" (seed: u32) {
-  expect_same_refusals(model.example(seed, 3, 14).with_holds(), each(0, 4))
+  expect_same_refusals(draw.with_holds(draw.example(seed, 3, 14)), each(0, 4))
 }
 
 test "what fits with --least-data fits without it, even if the data is shared out roughly" {
-  expect_same_refusals(model.close_trades(u32(each(0..6)), 26), each(0, 2))
+  expect_same_refusals(draw.close_trades(u32(each(0..6)), 26), each(0, 2))
 }
 
 test "more effort than the default never does worse, and keeps every rule" {
-  example = model.example(u32(each(0..12)), 4, 50).with_holds().with_limit(1 << 30)
+  example = draw.with_holds(draw.example(u32(each(0..12)), 4, 50)).with_limit(1 << 30)
   priority = each(Priority.all)
   [at_default_effort, at_more_effort] = [default_effort, default_effort + 1].map(effort => {
     text = answer_report(example, priority, effort) else panic("the original fits")

@@ -3,7 +3,7 @@ import ./cost
 import ./firmware { Firmware }
 import ./group
 import ./layout
-import ./model
+import ./model/draw
 import ./reader
 
 fn random_exchange(edit rng: random.Rng, group: Group) -> Exchange {
@@ -26,7 +26,7 @@ fn plain_totals(firmware: Firmware, draft: Draft) -> (Int, Int) {
 }
 
 test "the running gain and size agree with the plain count after every move" (seed: u32) {
-  firmware = reader.read_firmware(model.example(seed, 4, 8).description())
+  firmware = reader.read_firmware(draw.example(seed, 4, 8).description())
   group = copy group.split(firmware)[0]
   var draft = Draft(group), rng = random.new(seed)
   (first_code, first_data) = plain_totals(firmware, draft)

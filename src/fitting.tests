@@ -1,7 +1,7 @@
 import random
 import ./draft { Draft }
 import ./helpers { first_group_in }
-import ./model
+import ./model/draw
 
 // Fits a record's items, counted from 0. A `;` starts a new line.
 fn fitted(fields: Str, wanted: [Int], goal: Int = 999) -> List<Int>? {
@@ -36,7 +36,7 @@ test "fitting goes on until the order is as small as was asked" {
 }
 
 test "a fitted order has each field once and keeps the holds" (seed: u32) {
-  text = model.example(seed, 1, each(6, 30)).with_holds().description()
+  text = draw.with_holds(draw.example(seed, 1, each(6, 30))).description()
   group = first_group_in(text)
   var draft = Draft(group), wanted = copy draft.order, rng = random.new(seed)
   expect fit(group, 0, wanted, draft.bytes, draft.sizes[0]).order == wanted

@@ -1,7 +1,7 @@
-// A slow model of the spec, which calls none of the command's code. It makes up firmwares, writes
-// their descriptions, and audits the printed reports byte by byte.
+// A slow model of the spec, which calls none of the command's code. This file has its firmwares:
+// how they're laid out, what they cost, what their holds forbid and how they're described. The
+// files in model/ draw them, solve them and audit the reports on them.
 import random
-import ./trader
 
 pub data Form { low: Int, high: Int, is_scaled: Bool, short: Int, long: Int }
 
@@ -110,98 +110,7 @@ pub fn Example.original(self) -> Totals {
   @totals(@build_all(@declared_orders()), @structs.map(struct => struct.aim))
 }
 
-pub fn Example.allowed(self) -> Int { @limit }
-
 pub fn Example.with_limit(self, limit: Int) -> Example { Example { ..self, limit } }
-
-// Has up to `records` records of up to `fields` fields, with odd reaches and a tight data limit.
-pub fn example(seed: u32, records: Int, fields: Int) -> Example {
-  var rng = random.new(seed), made = Example { forms: Map(), structs: [], sites: [], wording: seed }
-  for width in [1, 2, 4, 8] {
-    low = rng.between(-2 * width, width)
-    short = rng.below(3)
-    high = low + rng.below(fields * width)
-    is_scaled = rng.chance(0.5)
-    made.forms[width] = Form { low, high, is_scaled, short, long: short + rng.below(5) }
-  }
-
-  var all = List<Built>()
-  for pointer in 0..1 + rng.below(records) {
-    var struct = Struct { parts: [], instances: rng.below(3), aim_cost: rng.below(3) * 3 }
-    for _ in 0..max(1 + rng.below(fields), 1 + rng.below(fields)) {
-      inner: Int? = if pointer > 0 and rng.below(fields) == 0 { rng.below(pointer) } else { none }
-      count = if rng.chance(0.3) { 2 + rng.below(2) } else { 1 }
-      struct.parts.push(Part { width: 1 << rng.below(4), inner, count })
-    }
-
-    built = build(struct, List.filled_by(struct.parts.size, at => at), all)
-    if rng.chance(0.3) { struct.aim = rng.below(built.size) }
-    paths = built.scalars.keys()
-    for _ in 0..rng.below(2 * fields) {
-      made.sites.push(Site { pointer, path: paths[rng.below(paths.size)], count: rng.below(9) })
-    }
-
-    made.structs.push(struct)
-    all.push(built)
-  }
-
-  made.limit = max(0, made.original().data_bytes + [0, 0, 0, -4, -16, 8, 1000][rng.below(7)])
-  made
-}
-
-// Traders whose 2 bytes of padding buy code at nearly the same price, with so many instances that
-// few choices come to the same data. One more record saves enough code for about half of it to go.
-pub fn close_trades(seed: u32, count: Int) -> Example {
-  var rng = random.stream(seed, 6)
-  var made = Example { forms: Map(), structs: [], sites: [], wording: seed }
-  made.forms[1] = Form { low: 0, high: 0, is_scaled: false, short: 2, long: 4 }
-  made.forms[2] = Form { low: 2, high: 2, is_scaled: false, short: 2, long: 4 }
-  parts =
-    trader.padded_order.map(field => Part { width: field.width, inner: none, count: field.count })
-  for pointer in 0..count {
-    instances = 1 + rng.below(60_000)
-    made.structs.push(Struct { parts, instances, aim_cost: 1_000_000 })
-    made.sites.push(Site { pointer, path: ".f0[0]", count: 100_000 })
-    made.sites.push(Site { pointer, path: ".f1[0]", count: instances + rng.below(4) })
-  }
-
-  saved = made.structs.sum(struct => struct.instances) / 2
-  made.structs.push(Struct { parts: [parts[2]], instances: 1, aim_cost: 0 })
-  made.sites.push(Site { pointer: count, path: ".f0[2]", count: saved })
-  made.with_limit(made.original().data_bytes)
-}
-
-// Adds a few holds of every kind, which may overlap.
-pub fn Example.with_holds(take self) -> Example {
-  var rng = random.stream(@wording, 2)
-  for edit struct in @structs {
-    count = struct.parts.size
-    struct.is_fixed = rng.chance(0.1)
-    struct.parts[count - 1].is_declared_tail = rng.chance(0.3)
-    for _ in 0..rng.below(2 + min(count / 4, 2)) { struct.parts[rng.below(count)].is_pinned = true }
-    for _ in 0..rng.below(2 + min(count / 4, 2)) {
-      first = rng.below(count)
-      last = min(first + 1 + rng.below(1 + count / 5), count - 1)
-      if first < last { struct.runs.push((first, last)) }
-    }
-  }
-
-  self
-}
-
-// Ends the first record with a `last` part, and most of the others with an earlier record.
-pub fn Example.with_tails(take self) -> Example {
-  var rng = random.stream(@wording, 4)
-  spare = @limit - @original().data_bytes
-  for id, edit struct in @structs {
-    struct.parts[struct.parts.size - 1].is_declared_tail = id == 0
-    if id > 0 and rng.chance(0.8) {
-      struct.parts.push(Part { width: 1, inner: rng.below(id), count: 1 + rng.below(2) })
-    }
-  }
-
-  @with_limit(max(0, @original().data_bytes + spare))
-}
 
 pub fn Example.has_holds(self) -> Bool {
   @structs.any(struct => {
@@ -296,50 +205,6 @@ pub fn Example.description(self) -> Text {
 
   for site in @sites { text.add("use R{site.pointer}{site.path} {site.count}\n") }
   text
-}
-
-// Takes away the uses and aims.
-pub fn Example.unused(take self) -> Example {
-  @sites.clear()
-  for edit struct in @structs { struct.aim = 0 }
-  self
-}
-
-// Aims each pointer anywhere, and uses most of the scalars in its reach and no others. So no order
-// saves any code, and most lose some.
-pub fn Example.all_short(take self) -> Example {
-  var rng = random.stream(@wording, 7)
-  @sites.clear()
-  for pointer, built in @build_all(@declared_orders()) {
-    aim = rng.below(built.size)
-    @structs[pointer] = Struct { ..@structs[pointer], aim, aim_cost: 0 }
-    for path, _ in built.scalars {
-      site = Site { pointer, path, count: 1 + rng.below(9) }
-      if @is_short(site, built, aim) and rng.chance(0.8) { @sites.push(site) }
-    }
-  }
-
-  self
-}
-
-// Also allows only the least data that a random walk comes across.
-pub fn Example.unused_and_shrunk(take self) -> Example {
-  self = @unused()
-  var rng = random.stream(@wording, 3), orders = @declared_orders()
-  @limit = @original().data_bytes
-  for _ in 0..150 {
-    var next = copy orders
-    edit order = next[rng.below(next.size)]
-    moved = order.remove(rng.below(order.size))
-    order.insert(rng.below(order.size + 1), moved)
-    data_bytes = @totals(@build_all(next), next.map(_ => 0)).data_bytes
-    if data_bytes <= @limit and @keeps_holds(next) {
-      orders = next
-      @limit = data_bytes
-    }
-  }
-
-  self
 }
 
 pub fn number(word: Str) -> Int { word.to_int() else panic("{word} isn't a number") }

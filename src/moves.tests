@@ -1,5 +1,5 @@
 import ./helpers { first_group_in }
-import ./model
+import ./model/draw
 
 fn words_and_bytes() -> Group {
   first_group_in("""
@@ -35,7 +35,7 @@ test "a byte is pulled into reach along with the rest of its word" {
 }
 
 test "an even swap never makes a record larger" (seed: u32) {
-  group = first_group_in(model.example(seed, 1, 12).description())
+  group = first_group_in(draw.example(seed, 1, 12).description())
   var draft = Draft(group)
   for from in 0..group.items.size {
     for to in 0..group.items.size {

@@ -2,7 +2,7 @@ import ./firmware { Arrangement }
 import ./group
 import ./helpers { first_group_in }
 import ./layout
-import ./model
+import ./model/draw
 import ./reader
 
 test "the busiest fields come after the lead" {
@@ -28,7 +28,7 @@ test "no order is smaller than the one that puts the busiest fields together" (
   seed: u32,
   lead: u8,
 ) {
-  firmware = reader.read_firmware(model.example(seed, 1, 12).description())
+  firmware = reader.read_firmware(draw.example(seed, 1, 12).description())
   record = firmware.records[0]
   bytes = record.fields.map(field => layout.shape_of(field, []).size)
   order = busiest_together(group.split(firmware)[0], 0, bytes, lead).map(item => Size(item))

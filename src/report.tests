@@ -1,11 +1,11 @@
 import random
-import ./model
 import ./model/audit
+import ./model/draw
 import ./proposal
 import ./reader
 
 test "whatever is suggested, the report keeps the holds and marks them" (seed: u32) {
-  example = model.example(seed, 4, 6).with_holds().with_limit(1 << 30)
+  example = draw.with_holds(draw.example(seed, 4, 6)).with_limit(1 << 30)
   firmware = reader.read_firmware(example.description())
   var rng = random.new(seed)
   for _ in 0..20 {

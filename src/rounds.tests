@@ -1,7 +1,7 @@
 import random
 import ./exhaustive
 import ./helpers { first_group_in, groups_in }
-import ./model
+import ./model/draw
 import ./search { default_effort }
 
 fn best_gain(candidates: [Candidate], data_limit: Int) -> Int? {
@@ -12,7 +12,7 @@ fn best_gain(candidates: [Candidate], data_limit: Int) -> Int? {
 test "annealing finds what trying every order does" {
   var misses = List<Int>()
   for seed in 0..200 {
-    group = first_group_in(model.example(u32(seed), 2, 5).description())
+    group = first_group_in(draw.example(u32(seed), 2, 5).description())
     limit = Draft(group).data_bytes
     if best_gain(search(group, default_effort), limit)
         != best_gain(exhaustive.search(group), limit) {
@@ -65,7 +65,7 @@ test "annealing finds the one way to make every use of three large records short
 test "annealing finds what trying every order does, with holds" {
   var misses = List<Int>()
   for seed in 0..200 {
-    text = model.example(u32(seed), 2, 6).with_holds().description()
+    text = draw.with_holds(draw.example(u32(seed), 2, 6)).description()
     for group in groups_in(text) {
       limit = Draft(group).data_bytes
       if best_gain(search(group, default_effort), limit)

@@ -3,6 +3,7 @@ import ./firmware { Field, Record }
 import ./helpers { report_on_suggestion }
 import ./model { Example }
 import ./model/audit
+import ./model/draw
 import ./model/solve
 import ./proposal
 import ./reader
@@ -13,8 +14,8 @@ fn search_report(example: Example) -> Text? {
   firmware = reader.read_firmware(example.description())
   suggested = suggest(firmware, 1).arrangements(firmware)
   layouts = layout.lay_out(firmware.records, suggested)
-  if not example.has_holds() and solve.least_data_ignoring_holds(example) <= example.allowed() {
-    expect cost.data_bytes(firmware, layouts) <= example.allowed()
+  if not example.has_holds() and solve.least_data_ignoring_holds(example) <= example.limit {
+    expect cost.data_bytes(firmware, layouts) <= example.limit
   }
 
   report_on_suggestion(firmware, suggested)
@@ -32,7 +33,7 @@ fn with_tight_limit(example: Example, quarters: Int) -> Example {
 }
 
 test "a small firmware gets the least code that's possible" (seed: u32) {
-  example = each(model.example(seed, 1, 5), model.example(seed, 3, 3))
+  example = each(draw.example(seed, 1, 5), draw.example(seed, 3, 3))
   if solve.least_code(example) is some(least) and least <= example.original().code {
     expect audited_code(example) == least
   } else {
@@ -41,15 +42,15 @@ test "a small firmware gets the least code that's possible" (seed: u32) {
 }
 
 test "a larger firmware's proposal keeps every rule" (seed: u32) {
-  example = model.example(seed, 4, 14)
+  example = draw.example(seed, 4, 14)
   code = audited_code(example)
-  if example.original().data_bytes <= example.allowed() {
+  if example.original().data_bytes <= example.limit {
     expect code is some(bytes) and bytes <= solve.code_by_aiming(example)
   }
 }
 
 test "a small firmware gets the least code that its holds allow" (seed: u32) {
-  example = each(model.example(seed, 1, 6), model.example(seed, 3, 3)).with_holds()
+  example = draw.with_holds(each(draw.example(seed, 1, 6), draw.example(seed, 3, 3)))
   if solve.least_code(example) is some(least) and least <= example.original().code {
     text = search_report(example) else panic("there's a way")
     expect audit.expect_no_needless_change(example, text) == least
@@ -60,7 +61,7 @@ test "a small firmware gets the least code that its holds allow" (seed: u32) {
 }
 
 test "the least data that's reported with holds is true" (seed: u32) {
-  example = each(model.example(seed, 1, 6), model.example(seed, 3, 3)).with_holds()
+  example = draw.with_holds(each(draw.example(seed, 1, 6), draw.example(seed, 3, 3)))
   firmware = reader.read_firmware(example.description())
   least = solve.least_data_keeping_holds(example)
   expect suggest(firmware, 1).data_lower_bound == least
@@ -72,39 +73,39 @@ test "the least data that's reported with holds is true" (seed: u32) {
 }
 
 test "a larger firmware's proposal keeps its holds, and every other rule" (seed: u32) {
-  example = model.example(seed, 4, each(8, 20)).with_holds()
+  example = draw.with_holds(draw.example(seed, 4, each(8, 20)))
   code = audited_code(example)
-  if example.original().data_bytes <= example.allowed() {
+  if example.original().data_bytes <= example.limit {
     expect code is some(bytes) and bytes <= solve.code_by_aiming(example)
   }
 }
 
 test "nothing goes behind a nested tail, and the other fields are as free as ever" (seed: u32) {
-  small = model.example(seed, 3, 2).with_tails()
+  small = draw.with_tails(draw.example(seed, 3, 2))
   expect audited_code(small)
     == if solve.least_data_then_code(small) is none { none } else { solve.least_code(small) }
-  larger = model.example(seed, 4, 10)
-  _ = audited_code(each(copy larger, larger.with_holds()).with_tails())
+  larger = draw.example(seed, 4, 10)
+  _ = audited_code(draw.with_tails(each(copy larger, draw.with_holds(larger))))
 }
 
 test "a record is only reordered for data if it has to be" (seed: u32) {
-  example = with_tight_limit(model.example(seed, each(4, 8), each(6, 14)), each(0, 1, 2, 3))
+  example = with_tight_limit(draw.example(seed, each(4, 8), each(6, 14)), each(0, 1, 2, 3))
   if search_report(example) is some(text) { _ = audit.expect_no_needless_change(example, text) }
 }
 
 test "no set of a small firmware's reordered records could keep their orders together" (seed: u32) {
-  example = with_tight_limit(model.example(seed, 3, 3), each(0, 2, 4))
+  example = with_tight_limit(draw.example(seed, 3, 3), each(0, 2, 4))
   if search_report(example) is some(text) { audit.expect_no_needless_joint_change(example, text) }
 }
 
 test "a record that can't change, and has room of its own, changes nothing else" (seed: u32) {
-  example = with_tight_limit(model.example(seed, 4, 14), each(1, 2, 4))
+  example = with_tight_limit(draw.example(seed, 4, 14), each(1, 2, 4))
   alone = reader.read_firmware(example.description())
   log = Record { name: "Log", fields: [Field { name: "text", element: :scalar(1), count: 100 }] }
   beside = Firmware {
     ..alone,
     records: alone.records + [log],
-    data_limit: Size(example.allowed() + 100),
+    data_limit: Size(example.limit + 100),
   }
 
   expect suggest(beside, 1).arrangements(beside)
@@ -169,8 +170,8 @@ fn with_last_fields(take firmware: Firmware, widths: [Int]) -> Firmware {
 }
 
 test "a tuned firmware gets a proposal if reordering its new fields is enough to fit" (seed: u32) {
-  example = model.example(seed, 4, 24).with_limit(1 << 30)
-  var untuned = reader.read_firmware(each(example, example.with_holds()).description())
+  example = draw.example(seed, 4, 24).with_limit(1 << 30)
+  var untuned = reader.read_firmware(each(example, draw.with_holds(example)).description())
   edit outermost = untuned.records[untuned.records.size - 1]
   outermost.instances += 1
 
@@ -191,7 +192,7 @@ test "a tuned firmware gets a proposal if reordering its new fields is enough to
 test "reordering larger firmwares saves much more than aiming alone" {
   var original = 0, aimed = 0, proposed = 0
   for seed in 0..30 {
-    example = model.example(u32(seed), 4, 14)
+    example = draw.example(u32(seed), 4, 14)
     proposed += audited_code(example) else continue
     aimed += solve.code_by_aiming(example)
     original += example.original().code
@@ -210,18 +211,18 @@ test "a score that's off by one byte is noticed" {
 }
 
 test "the least data that's reported is what sorting by alignment takes" (seed: u32) {
-  example = model.example(seed, 4, each(4, 14))
+  example = draw.example(seed, 4, each(4, 14))
   expect suggest(reader.read_firmware(example.description()), 1).data_lower_bound
     == solve.least_data_ignoring_holds(example)
 }
 
 test "records of a hundred fields or more keep every rule" {
-  example = model.example(u32(each(0..12)), 4, 150)
+  example = draw.example(u32(each(0..12)), 4, 150)
   expect audited_code(example) is not none
 }
 
 // The search can't promise this for every firmware, so the seeds are fixed.
 test "large records with holds are made as small as a plain search makes them" {
-  example = model.example(u32(each(0..60)), 2, 16).with_holds().unused_and_shrunk()
+  example = draw.unused_with_tight_limit(draw.with_holds(draw.example(u32(each(0..60)), 2, 16)))
   expect audited_code(example) == 0
 }

@@ -1,6 +1,6 @@
 import random
 import ./helpers { first_group_in }
-import ./model
+import ./model/draw
 
 fn with_order(take draft: Draft, order: [Int]) -> Draft {
   draft.set_order(0, order)
@@ -9,7 +9,7 @@ fn with_order(take draft: Draft, order: [Int]) -> Draft {
 }
 
 test "the slots that save data are just those that laying out each order finds" (seed: u32) {
-  example = model.example(seed, 1, each(6, 24)).with_holds()
+  example = draw.with_holds(draw.example(seed, 1, each(6, 24)))
   group = first_group_in(example.description())
   var draft = Draft(group), rng = random.new(seed)
   for _ in 0..40 {
