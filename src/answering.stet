@@ -60,14 +60,18 @@ fn propose(firmware: Firmware, suggestion: Suggestion, priority: Priority) -> Pr
 
   least_code = proposal.judge(firmware, suggestion.arrangements(firmware))
   match priority {
-    // The search for the least data may find a way to fit that the first search missed.
-    :code_first => least_code else relaxed(firmware, try smallest_fit(firmware, suggestion))
+    :code_first => {
+      if least_code is not none { return least_code }
+
+      // The search for the least data may find a way to fit that the first search missed.
+      smallest = try smallest_fit(firmware, suggestion)
+      relaxed(firmware, smallest.suggestion) else smallest.proposal
+    }
 
     // This is compared with the very proposal that code first gives, so it's never the larger.
     :data_first => {
       smallest = smallest_fit(firmware, suggestion) else return least_code
-      least_data = smallest.proposal
-      proposal.smaller(least_data, least_code else relaxed(firmware, smallest))
+      proposal.smaller(smallest.proposal, least_code else relaxed(firmware, smallest.suggestion))
     }
   }
 }
@@ -86,11 +90,10 @@ fn smallest_fit(firmware: Firmware, code_first: Suggestion) -> SmallestFit? {
 }
 
 // Spends the data that the smallest fit leaves over, on code and on keeping orders.
-fn relaxed(firmware: Firmware, take smallest: SmallestFit) -> Proposal {
+fn relaxed(firmware: Firmware, take smallest: Suggestion) -> Proposal? {
   proved require is_well_formed(firmware)
 
-  suggestion = search.relax(firmware, smallest.suggestion)
-  proposal.judge(firmware, suggestion.arrangements(firmware)) else smallest.proposal
+  proposal.judge(firmware, search.relax(firmware, smallest).arrangements(firmware))
 }
 
 // The next two are never run. Each states a rule about two uses of the command, for the prover.
