@@ -1,6 +1,6 @@
 // Annealing shuffles items that it has no reason to move. This undoes as much of that as is free,
 // so that a proposal is easier to read and to apply.
-import ./candidate { Candidate }
+import ./candidate { Candidate, Score }
 import ./draft { Draft, Reorder }
 import ./group { Group }
 
@@ -16,16 +16,21 @@ pub fn tidied(group: Group, take draft: Draft) -> Draft {
 // Gives each record in turn its declared order back, if that changes the gain by at least
 // `min_gain_change` and the data fits.
 pub fn restore_orders(group: Group, edit draft: Draft, min_gain_change: Int, data_limit: Int) {
-  has_holds = group.has_holds()
+  // Only a group with holds needs its score, which takes a pass over all of its items.
+  var score_to_beat: Score? = if group.has_holds() { draft.score() } else { none }
   for member, about in group.members {
     declared = List.filled_by(about.items.size(), at => about.items.start + at)
     if draft.order_of(member) == declared { continue }
     change = Reorder { member, order: declared }
-    if has_holds {
+    if score_to_beat is some(best) {
       // Orders may have to be fitted to the new sizes, which could move more than it puts back.
       var trial = copy draft
       trial.try_orders([change], min_gain_change, data_limit)
-      if trial.score().beats(draft.score()) { draft = trial }
+      score = trial.score()
+      if score.beats(best) {
+        draft = trial
+        score_to_beat = score
+      }
     } else {
       draft.try_orders([change], min_gain_change, data_limit)
     }
