@@ -23,7 +23,6 @@
   the data. A pointer keeps its aim unless another saves code, or its record has shrunk so that the
   aim would be outside it. In a large group, these are judged one record at a time.
 - The byte that a pointer aims at needn't be aligned.
-- A record with no instances, of its own or inside others, takes no data, so it may grow freely.
 - A record that's nested ahead of a pinned field can change its size only if other fields make up
   the difference, since no padding is put in to keep a hold.
 - Two runs that share a field move as one. Two that are only next to each other may part.

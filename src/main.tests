@@ -64,9 +64,29 @@ test "prints the new offsets and the saving, from a file or standard input" with
   })
 }
 
+const channel: [u8] = embed "../examples/channel.txt"
+
+test "README.md's example gets the report that it shows" with scenarios {
+  expect_output(channel.utf8_lossy(), """
+    record Filter: size 68 (was 68), aim 0 (was 0)
+      offset  was  from aim  size  uses  short  field
+           0   64         0     1     6      6  depth
+           4    0         4    64     0      0  taps[16]
+
+    record Channel: size 76 (was 76), aim 68 (was 0)
+      offset  was  from aim  size  uses  short  field
+           0    4       -68    68     3      3  filter (Filter)
+          68    0         0     4     9      9  gain
+          72   72         4     1     5      5  mode
+
+    data bytes: 152 (was 152, allowed 200)
+    code bytes: 48 (was 74)
+    code bytes saved: 26
+    """)
+}
+
 const balance: [u8] = embed "../examples/balance.txt"
 
-// README.md shows this too.
 const balance_ending = """
   record Balance: size 304 (was 316), aim 180 (was 0)
     offset  was  from aim  size  uses  short  field

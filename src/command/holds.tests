@@ -4,7 +4,6 @@ import ../main { expect_output, expect_report, with_tool }
 
 const holds_example: [u8] = embed "../../examples/holds.txt"
 
-// README.md shows this too.
 const holds_report = """
   record Settings: size 4 (was 4), aim 0 (was 0), fixed
     offset  was  from aim  size  uses  short  field
